@@ -1,0 +1,32 @@
+// Who may do what. The crew sign in, and passengers don't.
+import error
+import server/http { Staff }
+
+// `rank` is the role as it's saved with an account. The manager's is the highest, because a caller
+// can only remove accounts of a lower rank.
+pub table Role | rank: Int {
+  staff        | 1
+  officer      | 2
+  manager      | 3
+}
+
+pub fn Role.of_rank(rank: Int) -> Role? { Role.all.first_where(role => role.rank == rank) }
+
+pub type Action = draft | navigate | publish | manage_crew
+
+table may(role: Role, action: Action) -> Bool {
+  :staff or :manager | :draft                   => true
+  :officer           | :navigate                => true
+  :manager           | :publish or :manage_crew => true
+  _                  | _                        => false
+}
+
+pub fn allows(rank: Int, action: Action) -> Bool {
+  Role.of_rank(rank) is some(role) and may(role, action)
+}
+
+pub fn permit(caller: Staff<Text>, action: Action) {
+  if not allows(caller.role, action) {
+    fail error.forbidden("your role may not do that", code: "not_allowed")
+  }
+}
