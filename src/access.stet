@@ -3,7 +3,7 @@ import error
 import server/http { Staff }
 
 // `rank` is the role as it's saved with an account. The manager's is the highest, because a caller
-// can only remove accounts of a lower rank.
+// can't give an account a higher rank than their own.
 pub table Role | rank: Int {
   staff        | 1
   officer      | 2

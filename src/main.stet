@@ -9,10 +9,12 @@ import server/http
 import server/members
 import server/saved_state
 import ./access { Role }
+import ./crew
 import ./state { database }
 import ./voyages
 
 fn add_routes(edit router: http.Router<Text>) {
+  crew.add_routes(edit router)
   voyages.add_routes(edit router)
   router.health("/healthz", () => true)
 }
@@ -22,7 +24,7 @@ fn sign_in(request: http.SignInRequest) -> auth.SignIn<Text> {
 }
 
 // HOSTS lists the names that the server answers to, and DATA is the folder for its data.
-fn main() {
+pub fn main() {
   system.private_file_modes()  // so that this machine's other users can't read what it saves
   host = settings.host("HOST") else "127.0.0.1"
   port = settings.port("PORT") else 8080
@@ -31,6 +33,7 @@ fn main() {
   // Check the settings first, since opening the data may upgrade it, and that can't be undone.
   http_config.validate(host)
   with saved_state.Store = database.open() {
+    members.add_admin_from_env("MANAGER_NAME", "MANAGER_PASSWORD", database, Role.manager.rank)
     cores.each(config.core_count(port), _ => {
       http.serve(
         host,
