@@ -1,0 +1,102 @@
+// The ship's clock, which converts between real time and ship time.
+import error
+import time
+import server/store
+import ./times { Instant, Offset, ShipTime, Span, Stamp, day, minute }
+
+// A whole day is for crossing the date line.
+pub type Jump = Int where -1440 <= it <= 1440
+
+// When the clock comes to `at`, it's put forward by `minutes`, or back if that's negative.
+pub data ClockChange { at: ShipTime, minutes: Jump }
+
+// A clock change in real time. The clock keeps `offset` from `at` until the next one.
+data Shift { at: Instant, offset: Offset }
+
+pub type ShipClock { pub readonly first_offset: Offset, shifts: List<Shift> }
+  // allow(slow-guard): an itinerary limits its clock changes
+  claim every j in 0..@shifts.size {
+    every i in 0..j { @shifts[i].at < @shifts[j].at }
+  }
+
+pub ShipClock is store.Row
+
+const max_offset_hours = 14
+
+fn checked_offset(minutes: Int) -> Offset {
+  is_in_range = minutes.abs() <= max_offset_hours * 60
+  error.check(is_in_range, "the clock must stay within {max_offset_hours} hours of UTC")
+  Offset { minutes }
+}
+
+// Fails with a 400 if no clock could make these changes.
+pub fn ShipClock.new(first_offset: Offset, changes: [ClockChange]) -> ShipClock {
+  var shifts = List<Shift>(), offset = checked_offset(first_offset.minutes)
+  for index, change in changes {
+    error.check(
+      times.is_supported(change.at.date()),
+      "a clock change must be in the years 2000 to 2999",
+    )
+    at = change.at.seconds - offset.minutes * minute
+
+    // A clock that's put back shows the same time again, so real time alone would let a change
+    // that's listed twice be made twice.
+    is_in_order = shifts.all(earlier => earlier.at < at)
+      and changes[..index].all(earlier => earlier.at.seconds < change.at.seconds)
+    error.check(is_in_order, "each clock change must come after the one before it")
+
+    offset = checked_offset(offset.minutes + change.minutes)
+    shifts.push(Shift { at, offset })
+  }
+
+  ShipClock { first_offset, shifts }
+}
+
+// The changes that the clock was made with.
+pub fn ShipClock.changes(self) -> List<ClockChange> {
+  @shifts.map(shift => {
+    before = @offset_at(shift.at - 1).minutes
+    at = ShipTime { seconds: shift.at + before * minute }
+    ClockChange { at, minutes: shift.offset.minutes - before }
+  })
+}
+
+fn ShipClock.offset_at(self, at: Instant) -> Offset {
+  @shifts.last_where(shift => shift.at <= at)?.offset else @first_offset
+}
+
+pub spec fn ShipClock.shows(self, at: Int) -> Int {
+  at + 60 * (@shifts.last_where(shift => shift.at <= at)?.offset else @first_offset).minutes
+}
+
+pub fn ShipClock.reading(self, at: Instant) -> ShipTime {
+  claim result.seconds == @shows(at)
+
+  ShipTime { seconds: at + @offset_at(at).minutes * minute }
+}
+
+pub fn ShipClock.stamp(self, at: Instant) -> Stamp { Stamp { at, offset: @offset_at(at) } }
+
+// The first instant at which the clock shows `wanted` or later. So a time that's repeated means its
+// first showing, and one that's skipped means the moment that the clock jumps over it.
+pub fn ShipClock.reaches(self, wanted: ShipTime) -> Instant {
+  claim @shows(result) >= wanted.seconds
+  claim every earlier: Instant {
+    if earlier < result { @shows(earlier) < wanted.seconds }
+  }
+
+  var at = wanted.seconds - @first_offset.minutes * minute
+  for shift in @shifts {
+    if at < shift.at { return at }
+    at = max(shift.at, wanted.seconds - shift.offset.minutes * minute)
+  }
+
+  at
+}
+
+// The real time that a date lasts. Every instant is in just one date, even if the clock is put back
+// over midnight.
+pub fn ShipClock.span_of(self, date: time.Date) -> Span {
+  midnight = ShipTime.midnight(date)
+  Span { from: @reaches(midnight), until: @reaches(midnight.plus(day)) }
+}
