@@ -1,6 +1,7 @@
 // Values that several tests use. Every time is in March 2027, and is written from its day on.
+import ./itinerary { CallForm, Itinerary, ItineraryForm }
 import ./ship_clock { ClockChange, Jump }
-import ./times { Instant, ShipTime, Stamp }
+import ./times { Instant, Offset, ShipTime, Span, Stamp }
 
 // As in `instant("03T01:30", "-04:00")`.
 pub fn instant(day_and_time: Str, offset: Str) -> Instant {
@@ -12,3 +13,32 @@ pub fn ship_time(day_and_time: Str) -> ShipTime {
 }
 
 pub fn change(at: Str, minutes: Jump) -> ClockChange { ClockChange { at: ship_time(at), minutes } }
+
+// A span whose ends are given at -05:00.
+pub fn eastern(from: Str, until: Str) -> Span {
+  Span { from: instant(from, "-05:00"), until: instant(until, "-05:00") }
+}
+
+pub fn call(port: Str, arrives: Str, sails: Str) -> CallForm {
+  (stay, offset) = (eastern(arrives, sails), Offset { minutes: -300 })
+  CallForm {
+    port,
+    arrives: Stamp { at: stay.from, offset },
+    sails: Stamp { at: stay.until, offset },
+  }
+}
+
+// The 2nd and the 4th are spent at sea.
+pub fn cruise_form() -> ItineraryForm {
+  ItineraryForm {
+    utc_offset: Offset { minutes: -300 },
+    clock_changes: [],
+    calls: [
+      call("Miami", "01T07:00", "01T17:00"),
+      call("Nassau", "03T08:00", "03T17:00"),
+      call("San Juan", "05T07:00", "05T12:00"),
+    ],
+  }
+}
+
+pub fn cruise() -> Itinerary { Itinerary(cruise_form()) }

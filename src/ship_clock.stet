@@ -34,7 +34,7 @@ pub fn ShipClock.new(first_offset: Offset, changes: [ClockChange]) -> ShipClock 
   var shifts = List<Shift>(), offset = checked_offset(first_offset.minutes)
   for index, change in changes {
     error.check(
-      times.is_supported(change.at.date()),
+      times.is_supported(change.at.seconds),
       "a clock change must be in the years 2000 to 2999",
     )
     at = change.at.seconds - offset.minutes * minute

@@ -22,8 +22,9 @@ pub fn Span.within(self, other: Span) -> Span {
 
 pub fn Span.overlaps(self, other: Span) -> Bool { not @within(other).is_empty() }
 
-// Dates are only accepted in these years, so that any time worked out from one can be written.
-pub fn is_supported(date: time.Date) -> Bool { 2000 <= date.year <= 2999 }
+// Times of either kind are only accepted in the years 2000 to 2999, so that any time that's worked
+// out from one can be written.
+pub fn is_supported(seconds: Int) -> Bool { 946_684_800 <= seconds < 32_503_680_000 }
 
 // How far a clock is ahead of UTC, written as -04:00.
 pub data Offset { minutes: time.Offset }

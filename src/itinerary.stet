@@ -1,0 +1,102 @@
+// A voyage's port calls and its clock, which together say where the ship is at any time.
+import error
+import json { Json }
+import ./ship_clock { ClockChange, ShipClock }
+import ./times { Offset, Span, Stamp, day }
+
+const max_days = 120
+
+// A call is known by its name alone, so renaming one can't carry its offers to another port.
+pub type PortName = Text where not it.is_blank() and it.size <= 200
+
+// An itinerary as an officer writes it. `utc_offset` is the ship's clock before its first change.
+pub data ItineraryForm { utc_offset: Offset, clock_changes: ClockChanges, calls: CallForms }
+pub ItineraryForm is Json
+
+pub data CallForm { port: PortName, arrives: Stamp, sails: Stamp, canceled: Bool = false }
+pub type CallForms = List<CallForm> where it.size <= max_days
+pub type ClockChanges = List<ClockChange> where it.size <= max_days
+
+pub data Call { port: PortName, stay: Span }
+
+// `calls` has only those that the ship makes. The voyage begins with the first and ends with the
+// last.
+pub type Itinerary {
+  pub readonly clock: ShipClock,
+  pub readonly calls: List<Call>,
+  canceled: List<Call>,
+}
+  claim @calls.size >= 2
+  claim every call in @calls { call.stay.from < call.stay.until }
+  // allow(slow-guard): CallForms limits the calls
+  claim every j in 0..@calls.size {
+    every i in 0..j { @calls[i].stay.until < @calls[j].stay.from }
+  }
+
+fn CallForm.to_call(self) -> Call {
+  is_supported = times.is_supported(@arrives.at) and times.is_supported(@sails.at)
+  error.check(is_supported, "a call must be in the years 2000 to 2999")
+  error.check(@arrives.at < @sails.at, "the ship must arrive at a port before it sails")
+  Call { port: @port, stay: Span { from: @arrives.at, until: @sails.at } }
+}
+
+// Fails with a 400 if no ship could follow it.
+pub fn Itinerary.new(form: ItineraryForm) -> Itinerary {
+  names = Set.of(form.calls.map(call => call.port))
+  error.check(names.size == form.calls.size, "each call needs a name of its own")
+
+  var calls = List<Call>(), canceled = List<Call>()
+  for written in form.calls {
+    call = written.to_call()
+    if written.canceled {
+      canceled.push(call)
+    } else {
+      is_in_order = calls.all(earlier => earlier.stay.until < call.stay.from)
+      error.check(is_in_order, "the ship must sail from each port before it arrives at the next")
+      calls.push(call)
+    }
+  }
+
+  error.check(calls.size >= 2, "a voyage needs at least two calls that aren't canceled")
+  itinerary = Itinerary { clock: ShipClock(form.utc_offset, form.clock_changes), calls, canceled }
+  span = itinerary.span()
+  error.check(span.until - span.from <= max_days * day, "a voyage lasts at most {max_days} days")
+  itinerary
+}
+
+// The calls are in order of arrival, and in ship time.
+pub fn Itinerary.form(self) -> ItineraryForm {
+  calls = (@calls + @canceled).sorted_by(call => call.stay.from).map(call => CallForm {
+    port: call.port,
+    arrives: @clock.stamp(call.stay.from),
+    sails: @clock.stamp(call.stay.until),
+    canceled: @canceled.has(call),
+  })
+
+  ItineraryForm { utc_offset: @clock.first_offset, clock_changes: @clock.changes(), calls }
+}
+
+pub fn Itinerary.span(self) -> Span {
+  Span { from: @calls[0].stay.from, until: @calls[@calls.size - 1].stay.until }
+}
+
+// Returns none if the call is canceled, or isn't listed at all.
+pub fn Itinerary.stay_at(self, port: Str) -> Span? {
+  @calls.first_where(call => call.port == port)?.stay
+}
+
+// The parts of `window` that are between a sailing and the next arrival, in order.
+pub fn Itinerary.sea_time(self, window: Span) -> List<Span> {
+  claim every span in result { window.from <= span.from < span.until <= window.until }
+  claim every span in result {
+    every call in @calls { span.until <= call.stay.from or call.stay.until <= span.from }
+  }
+
+  var spans = List<Span>()
+  for next in 1..@calls.size {
+    leg = Span { from: @calls[next - 1].stay.until, until: @calls[next].stay.from }
+    if leg.overlaps(window) { spans.push(leg.within(window)) }
+  }
+
+  spans
+}
