@@ -1,6 +1,7 @@
 // A voyage's port calls and its clock, which together say where the ship is at any time.
 import error
 import json { Json }
+import server/store
 import ./ship_clock { ClockChange, ShipClock }
 import ./times { Offset, Span, Stamp, day }
 
@@ -32,6 +33,8 @@ pub type Itinerary {
   claim every j in 0..@calls.size {
     every i in 0..j { @calls[i].stay.until < @calls[j].stay.from }
   }
+
+pub Itinerary is store.Row
 
 fn CallForm.to_call(self) -> Call {
   is_supported = times.is_supported(@arrives.at) and times.is_supported(@sails.at)

@@ -2,6 +2,7 @@
 // begins on 2027-03-01, just after 09:00 UTC.
 import json
 import server/scenarios { Reply, TestClient, anonymous, as_user }
+import ./itinerary { ItineraryForm }
 import ./main
 
 pub fn with_server(scene: fn()) {
@@ -16,4 +17,24 @@ pub fn signed_in(name: Str) -> TestClient {
 pub fn hire(manager: TestClient, name: Str, role: Str) -> Reply {
   body = json.object().put("name", name).put("password", "{name} password").put("role", role)
   manager.post("/crew", body.finish())
+}
+
+// One of the crew in each role, and the path of a voyage.
+pub data Ship { manager: TestClient, officer: TestClient, staff: TestClient, voyage: Text }
+
+pub fn with_ship(itinerary: ItineraryForm, scene: fn(Ship)) {
+  with_server(() => {
+    manager = signed_in("mia")
+    _ = hire(manager, "otto", "officer")
+    _ = hire(manager, "sam", "staff")
+    officer = signed_in("otto")
+    voyage = add_voyage(officer, "Bahamas", itinerary)
+    scene(Ship { manager, officer, staff: signed_in("sam"), voyage })
+  })
+}
+
+// Returns the new voyage's path.
+pub fn add_voyage(officer: TestClient, name: Str, itinerary: ItineraryForm) -> Text {
+  body = json.object().put("name", name).put("itinerary", itinerary).finish()
+  "/voyages/{officer.post("/voyages", body).text_at("id")}"
 }

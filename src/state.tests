@@ -1,6 +1,9 @@
 // These tests break each rule in `State.rules` on purpose. The routes never do, so nothing else
 // would notice if a rule were weakened or removed.
 import ./access { Role }
+import ./samples { cruise }
+
+fn voyage() -> Voyage { Voyage { name: "Bahamas", itinerary: cruise() } }
 
 // Returns the name of the rule that refuses this edit, if any does.
 fn broken_rule(role: Role, make_edit: fn(edit State)) -> Text? {
@@ -13,6 +16,6 @@ fn broken_rule(role: Role, make_edit: fn(edit State)) -> Text? {
 
 test "only an officer changes a voyage" {
   role = each(Role.all)
-  broken = broken_rule(role, state => state.voyages.put("new", Voyage { name: "Bahamas" }))
+  broken = broken_rule(role, state => state.voyages.put("new", voyage()))
   expect broken == if role is :officer { none } else { "only an officer changes a voyage" }
 }

@@ -1,10 +1,16 @@
 // The routes for voyages and their itineraries.
 import json { Json }
-import server/http { Anyone, Request }
+import server/http { Anyone, Created, Reply, Request, Response, Staff }
 import server/verbs { Verbs }
-import ./state { database }
+import ./access
+import ./itinerary { Itinerary, ItineraryForm }
+import ./state { Voyage, VoyageName, database }
 
-pub fn add_routes(edit router: http.Router<Text>) { router.read("GET /voyages", list) }
+pub fn add_routes(edit router: http.Router<Text>) {
+  router.read("GET /voyages", list)
+  router.write("POST /voyages", create)
+  router.read("GET /voyages/:voyage_id", show)
+}
 
 type PageSize = Int where 1 <= it <= 200
 data Wanted is http.Query { from: Text = "", limit: PageSize = 50 }
@@ -18,4 +24,30 @@ fn list(_: Anyone, request: Request, wanted: Wanted) -> VoyagePage {
     page = rows.page(wanted.from, wanted.limit, (id, voyage) => Summary { id, name: voyage.name })
     VoyagePage { voyages: page.items, next: page.next }
   })
+}
+
+data NewVoyage is Json { name: VoyageName, itinerary: ItineraryForm }
+data VoyageView is Json { id: Text, name: Text, revision: Int, itinerary: ItineraryForm }
+
+fn view(id: Str, voyage: Voyage) -> VoyageView {
+  VoyageView {
+    id,
+    name: voyage.name,
+    revision: voyage.revision,
+    itinerary: voyage.itinerary.form(),
+  }
+}
+
+fn create(caller: Staff<Text>, request: Request, new: NewVoyage) -> Response {
+  access.permit(caller, :navigate)
+  voyage = Voyage { name: new.name, itinerary: Itinerary(new.itinerary) }
+  database.write(request, caller, (state, tx) => {
+    id = tx.new_id()
+    state.voyages.insert(id, voyage)
+    Created(view(id, voyage)).respond()
+  })
+}
+
+fn show(_: Anyone, request: Request, voyage_id: Str) -> VoyageView {
+  database.read(request, state => view(voyage_id, state.voyage(voyage_id)))
 }
