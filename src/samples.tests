@@ -1,7 +1,9 @@
 // Values that several tests use. Every time is in March 2027, and is written from its day on.
+import time
 import ./itinerary { CallForm, Itinerary, ItineraryForm }
 import ./ship_clock { ClockChange, Jump }
-import ./times { Instant, Offset, ShipTime, Span, Stamp }
+import ./timing { AtSea, Length, Release, Timing }
+import ./times { ClockTime, Instant, Offset, ShipTime, Span, Stamp }
 
 // As in `instant("03T01:30", "-04:00")`.
 pub fn instant(day_and_time: Str, offset: Str) -> Instant {
@@ -42,3 +44,16 @@ pub fn cruise_form() -> ItineraryForm {
 }
 
 pub fn cruise() -> Itinerary { Itinerary(cruise_form()) }
+
+pub fn clock_time(text: Str) -> ClockTime {
+  time.TimeOfDay.parse(text) else panic("that isn't a time of day")
+}
+
+pub fn lasting(minutes: Int, release: Release) -> Timing {
+  Timing { release, expiration: :after(Length { minutes }) }
+}
+
+// From 09:00 to 11:00.
+pub fn morning_at_sea(nth: Int) -> Timing {
+  lasting(120, :at_sea(AtSea { nth, part: :morning, at: clock_time("09:00") }))
+}

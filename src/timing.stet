@@ -1,0 +1,155 @@
+// The timing rules that staff write, and the real time that each means on an itinerary.
+import json { Json }
+import ./itinerary { Itinerary, PortName }
+import ./ship_clock { ShipClock }
+import ./times { ClockTime, Instant, ShipTime, Span, day, hour, minute }
+
+pub data Timing { release: Release, expiration: Expiration, sea_only: Bool = false }
+
+pub type Release =
+  | arrival(FromPort)
+  | sailing(FromPort)
+  | port_day(PortDay)
+  | at_sea(AtSea)
+  | ship_time(Fixed)
+
+pub type Expiration = arrival(FromPort) | sailing(FromPort) | after(Length) | clock(NextTime)
+
+pub Release is Json { tag = :member("type") }
+pub Expiration is Json { tag = :member("type") }
+
+// No rule reaches further than a year.
+pub type Minutes = Int where -525_600 <= it <= 525_600
+pub type Days = Int where -365 <= it <= 365
+
+// Real minutes after an arrival or a sailing, or before it if they're negative.
+pub data FromPort { port: PortName, minutes: Minutes = 0 }
+
+// A time of day, `days` after the date on which the ship arrives.
+pub data PortDay { port: PortName, days: Days = 0, at: ClockTime }
+
+// A time in, say, the second morning that's spent wholly at sea.
+pub data AtSea { nth: Int where it >= 1, part: DayPart, at: ClockTime }
+  where part.first_hour <= at.hour < part.end_hour, "must have a time in that part of the day"
+
+pub table DayPart | first_hour: Int | end_hour: Int {
+  morning         | 6               | 12
+  afternoon       | 12              | 18
+  evening         | 18              | 24
+  day             | 0               | 24
+}
+
+pub data Fixed { at: ShipTime }
+  where times.is_supported(at.seconds), "must be in the years 2000 to 2999"
+
+// Real minutes after the release.
+pub data Length { minutes: Minutes where it >= 1 }
+
+// The first time after the release that the clock comes to `at`.
+pub data NextTime { at: ClockTime }
+
+// Why an offer doesn't run.
+pub type Reason = port_canceled | too_few_sea_days | expires_before_release
+
+pub spec fn Timing.is_tied_to_canceled_port(self, itinerary: Itinerary) -> Bool {
+  by_release = match @release {
+    :arrival(rule) | :sailing(rule) => every call in itinerary.calls { call.port != rule.port }
+    :port_day(rule) => every call in itinerary.calls { call.port != rule.port }
+    :at_sea(_) | :ship_time(_) => false
+  }
+
+  by_expiration = match @expiration {
+    :arrival(rule) | :sailing(rule) => every call in itinerary.calls { call.port != rule.port }
+    :after(_) | :clock(_) => false
+  }
+
+  by_release or by_expiration
+}
+
+// From the release to the expiration, before any time in port is taken out. Fails with a Reason.
+pub fn Timing.window(self, itinerary: Itinerary) -> Span {
+  claim (fails Reason.port_canceled) == @is_tied_to_canceled_port(itinerary)
+  claim if succeeds { result.from < result.until }
+
+  // No clock change can squeeze an offer out. Only an arrival or a sailing can end it too soon.
+  claim if fails Reason.expires_before_release { @expiration is :arrival(_) | :sailing(_) }
+  claim if fails Reason.too_few_sea_days { @release is :at_sea(_) }
+
+  // This comes first, so that a canceled port is the reason even if there's another.
+  until = match @expiration {
+    :arrival(rule) => rule.after_arrival(itinerary)
+    :sailing(rule) => rule.after_sailing(itinerary)
+    :after(length) => @release.start(itinerary).at + length.minutes * minute
+    :clock(next) => next.after(@release.start(itinerary), itinerary.clock)
+  }
+
+  window = Span { from: @release.start(itinerary).at, until }
+  if window.is_empty() { fail Reason.expires_before_release }
+  window
+}
+
+fn stay_at(port: Str, itinerary: Itinerary) -> Span {
+  itinerary.stay_at(port) else fail Reason.port_canceled
+}
+
+fn FromPort.after_arrival(self, itinerary: Itinerary) -> Instant {
+  stay_at(@port, itinerary).from + @minutes * minute
+}
+
+fn FromPort.after_sailing(self, itinerary: Itinerary) -> Instant {
+  stay_at(@port, itinerary).until + @minutes * minute
+}
+
+// `named` is the ship time that a rule asks for, which the clock may never show.
+data Start { at: Instant, named: ShipTime }
+
+fn at_instant(at: Instant, clock: ShipClock) -> Start { Start { at, named: clock.reading(at) } }
+
+fn by_clock(named: ShipTime, clock: ShipClock) -> Start {
+  Start { at: clock.reaches(named), named }
+}
+
+fn Release.start(self, itinerary: Itinerary) -> Start {
+  clock = itinerary.clock
+  match self {
+    :arrival(rule) => at_instant(rule.after_arrival(itinerary), clock)
+    :sailing(rule) => at_instant(rule.after_sailing(itinerary), clock)
+    :port_day(rule) => by_clock(rule.ship_time(itinerary), clock)
+    :at_sea(rule) => by_clock(rule.ship_time(itinerary) else fail Reason.too_few_sea_days, clock)
+    :ship_time(rule) => by_clock(rule.at, clock)
+  }
+}
+
+fn PortDay.ship_time(self, itinerary: Itinerary) -> ShipTime {
+  itinerary.clock.reading(stay_at(@port, itinerary).from).plus(@days * day).at(@at)
+}
+
+fn AtSea.ship_time(self, itinerary: Itinerary) -> ShipTime? {
+  clock = itinerary.clock
+  voyage = itinerary.span()
+  var midnight = ShipTime.midnight(clock.reading(voyage.from).date()), count = 0
+  loop {
+    span = Span {
+      from: clock.reaches(midnight.plus(@part.first_hour * hour)),
+      until: clock.reaches(midnight.plus(@part.end_hour * hour)),
+    }
+
+    if span.from >= voyage.until { return none }
+    if itinerary.sea_time(span) == [span] { count += 1 }
+    if count == @nth { return midnight.at(@at) }
+    midnight = midnight.plus(day)
+  }
+}
+
+fn NextTime.after(self, start: Start, clock: ShipClock) -> Instant {
+  claim result > start.at
+
+  same_day = start.named.at(@at)
+  named = if same_day.seconds > start.named.seconds { same_day } else { same_day.plus(day) }
+  until = clock.reaches(named)
+  if until > start.at { return until }
+
+  // The clock skipped the whole offer, or is showing its hour for the second time. Either way, the
+  // offer runs for as long as its two times are apart.
+  start.at + (named.seconds - start.named.seconds)
+}

@@ -1,0 +1,69 @@
+import ./samples {
+  change, clock_time, cruise, cruise_form, eastern, lasting, morning_at_sea, ship_time,
+}
+
+fn cruise_with_change(at: Str, minutes: ship_clock.Jump) -> Itinerary {
+  Itinerary(itinerary.ItineraryForm { ..cruise_form(), clock_changes: [change(at, minutes)] })
+}
+
+fn between(from: Str, until: Str) -> Timing {
+  Timing {
+    release: :ship_time(Fixed { at: ship_time(from) }),
+    expiration: :clock(NextTime { at: clock_time(until) }),
+  }
+}
+
+test "two hours after sailing is two real hours, whatever the clock does" {
+  changed = cruise_with_change("01T18:00", each(-60, 0, 60))
+  timing = lasting(60, :sailing(FromPort { port: "Miami", minutes: 120 }))
+  expect timing.window(changed) == eastern("01T19:00", "01T20:00")
+}
+
+test "mornings at sea are counted again when a port is skipped" {
+  expect morning_at_sea(2).window(cruise()) == eastern("04T09:00", "04T11:00")
+  expect morning_at_sea(3).window(cruise()) fails :too_few_sea_days
+
+  var form = cruise_form()
+  form.calls[1].canceled = true
+  expect morning_at_sea(2).window(Itinerary(form)) == eastern("03T09:00", "03T11:00")
+}
+
+test "the evening after sailing is at sea, though its day isn't" {
+  evening = AtSea { nth: 1, part: :evening, at: clock_time("20:00") }
+  expect lasting(60, :at_sea(evening)).window(cruise()) == eastern("01T20:00", "01T21:00")
+  whole_day = AtSea { ..evening, part: :day }
+  expect lasting(60, :at_sea(whole_day)).window(cruise()) == eastern("02T20:00", "02T21:00")
+}
+
+test "an offer can run from the evening before a port until just before sailing" {
+  var timing = Timing {
+    release: :port_day(PortDay { port: "Nassau", days: -1, at: clock_time("19:00") }),
+    expiration: :sailing(FromPort { port: "Nassau", minutes: -30 }),
+  }
+
+  expect timing.window(cruise()) == eastern("02T19:00", "03T16:30")
+  timing.expiration = :arrival(FromPort { port: "Miami" })
+  expect timing.window(cruise()) fails :expires_before_release
+}
+
+test "an expiration that's earlier on the clock is on the next day" {
+  expect between("02T22:00", "01:00").window(cruise()) == eastern("02T22:00", "03T01:00")
+  expect between("02T22:00", "22:00").window(cruise()) == eastern("02T22:00", "03T22:00")
+}
+
+test "an offer in a skipped hour runs from the jump" {
+  forward = cruise_with_change("02T02:00", 60)
+  expect between("02T02:15", "02:45").window(forward) == eastern("02T02:00", "02T02:30")
+  expect between("02T02:15", "03:00").window(forward) == eastern("02T02:00", "02T02:45")
+  expect between("02T02:15", "10:00").window(forward) == eastern("02T02:00", "02T09:00")
+}
+
+test "an offer in a repeated hour runs once" {
+  back = cruise_with_change("02T02:00", -60)
+  expect between("02T01:15", "01:45").window(back) == eastern("02T01:15", "02T01:45")
+
+  // The clock shows 01:15 for the second time 555 minutes after sailing.
+  release = Release.sailing(FromPort { port: "Miami", minutes: 555 })
+  timing = Timing { ..between("02T01:15", "01:45"), release }
+  expect timing.window(back) == eastern("02T02:15", "02T02:45")
+}
