@@ -90,6 +90,7 @@ pub fn Itinerary.stay_at(self, port: Str) -> Span? {
 
 // The parts of `window` that are between a sailing and the next arrival, in order.
 pub fn Itinerary.sea_time(self, window: Span) -> List<Span> {
+  claim every span in result { result[0].from <= span.from }
   claim every span in result { window.from <= span.from < span.until <= window.until }
   claim every span in result {
     every call in @calls { span.until <= call.stay.from or call.stay.until <= span.from }

@@ -49,7 +49,13 @@ pub data Length { minutes: Minutes where it >= 1 }
 pub data NextTime { at: ClockTime }
 
 // Why an offer doesn't run.
-pub type Reason = port_canceled | too_few_sea_days | expires_before_release
+pub type Reason =
+  | port_canceled
+  | too_few_sea_days
+  | expires_before_release
+  | no_sea_time
+  | time_passed
+  | by_manager
 
 pub spec fn Timing.is_tied_to_canceled_port(self, itinerary: Itinerary) -> Bool {
   by_release = match @release {

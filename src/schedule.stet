@@ -1,0 +1,160 @@
+// When an offer runs, and how that follows a change of itinerary.
+//
+// Nothing happens at the moment of a release: an offer is released once its saved time has come. So
+// a restart can't lose a release or repeat one.
+import ./itinerary { Itinerary }
+import ./times { Instant, Span }
+import ./timing { Reason, Timing }
+
+// A Span is from the release to the expiration. `stopped` is withdrawn after its release.
+pub type Schedule = set(Span) | withdrawn(Reason) | stopped(Span, Reason)
+
+pub fn Schedule.window(self) -> Span? {
+  match self {
+    :set(window) | :stopped(window, _) => window
+    :withdrawn(_) => none
+  }
+}
+
+pub fn Schedule.withdrawal(self) -> Reason? {
+  match self {
+    :set(_) => none
+    :withdrawn(reason) | :stopped(_, reason) => reason
+  }
+}
+
+pub fn Schedule.is_released(self, now: Instant) -> Bool {
+  @window() is some(window) and window.from <= now
+}
+
+// Whether nothing can make the offer run from now on. An empty window was ended in the very second
+// of its release.
+pub fn Schedule.is_over(self, now: Instant) -> Bool {
+  match self {
+    :set(window) => window.until <= now or window.is_empty()
+    :withdrawn(reason) => reason is :by_manager
+    :stopped(_, _) => true
+  }
+}
+
+// When the offer is open to passengers. One that's for sea time pauses in each port.
+pub fn Schedule.hours(self, timing: Timing, itinerary: Itinerary) -> List<Span> {
+  claim if timing.sea_only {
+    every span in result {
+      every call in itinerary.calls { span.until <= call.stay.from or call.stay.until <= span.from }
+    }
+  }
+
+  claim every span in result {
+    @window() is some(window) and window.from <= span.from < span.until <= window.until
+  }
+
+  hours_in(@window() else return [], timing, itinerary)
+}
+
+fn hours_in(window: Span, timing: Timing, itinerary: Itinerary) -> List<Span> {
+  if timing.sea_only {
+    itinerary.sea_time(window)
+  } else if window.is_empty() {
+    []
+  } else {
+    [window]
+  }
+}
+
+// Whether that may be why an offer with this timing doesn't run.
+spec fn is_fair(reason: Reason, timing: Timing, itinerary: Itinerary) -> Bool {
+  match reason {
+    :port_canceled => timing.is_tied_to_canceled_port(itinerary)
+    :too_few_sea_days => timing.release is :at_sea(_)
+    :expires_before_release => timing.expiration is :arrival(_) | :sailing(_)
+    :no_sea_time => timing.sea_only
+    :time_passed | :by_manager => false
+  }
+}
+
+// The schedule of an offer that's published now.
+pub fn Schedule.new(timing: Timing, itinerary: Itinerary, now: Instant) -> Schedule {
+  claim if timing.is_tied_to_canceled_port(itinerary) { result is :withdrawn(:port_canceled) }
+  claim match result {
+    :set(window) => now <= window.from < window.until
+    :withdrawn(reason) => reason is :time_passed or is_fair(reason, timing, itinerary)
+    :stopped(_, _) => false
+  }
+
+  window = timing.window(itinerary) catch reason { return :withdrawn(reason) }
+  remainder(window, timing, itinerary, now)
+}
+
+// What's left of a window, without any time in port at either end.
+fn remainder(window: Span, timing: Timing, itinerary: Itinerary, now: Instant) -> Schedule {
+  claim match result {
+    :set(rest) => now <= rest.from < rest.until
+    :withdrawn(:no_sea_time) => timing.sea_only
+    :withdrawn(:time_passed) => window.from < now or window.is_empty()
+    else => false
+  }
+
+  if timing.sea_only and itinerary.sea_time(window).is_empty() { return :withdrawn(:no_sea_time) }
+  hours = hours_in(Span { ..window, from: max(window.from, now) }, timing, itinerary)
+  if hours.is_empty() { return :withdrawn(:time_passed) }
+  :set(Span { from: hours[0].from, until: hours[hours.size - 1].until })
+}
+
+pub fn Schedule.withdrawn_for(self, reason: Reason, now: Instant) -> Schedule {
+  if @is_over(now) { return self }
+  if @window() is some(window) and window.from <= now {
+    return :stopped(Span { ..window, until: now }, reason)
+  }
+
+  :withdrawn(reason)
+}
+
+// The schedule once the itinerary has become this one.
+pub fn Schedule.revised(self, timing: Timing, itinerary: Itinerary, now: Instant) -> Schedule {
+  // There's never a second release, nor one in the past.
+  claim if @is_over(now) { result == self }
+  claim if @is_released(now) { result.window()?.from == @window()?.from }
+  claim if not @is_released(now) and not @is_over(now) and result.window() is some(window) {
+    now <= window.from < window.until
+  }
+
+  // A canceled port's offer stops at once.
+  claim if not @is_over(now) and timing.is_tied_to_canceled_port(itinerary) {
+    result.withdrawal() is some(:port_canceled) and (result.window()?.until else now) == now
+  }
+
+  // No offer is lost without a reason.
+  claim if self is :set(_) and result.withdrawal() is some(reason) {
+    is_fair(reason, timing, itinerary)
+  }
+
+  if @is_over(now) { return self }
+  if self is :set(window) and window.from <= now {
+    return continued(window, timing, itinerary, now)
+  }
+
+  fresh = Schedule(timing, itinerary, now)
+  if fresh is not :withdrawn(:time_passed) { return fresh }
+
+  // The rule now points at the past, as after a clock change that's entered late. Following it
+  // would lose the offer, so it keeps the time that it had.
+  if self is :set(window) { remainder(window, timing, itinerary, now) } else { self }
+}
+
+// An offer that has been released keeps its release. Its expiration follows its rule, unless that
+// now means some other time altogether, as when the mornings at sea are counted again.
+fn continued(window: Span, timing: Timing, itinerary: Itinerary, now: Instant) -> Schedule {
+  so_far = Span { ..window, until: now }
+  wanted = timing.window(itinerary) catch reason {
+    if reason is not :too_few_sea_days { return :stopped(so_far, reason) }
+    window
+  }
+
+  until = if wanted.overlaps(window) { wanted.until } else { window.until }
+  match remainder(Span { ..window, until }, timing, itinerary, now) {
+    :set(rest) => :set(Span { ..window, until: rest.until })
+    :withdrawn(:time_passed) => :set(so_far)
+    :withdrawn(reason) | :stopped(_, reason) => :stopped(so_far, reason)
+  }
+}

@@ -1,0 +1,82 @@
+import ./itinerary { ItineraryForm }
+import ./samples { call, change, cruise, cruise_form, eastern, lasting, morning_at_sea, ship_time }
+import ./timing { Fixed, FromPort }
+
+fn at(day_and_time: Str) -> Instant { samples.instant(day_and_time, "-05:00") }
+
+fn altered(alter: fn(edit ItineraryForm)) -> Itinerary {
+  var form = cruise_form()
+  alter(edit form)
+  Itinerary(form)
+}
+
+fn without_nassau() -> Itinerary { altered(form => form.calls[1].canceled = true) }
+
+fn published(timing: Timing) -> Schedule { Schedule(timing, cruise(), at("01T00:00")) }
+
+fn from_clock(from: Str, minutes: Int) -> Timing {
+  lasting(minutes, :ship_time(Fixed { at: ship_time(from) }))
+}
+
+// From 19:00 to 22:00 on the 3rd.
+fn after_nassau() -> Timing {
+  lasting(180, :sailing(FromPort { port: "Nassau", minutes: 120 }))
+}
+
+test "an offer that's published late gets what's left of its time" {
+  expect Schedule(after_nassau(), cruise(), at("03T20:00")) == :set(eastern("03T20:00", "03T22:00"))
+  expect Schedule(after_nassau(), cruise(), at("03T22:00")) == :withdrawn(:time_passed)
+}
+
+test "an offer for sea time waits for the sailing, and pauses in port" {
+  timing = Timing { ..from_clock("01T12:00", 3 * 24 * 60), sea_only: true }
+  expect published(timing) == :set(eastern("01T17:00", "04T12:00"))
+  expect published(timing).hours(timing, cruise())
+    == [eastern("01T17:00", "03T08:00"), eastern("03T17:00", "04T12:00")]
+  expect published(Timing { ..from_clock("03T09:00", 60), sea_only: true })
+    == :withdrawn(:no_sea_time)
+}
+
+test "a canceled port withdraws its offer, stops it if it's running, and leaves it if it's over" {
+  before = published(after_nassau())
+  expect before.revised(after_nassau(), without_nassau(), at("03T18:59"))
+    == :withdrawn(:port_canceled)
+  expect before.revised(after_nassau(), without_nassau(), at("03T20:00"))
+    == :stopped(eastern("03T19:00", "03T20:00"), :port_canceled)
+  expect before.revised(after_nassau(), without_nassau(), at("03T22:00")) == before
+}
+
+test "a restored port brings back only an offer that was never released" {
+  before = published(after_nassau())
+  early = before.revised(after_nassau(), without_nassau(), at("02T12:00"))
+  expect early.revised(after_nassau(), cruise(), at("02T13:00")) == before
+
+  late = before.revised(after_nassau(), without_nassau(), at("03T19:00"))
+  expect late.revised(after_nassau(), cruise(), at("03T19:00")) == late
+
+  by_manager = before.withdrawn_for(:by_manager, at("02T12:00"))
+  expect by_manager.revised(after_nassau(), cruise(), at("02T13:00")) == :withdrawn(:by_manager)
+}
+
+test "a late sailing moves a running offer's expiration, but not its release" {
+  delayed = altered(form => form.calls[1] = call("Nassau", "03T08:00", "03T18:00"))
+  expect published(after_nassau()).revised(after_nassau(), delayed, at("03T19:30"))
+    == :set(eastern("03T19:00", "03T23:00"))
+}
+
+test "a running offer stays put when its morning stops counting, but ends at an early arrival" {
+  early = altered(form => form.calls[1] = call("Nassau", "02T10:30", each("03T17:00", "04T17:00")))
+  timing = Timing { ..morning_at_sea(1), sea_only: each(false, true) }
+  expect published(timing).revised(timing, early, at("02T10:00"))
+    == :set(eastern("02T09:00", if timing.sea_only { "02T10:30" } else { "02T11:00" }))
+}
+
+test "a clock change that's entered late neither loses an offer nor repeats one" {
+  timing = from_clock("02T02:15", 5)
+  before = published(timing)
+  forward = altered(form => form.clock_changes.push(change("02T02:00", 60)))
+  expect before.revised(timing, forward, at("02T02:10")) == before
+
+  back = altered(form => form.clock_changes.push(change("02T02:00", -60)))
+  expect before.revised(timing, back, at(each("02T02:17", "02T02:30"))) == before
+}
