@@ -10,12 +10,14 @@ import server/members
 import server/saved_state
 import ./access { Role }
 import ./crew
+import ./offers
 import ./state { database }
 import ./voyages
 
 fn add_routes(edit router: http.Router<Text>) {
   crew.add_routes(edit router)
   voyages.add_routes(edit router)
+  offers.add_routes(edit router)
   router.health("/healthz", () => true)
 }
 

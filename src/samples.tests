@@ -2,6 +2,7 @@
 import time
 import ./itinerary { CallForm, Itinerary, ItineraryForm }
 import ./ship_clock { ClockChange, Jump }
+import ./state { Terms }
 import ./timing { AtSea, Length, Release, Timing }
 import ./times { ClockTime, Instant, Offset, ShipTime, Span, Stamp }
 
@@ -57,3 +58,5 @@ pub fn lasting(minutes: Int, release: Release) -> Timing {
 pub fn morning_at_sea(nth: Int) -> Timing {
   lasting(120, :at_sea(AtSea { nth, part: :morning, at: clock_time("09:00") }))
 }
+
+pub fn terms(title: Str, timing: Timing) -> Terms { Terms { title, text: "20% off", timing } }

@@ -4,6 +4,8 @@ import json
 import server/scenarios { Reply, TestClient, anonymous, as_user }
 import ./itinerary { ItineraryForm }
 import ./main
+import ./samples
+import ./timing { Timing }
 
 pub fn with_server(scene: fn()) {
   scenarios.run(main.main, settings: ["MANAGER_NAME=mia", "MANAGER_PASSWORD=mia password"], scene)
@@ -37,4 +39,10 @@ pub fn with_ship(itinerary: ItineraryForm, scene: fn(Ship)) {
 pub fn add_voyage(officer: TestClient, name: Str, itinerary: ItineraryForm) -> Text {
   body = json.object().put("name", name).put("itinerary", itinerary).finish()
   "/voyages/{officer.post("/voyages", body).text_at("id")}"
+}
+
+// Returns the new offer's path.
+pub fn Ship.draft(self, title: Str, timing: Timing) -> Text {
+  reply = @staff.post("{@voyage}/offers", json.encode(samples.terms(title, timing)))
+  "{@voyage}/offers/{reply.text_at("id")}"
 }

@@ -1,30 +1,68 @@
 // The stored data, and the rules that every change to it has to follow.
 import error
+import json
 import server/saved_state { Tx }
 import server/store
 import ./access
 import ./itinerary { Itinerary }
+import ./schedule { Schedule }
+import ./timing { Timing }
 
 pub type VoyageName = Text where not it.is_blank() and it.size <= 200
 
 // `revision` counts the itinerary's versions.
 pub data Voyage { name: VoyageName, itinerary: Itinerary, revision: Int = 1 }
 
-pub type State { pub voyages: store.Table<Text, Voyage> = store.Table() }
+pub type Title = Text where not it.is_blank() and it.size <= 200
+pub type OfferText = Text where it.size <= 2_000
+
+// What staff write.
+pub data Terms { title: Title, text: OfferText = "", timing: Timing }
+pub Terms is json.Json
+
+// `version` counts the drafts of its terms. It has a schedule once it's published.
+pub data Offer { terms: Terms, version: Int = 1, schedule: Schedule? = none }
+
+pub fn Offer.is_draft(self) -> Bool { @schedule is none }
+
+pub type State {
+  pub voyages: store.Table<Text, Voyage> = store.Table(),
+  pub offers: store.Table<(Text, Text), Offer> = store.Table(),  // by voyage and id
+}
+
 pub State is store.Tables
 
 pub const database = saved_state.Database<State>.new()
 
 pub fn State.voyage(self, id: Str) -> Voyage { error.found(@voyages.get(id)) }
 
+pub fn State.offer(self, voyage_id: Str, id: Str) -> Offer {
+  error.found(@offers.get((voyage_id, id)))
+}
+
+// A voyage's offers with their ids, oldest first.
+pub fn State.offers_of(self, voyage_id: Str) -> List<(Text, Offer)> {
+  @offers.all().under(voyage_id).to_list().map((((_, id), offer)) => (id, offer))
+}
+
 pub State is saved_state.Stored {
   keeps_members = true
 
   fn rules(before: State, after: State, edit tx: Tx) {
     // A new table won't compile until it's listed here.
-    State { voyages } = after
+    State { voyages, offers } = after
 
     by_officer = voyages.all_changes(before.voyages, (_, _, _) => access.allows(tx.role, :navigate))
     tx.guard_rule("only an officer changes a voyage", by_officer)
+
+    has_room = offers.all_changes(
+      before.offers,
+      ((voyage_id, _), _, _) => offers.count_under(voyage_id) <= 500,
+    )
+    tx.guard_rule(
+      "a voyage's offers are limited",
+      has_room,
+      message: "A voyage has at most 500 offers.",
+    )
   }
 }

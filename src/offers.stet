@@ -1,0 +1,105 @@
+// The crew's routes for offers.
+import error
+import format
+import json { Json }
+import server/http { Created, Reply, Request, Response, Staff }
+import server/verbs { Verbs }
+import ./access
+import ./itinerary { Itinerary }
+import ./outlook { Outlook }
+import ./schedule { Schedule }
+import ./state { Offer, State, Terms, database }
+import ./times { Instant }
+
+pub fn add_routes(edit router: http.Router<Text>) {
+  router.read("GET /voyages/:voyage_id/offers", list)
+  router.write("POST /voyages/:voyage_id/offers", create)
+  router.read("GET /voyages/:voyage_id/offers/:id", show)
+  router.write("PUT /voyages/:voyage_id/offers/:id", rewrite)
+  router.write("DELETE /voyages/:voyage_id/offers/:id", discard)
+}
+
+data OfferView is Json {
+  id: Text,
+  version: Int,
+  terms: format.Flat<Terms>,
+  outlook: format.Flat<Outlook>,
+}
+
+data OfferViews is Json { offers: List<OfferView> }
+
+// A draft is shown with the times that it would get if it were published now.
+fn view(id: Str, offer: Offer, itinerary: Itinerary, now: Instant) -> OfferView {
+  timing = offer.terms.timing
+  var outlook =
+    Outlook(offer.schedule else Schedule(timing, itinerary, now), timing, itinerary, now)
+  if offer.is_draft() { outlook.status = :draft }
+  OfferView {
+    id,
+    version: offer.version,
+    terms: format.Flat(offer.terms),
+    outlook: format.Flat(outlook),
+  }
+}
+
+fn saved_view(state: State, voyage_id: Str, id: Str, now: Moment) -> OfferView {
+  view(id, state.offer(voyage_id, id), state.voyage(voyage_id).itinerary, now.seconds())
+}
+
+fn list(_: Staff<Text>, request: Request, voyage_id: Str) -> OfferViews {
+  now = Clock.now().seconds()
+  database.read(request, state => {
+    itinerary = state.voyage(voyage_id).itinerary
+    OfferViews {
+      offers: state.offers_of(voyage_id).map(((id, offer)) => view(id, offer, itinerary, now)),
+    }
+  })
+}
+
+fn show(_: Staff<Text>, request: Request, voyage_id: Str, id: Str) -> OfferView {
+  now = Clock.now()
+  database.read(request, state => saved_view(state, voyage_id, id, now))
+}
+
+fn create(caller: Staff<Text>, request: Request, voyage_id: Str, terms: Terms) -> Response {
+  access.permit(caller, :draft)
+  database.write(request, caller, (state, tx) => {
+    if not state.voyages.has(voyage_id) { fail error.not_found() }
+    id = tx.new_id()
+    state.offers.insert((voyage_id, id), Offer { terms })
+    Created(saved_view(state, voyage_id, id, tx.now)).respond()
+  })
+}
+
+fn find_draft(state: State, voyage_id: Str, id: Str) -> Offer {
+  offer = state.offer(voyage_id, id)
+  if not offer.is_draft() {
+    fail error.conflict("the offer is already published", code: "published")
+  }
+
+  offer
+}
+
+fn rewrite(
+  caller: Staff<Text>,
+  request: Request,
+  voyage_id: Str,
+  id: Str,
+  terms: Terms,
+) -> Response {
+  access.permit(caller, :draft)
+  database.write(request, caller, (state, tx) => {
+    version = find_draft(state, voyage_id, id).version + 1
+    state.offers.put((voyage_id, id), Offer { terms, version })
+    http.json_of(200, saved_view(state, voyage_id, id, tx.now))
+  })
+}
+
+fn discard(caller: Staff<Text>, request: Request, voyage_id: Str, id: Str) -> Response {
+  access.permit(caller, :draft)
+  database.write(request, caller, (state, _) => {
+    _ = find_draft(state, voyage_id, id)
+    state.offers.remove((voyage_id, id))
+    http.empty(204)
+  })
+}

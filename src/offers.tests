@@ -1,0 +1,58 @@
+import server/scenarios { anonymous }
+import ./samples { cruise_form, morning_at_sea, terms }
+import ./scenes { with_ship }
+
+with scenarios
+
+fn written(release: Str) -> Text {
+  timing = "\{\"release\":{release},\"expiration\":{`{"type":"after","minutes":60}`}}"
+  "\{\"title\":\"Blow-dry\",\"text\":\"$30\",\"timing\":{timing}}"
+}
+
+test "a draft shows the real time of each kind of release" {
+  examples = [
+    (`{"type":"sailing","port":"Miami","minutes":120}`, "01T19:00"),
+    (`{"type":"arrival","port":"Nassau"}`, "03T08:00"),
+    (`{"type":"port_day","port":"Nassau","days":-1,"at":"19:00"}`, "02T19:00"),
+    (`{"type":"at_sea","nth":2,"part":"morning","at":"09:00"}`, "04T09:00"),
+    (`{"type":"ship_time","at":"2027-03-02T14:00"}`, "02T14:00"),
+  ]
+
+  with_ship(cruise_form(), ship => {
+    for (release, expected) in examples {
+      reply = ship.staff.post("{ship.voyage}/offers", written(release))
+      expect reply.status() == 201 and reply.text_at("status") == "draft"
+      expect reply.text_at("releases") == "2027-03-{expected}:00-05:00"
+    }
+  })
+}
+
+test "a rule that means nothing is refused" {
+  releases = [
+    `{"type":"at_sea","nth":0,"part":"morning","at":"09:00"}`,
+    `{"type":"at_sea","nth":1,"part":"morning","at":"12:00"}`,
+    `{"type":"sailing","port":"Miami","minutes":9223372036854775807}`,
+    `{"type":"ship_time","at":"9999-12-31T23:59"}`,
+  ]
+
+  with_ship(cruise_form(), ship => {
+    for release in releases {
+      expect ship.staff.post("{ship.voyage}/offers", written(release)).status() == 400
+    }
+  })
+}
+
+test "staff rewrite and discard a draft, which passengers can't read" {
+  with_ship(cruise_form(), ship => {
+    offer = ship.draft("Facial", morning_at_sea(1))
+    expect anonymous().get(offer).status() == 401
+
+    rewritten = ship.staff.put(offer, json.encode(terms("Facial", morning_at_sea(3))))
+    expect rewritten.int_at("version") == 2 and rewritten.text_at("reason") == "too_few_sea_days"
+    expect ship.officer.get("{ship.voyage}/offers").int_at("offers.size") == 1
+
+    expect ship.officer.delete(offer).status() == 403
+    expect ship.staff.delete(offer).status() == 204
+    expect ship.staff.get(offer).status() == 404
+  })
+}

@@ -1,0 +1,53 @@
+// A schedule as it's shown to people, in ship time.
+import json { Json }
+import ./itinerary { Itinerary }
+import ./schedule { Schedule }
+import ./ship_clock { ShipClock }
+import ./times { Instant, Span, Stamp }
+import ./timing { Reason, Timing }
+
+pub data Period { from: Stamp, until: Stamp }
+
+pub fn Period.new(span: Span, clock: ShipClock) -> Period {
+  Period { from: clock.stamp(span.from), until: clock.stamp(span.until) }
+}
+
+// `paused` is an offer for sea time that will go on once the ship sails.
+pub type Status = draft | scheduled | running | paused | expired | withdrawn
+
+pub data Outlook {
+  status: Status,
+  reason: Reason?,
+  releases: Stamp?,
+  expires: Stamp?,
+  hours: List<Period>,
+}
+
+pub Outlook is Json
+
+pub fn Outlook.new(
+  schedule: Schedule,
+  timing: Timing,
+  itinerary: Itinerary,
+  now: Instant,
+) -> Outlook {
+  claim if timing.sea_only and result.status is :running {
+    every call in itinerary.calls { now < call.stay.from or call.stay.until <= now }
+  }
+
+  hours = schedule.hours(timing, itinerary)
+  status: Status = match schedule {
+    :withdrawn(_) | :stopped(_, _) => :withdrawn
+    :set(_) if schedule.is_over(now) => :expired
+    :set(_) if not schedule.is_released(now) => :scheduled
+    :set(_) => if hours.any(span => span.has(now)) { :running } else { :paused }
+  }
+
+  Outlook {
+    status,
+    reason: schedule.withdrawal(),
+    releases: schedule.window().map(window => itinerary.clock.stamp(window.from)),
+    expires: schedule.window().map(window => itinerary.clock.stamp(window.until)),
+    hours: hours.map(span => Period(span, itinerary.clock)),
+  }
+}
