@@ -17,6 +17,8 @@ pub fn add_routes(edit router: http.Router<Text>) {
   router.read("GET /voyages/:voyage_id/offers/:id", show)
   router.write("PUT /voyages/:voyage_id/offers/:id", rewrite)
   router.write("DELETE /voyages/:voyage_id/offers/:id", discard)
+  router.write("POST /voyages/:voyage_id/offers/:id/publish", publish)
+  router.write("POST /voyages/:voyage_id/offers/:id/withdraw", withdraw)
 }
 
 data OfferView is Json {
@@ -101,5 +103,43 @@ fn discard(caller: Staff<Text>, request: Request, voyage_id: Str, id: Str) -> Re
     _ = find_draft(state, voyage_id, id)
     state.offers.remove((voyage_id, id))
     http.empty(204)
+  })
+}
+
+// The manager names the version that they read, so that a later rewrite isn't published unseen.
+data Approval is Json { version: Int }
+
+fn publish(
+  caller: Staff<Text>,
+  request: Request,
+  voyage_id: Str,
+  id: Str,
+  approval: Approval,
+) -> Response {
+  access.permit(caller, :publish)
+  database.write(request, caller, (state, tx) => {
+    offer = find_draft(state, voyage_id, id)
+    if approval.version != offer.version {
+      fail error.conflict("the draft is now at version {offer.version}", code: "stale")
+    }
+
+    schedule = Schedule(offer.terms.timing, state.voyage(voyage_id).itinerary, tx.now.seconds())
+    if schedule.withdrawal() is some(reason) {
+      fail error.conflict("the offer would never run", code: "{reason}")
+    }
+
+    state.offers.put((voyage_id, id), Offer { ..offer, schedule })
+    http.json_of(200, saved_view(state, voyage_id, id, tx.now))
+  })
+}
+
+fn withdraw(caller: Staff<Text>, request: Request, voyage_id: Str, id: Str) -> Response {
+  access.permit(caller, :publish)
+  database.write(request, caller, (state, tx) => {
+    offer = state.offer(voyage_id, id)
+    published = offer.schedule else fail error.conflict("the offer is only a draft", code: "draft")
+    schedule = published.withdrawn_by_manager(tx.now.seconds())
+    state.offers.put((voyage_id, id), Offer { ..offer, schedule })
+    http.json_of(200, saved_view(state, voyage_id, id, tx.now))
   })
 }

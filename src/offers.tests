@@ -1,6 +1,7 @@
-import server/scenarios { anonymous }
+import tasks
+import server/scenarios { anonymous, kill, start }
 import ./samples { cruise_form, morning_at_sea, terms }
-import ./scenes { with_ship }
+import ./scenes { wait_until, with_ship }
 
 with scenarios
 
@@ -54,5 +55,65 @@ test "staff rewrite and discard a draft, which passengers can't read" {
     expect ship.officer.delete(offer).status() == 403
     expect ship.staff.delete(offer).status() == 204
     expect ship.staff.get(offer).status() == 404
+  })
+}
+
+test "a published offer is released and expires on time, even if the server is down then" {
+  with_ship(cruise_form(), ship => {
+    offer = ship.publish("Facial", morning_at_sea(1))
+    wait_until("02T08:59")
+    expect ship.staff.get(offer).text_at("status") == "scheduled"
+
+    kill()
+    wait_until("02T09:00")
+    start([])
+    expect ship.staff.get(offer).text_at("status") == "running"
+
+    wait_until("02T11:00")
+    expect ship.staff.get(offer).text_at("status") == "expired"
+  })
+}
+
+test "only the manager publishes, and only the version that they read" {
+  with_ship(cruise_form(), ship => {
+    offer = ship.draft("Facial", morning_at_sea(3))
+    refusal = ship.manager.post("{offer}/publish", `{"version":1}`)
+    expect refusal.status() == 409 and refusal.text_at("error") == "too_few_sea_days"
+
+    mended = json.encode(terms("Facial", morning_at_sea(2)))
+    expect ship.staff.put(offer, mended).status() == 200
+    expect ship.staff.post("{offer}/publish", `{"version":2}`).status() == 403
+    expect ship.manager.post("{offer}/publish", `{"version":1}`).text_at("error") == "stale"
+    expect ship.manager.post("{offer}/publish", `{"version":2}`).text_at("status") == "scheduled"
+
+    expect ship.manager.post("{offer}/publish", `{"version":2}`).text_at("error") == "published"
+    expect ship.staff.put(offer, mended).status() == 409
+      and ship.staff.delete(offer).status() == 409
+  })
+}
+
+test "when a draft is rewritten as it's published, only one of those happens" {
+  with_ship(cruise_form(), ship => {
+    offer = ship.draft("Facial", morning_at_sea(1))
+    statuses = simulate(only: [], () => tasks.map_index(2, i => {
+      if i == 0 {
+        return ship.manager.post("{offer}/publish", `{"version":1}`).status()
+      }
+
+      ship.staff.put(offer, json.encode(terms("Free facial", morning_at_sea(1)))).status()
+    }))
+
+    expect statuses.has(200) and statuses.has(409)
+  })
+}
+
+test "the manager withdraws a running offer at once" {
+  with_ship(cruise_form(), ship => {
+    offer = ship.publish("Facial", morning_at_sea(1))
+    wait_until("02T10:00")
+    expect ship.staff.post("{offer}/withdraw", "").status() == 403
+    reply = ship.manager.post("{offer}/withdraw", "")
+    expect reply.text_at("status") == "withdrawn" and reply.text_at("reason") == "by_manager"
+    expect reply.text_at("expires") == "2027-03-02T10:00:01-05:00"
   })
 }

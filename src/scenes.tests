@@ -46,3 +46,15 @@ pub fn Ship.draft(self, title: Str, timing: Timing) -> Text {
   reply = @staff.post("{@voyage}/offers", json.encode(samples.terms(title, timing)))
   "{@voyage}/offers/{reply.text_at("id")}"
 }
+
+// Drafts an offer, publishes it and returns its path.
+pub fn Ship.publish(self, title: Str, timing: Timing) -> Text {
+  offer = @draft(title, timing)
+  expect @manager.post("{offer}/publish", `{"version":1}`).status() == 200
+  offer
+}
+
+// Lets time pass until a second after that, which is at -05:00.
+pub fn wait_until(day_and_time: Str) {
+  scenarios.wait(Moment.from_seconds(samples.instant(day_and_time, "-05:00") + 1) - Clock.now())
+}

@@ -101,13 +101,13 @@ fn remainder(window: Span, timing: Timing, itinerary: Itinerary, now: Instant) -
   :set(Span { from: hours[0].from, until: hours[hours.size - 1].until })
 }
 
-pub fn Schedule.withdrawn_for(self, reason: Reason, now: Instant) -> Schedule {
+pub fn Schedule.withdrawn_by_manager(self, now: Instant) -> Schedule {
   if @is_over(now) { return self }
   if @window() is some(window) and window.from <= now {
-    return :stopped(Span { ..window, until: now }, reason)
+    return :stopped(Span { ..window, until: now }, :by_manager)
   }
 
-  :withdrawn(reason)
+  :withdrawn(:by_manager)
 }
 
 // The schedule once the itinerary has become this one.

@@ -54,7 +54,7 @@ test "a restored port brings back only an offer that was never released" {
   late = before.revised(after_nassau(), without_nassau(), at("03T19:00"))
   expect late.revised(after_nassau(), cruise(), at("03T19:00")) == late
 
-  by_manager = before.withdrawn_for(:by_manager, at("02T12:00"))
+  by_manager = before.withdrawn_by_manager(at("02T12:00"))
   expect by_manager.revised(after_nassau(), cruise(), at("02T13:00")) == :withdrawn(:by_manager)
 }
 

@@ -6,6 +6,7 @@ import server/store
 import ./access
 import ./itinerary { Itinerary }
 import ./schedule { Schedule }
+import ./times { Instant }
 import ./timing { Timing }
 
 pub type VoyageName = Text where not it.is_blank() and it.size <= 200
@@ -55,6 +56,24 @@ pub State is saved_state.Stored {
     by_officer = voyages.all_changes(before.voyages, (_, _, _) => access.allows(tx.role, :navigate))
     tx.guard_rule("only an officer changes a voyage", by_officer)
 
+    by_manager = offers.all_changes(before.offers, (_, was, offer) => {
+      was?.schedule is not none or offer?.schedule is none or access.allows(tx.role, :publish)
+    })
+
+    tx.guard_rule("only the manager publishes", by_manager)
+
+    as_published = offers.all_changes(before.offers, (_, was, offer) => {
+      was?.schedule is none or (offer?.schedule is not none and offer?.terms == was?.terms)
+    })
+
+    tx.guard_rule("a published offer keeps its terms", as_published)
+
+    released_once = offers.all_changes(before.offers, (_, was, offer) => {
+      keeps_release(was?.schedule, offer?.schedule, tx.now.seconds())
+    })
+
+    tx.guard_rule("an offer is released only once", released_once)
+
     has_room = offers.all_changes(
       before.offers,
       ((voyage_id, _), _, _) => offers.count_under(voyage_id) <= 500,
@@ -65,4 +84,10 @@ pub State is saved_state.Stored {
       message: "A voyage has at most 500 offers.",
     )
   }
+}
+
+fn keeps_release(before: Schedule?, after: Schedule?, now: Instant) -> Bool {
+  was = before else return true
+  if was.is_over(now) { return after == was }
+  not was.is_released(now) or after?.window()?.from == was.window()?.from
 }

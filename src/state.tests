@@ -5,9 +5,19 @@ import ./samples { cruise, morning_at_sea, terms }
 
 fn voyage() -> Voyage { Voyage { name: "Bahamas", itinerary: cruise() } }
 
-// Returns the name of the rule that refuses this edit, if any does.
+fn published(from: Instant, until: Instant) -> Offer {
+  Offer { terms: terms("Facial", morning_at_sea(1)), schedule: :set(times.Span { from, until }) }
+}
+
+const running: (Text, Text) = ("old", "running")
+const expired: (Text, Text) = ("old", "expired")
+
+// Returns the name of the rule that refuses this edit, if any does. The time is 0.
 fn broken_rule(role: Role, make_edit: fn(edit State)) -> Text? {
-  before = State {}
+  var before = State {}
+  before.voyages.put("old", voyage())
+  before.offers.put(running, published(-10, 10))
+  before.offers.put(expired, published(-10, 0))
   var after = copy before, tx = saved_state.fake_tx("someone", Moment.epoch(), role.rank)
   make_edit(edit after)
   saved_state.run_rules(before, after, edit tx)
@@ -30,4 +40,26 @@ test "a voyage has at most 500 offers" {
   expect broken_rule(:staff, state => add_drafts(edit state, 500)) is none
   expect broken_rule(:staff, state => add_drafts(edit state, 501))
     == "A voyage has at most 500 offers."
+}
+
+test "only the manager publishes" {
+  role = each(Role.all)
+  broken = broken_rule(role, state => state.offers.put(("old", "new"), published(10, 20)))
+  expect broken == if role is :manager { none } else { "only the manager publishes" }
+}
+
+test "a published offer keeps its terms" {
+  rule = "a published offer keeps its terms"
+  expect broken_rule(:manager, state => state.offers.remove(running)) == rule
+
+  var renamed = published(-10, 10)
+  renamed.terms.title = "Massage"
+  expect broken_rule(:manager, state => state.offers.put(running, renamed)) == rule
+}
+
+test "an offer is released only once" {
+  rule = "an offer is released only once"
+  expect broken_rule(:officer, state => state.offers.put(running, published(-10, 20))) is none
+  expect broken_rule(:officer, state => state.offers.put(running, published(5, 20))) == rule
+  expect broken_rule(:officer, state => state.offers.put(expired, published(-10, 20))) == rule
 }
