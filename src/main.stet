@@ -11,6 +11,7 @@ import server/saved_state
 import ./access { Role }
 import ./crew
 import ./offers
+import ./revisions
 import ./state { database }
 import ./voyages
 
@@ -18,6 +19,7 @@ fn add_routes(edit router: http.Router<Text>) {
   crew.add_routes(edit router)
   voyages.add_routes(edit router)
   offers.add_routes(edit router)
+  revisions.add_routes(edit router)
   router.health("/healthz", () => true)
 }
 

@@ -30,17 +30,12 @@ data OfferView is Json {
 
 data OfferViews is Json { offers: List<OfferView> }
 
-// A draft is shown with the times that it would get if it were published now.
 fn view(id: Str, offer: Offer, itinerary: Itinerary, now: Instant) -> OfferView {
-  timing = offer.terms.timing
-  var outlook =
-    Outlook(offer.schedule else Schedule(timing, itinerary, now), timing, itinerary, now)
-  if offer.is_draft() { outlook.status = :draft }
   OfferView {
     id,
     version: offer.version,
     terms: format.Flat(offer.terms),
-    outlook: format.Flat(outlook),
+    outlook: format.Flat(offer.outlook(itinerary, now)),
   }
 }
 

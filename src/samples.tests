@@ -3,7 +3,7 @@ import time
 import ./itinerary { CallForm, Itinerary, ItineraryForm }
 import ./ship_clock { ClockChange, Jump }
 import ./state { Terms }
-import ./timing { AtSea, Length, Release, Timing }
+import ./timing { AtSea, FromPort, Length, Release, Timing }
 import ./times { ClockTime, Instant, Offset, ShipTime, Span, Stamp }
 
 // As in `instant("03T01:30", "-04:00")`.
@@ -60,3 +60,8 @@ pub fn morning_at_sea(nth: Int) -> Timing {
 }
 
 pub fn terms(title: Str, timing: Timing) -> Terms { Terms { title, text: "20% off", timing } }
+
+// From 19:00 to 22:00 on the 3rd.
+pub fn after_nassau() -> Timing {
+  lasting(180, :sailing(FromPort { port: "Nassau", minutes: 120 }))
+}

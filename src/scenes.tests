@@ -58,3 +58,15 @@ pub fn Ship.publish(self, title: Str, timing: Timing) -> Text {
 pub fn wait_until(day_and_time: Str) {
   scenarios.wait(Moment.from_seconds(samples.instant(day_and_time, "-05:00") + 1) - Clock.now())
 }
+
+// Has the officer fetch the itinerary, edit it and save it.
+pub fn Ship.alter(self, make_edit: fn(edit ItineraryForm)) -> Reply {
+  current = @officer.get(@voyage)
+  var form = json.try_decode<ItineraryForm>(current.json_at("itinerary"))
+    else panic("that isn't an itinerary")
+  make_edit(edit form)
+  body = json.object().put("revision", current.int_at("revision")).put("itinerary", form)
+  reply = @officer.put("{@voyage}/itinerary", body.finish())
+  expect reply.status() == 200
+  reply
+}

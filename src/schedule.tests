@@ -1,5 +1,7 @@
 import ./itinerary { ItineraryForm }
-import ./samples { call, change, cruise, cruise_form, eastern, lasting, morning_at_sea, ship_time }
+import ./samples {
+  after_nassau, call, change, cruise, cruise_form, eastern, lasting, morning_at_sea, ship_time,
+}
 import ./timing { Fixed, FromPort }
 
 fn at(day_and_time: Str) -> Instant { samples.instant(day_and_time, "-05:00") }
@@ -16,11 +18,6 @@ fn published(timing: Timing) -> Schedule { Schedule(timing, cruise(), at("01T00:
 
 fn from_clock(from: Str, minutes: Int) -> Timing {
   lasting(minutes, :ship_time(Fixed { at: ship_time(from) }))
-}
-
-// From 19:00 to 22:00 on the 3rd.
-fn after_nassau() -> Timing {
-  lasting(180, :sailing(FromPort { port: "Nassau", minutes: 120 }))
 }
 
 test "an offer that's published late gets what's left of its time" {

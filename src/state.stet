@@ -5,6 +5,7 @@ import server/saved_state { Tx }
 import server/store
 import ./access
 import ./itinerary { Itinerary }
+import ./outlook { Outlook }
 import ./schedule { Schedule }
 import ./times { Instant }
 import ./timing { Timing }
@@ -25,6 +26,13 @@ pub Terms is json.Json
 pub data Offer { terms: Terms, version: Int = 1, schedule: Schedule? = none }
 
 pub fn Offer.is_draft(self) -> Bool { @schedule is none }
+
+// A draft is shown with the times that it would get if it were published now.
+pub fn Offer.outlook(self, itinerary: Itinerary, now: Instant) -> Outlook {
+  timing = @terms.timing
+  if @schedule is some(schedule) { return Outlook(schedule, timing, itinerary, now) }
+  Outlook { ..Outlook(Schedule(timing, itinerary, now), timing, itinerary, now), status: :draft }
+}
 
 pub type State {
   pub voyages: store.Table<Text, Voyage> = store.Table(),
@@ -52,6 +60,7 @@ pub State is saved_state.Stored {
   fn rules(before: State, after: State, edit tx: Tx) {
     // A new table won't compile until it's listed here.
     State { voyages, offers } = after
+    now = tx.now.seconds()
 
     by_officer = voyages.all_changes(before.voyages, (_, _, _) => access.allows(tx.role, :navigate))
     tx.guard_rule("only an officer changes a voyage", by_officer)
@@ -69,10 +78,20 @@ pub State is saved_state.Stored {
     tx.guard_rule("a published offer keeps its terms", as_published)
 
     released_once = offers.all_changes(before.offers, (_, was, offer) => {
-      keeps_release(was?.schedule, offer?.schedule, tx.now.seconds())
+      keeps_release(was?.schedule, offer?.schedule, now)
     })
 
     tx.guard_rule("an offer is released only once", released_once)
+
+    // Either a voyage's change or an offer's could break this.
+    has_ports = voyages.all_changes(before.voyages, (id, _, voyage) => {
+      offers.all().under(id).values().all(offer => not misses_a_port(offer, voyage, now))
+    })
+      and offers.all_changes(before.offers, ((voyage_id, _), _, changed) => {
+        not (changed is some(offer) and misses_a_port(offer, voyages.get(voyage_id), now))
+      })
+
+    tx.guard_rule("a canceled port's offers are withdrawn", has_ports)
 
     has_room = offers.all_changes(
       before.offers,
@@ -90,4 +109,10 @@ fn keeps_release(before: Schedule?, after: Schedule?, now: Instant) -> Bool {
   was = before else return true
   if was.is_over(now) { return after == was }
   not was.is_released(now) or after?.window()?.from == was.window()?.from
+}
+
+// Whether the offer is still to run, though the ship isn't calling at a port that it's tied to.
+fn misses_a_port(offer: Offer, voyage: Voyage?, now: Instant) -> Bool {
+  is_to_run = offer.schedule is some(schedule) and schedule is :set(_) and not schedule.is_over(now)
+  is_to_run and offer.terms.timing.ports().any(port => voyage?.itinerary.stay_at(port) is none)
 }

@@ -1,12 +1,12 @@
 // These tests break each rule in `State.rules` on purpose. The routes never do, so nothing else
 // would notice if a rule were weakened or removed.
 import ./access { Role }
-import ./samples { cruise, morning_at_sea, terms }
+import ./samples { after_nassau, cruise, morning_at_sea, terms }
 
 fn voyage() -> Voyage { Voyage { name: "Bahamas", itinerary: cruise() } }
 
 fn published(from: Instant, until: Instant) -> Offer {
-  Offer { terms: terms("Facial", morning_at_sea(1)), schedule: :set(times.Span { from, until }) }
+  Offer { terms: terms("After-sun", after_nassau()), schedule: :set(times.Span { from, until }) }
 }
 
 const running: (Text, Text) = ("old", "running")
@@ -62,4 +62,16 @@ test "an offer is released only once" {
   expect broken_rule(:officer, state => state.offers.put(running, published(-10, 20))) is none
   expect broken_rule(:officer, state => state.offers.put(running, published(5, 20))) == rule
   expect broken_rule(:officer, state => state.offers.put(expired, published(-10, 20))) == rule
+}
+
+test "a canceled port's offers are withdrawn" {
+  rule = "a canceled port's offers are withdrawn"
+  var form = samples.cruise_form()
+  form.calls[1].canceled = true
+  skipping = Voyage { ..voyage(), itinerary: Itinerary(form) }
+  expect broken_rule(:officer, state => state.voyages.put("old", skipping)) == rule
+
+  var elsewhere = published(10, 20)
+  elsewhere.terms.timing.expiration = :arrival(timing.FromPort { port: "Freeport" })
+  expect broken_rule(:manager, state => state.offers.put(("old", "new"), elsewhere)) == rule
 }

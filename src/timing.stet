@@ -57,6 +57,23 @@ pub type Reason =
   | time_passed
   | by_manager
 
+// The ports that an offer with this timing is tied to.
+pub fn Timing.ports(self) -> List<Text> {
+  var ports = List<Text>()
+  match @release {
+    :arrival(rule) | :sailing(rule) => ports.push(rule.port)
+    :port_day(rule) => ports.push(rule.port)
+    :at_sea(_) | :ship_time(_) => {}
+  }
+
+  match @expiration {
+    :arrival(rule) | :sailing(rule) => ports.push(rule.port)
+    :after(_) | :clock(_) => {}
+  }
+
+  ports
+}
+
 pub spec fn Timing.is_tied_to_canceled_port(self, itinerary: Itinerary) -> Bool {
   by_release = match @release {
     :arrival(rule) | :sailing(rule) => every call in itinerary.calls { call.port != rule.port }

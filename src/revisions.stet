@@ -1,0 +1,109 @@
+// The routes that change an itinerary, and those that preview such a change.
+import error
+import json { Json }
+import server/http { Request, Response, Staff }
+import server/verbs { Verbs }
+import ./access
+import ./itinerary { Itinerary, ItineraryForm, PortName }
+import ./outlook { Outlook }
+import ./state { Offer, State, Voyage, database }
+import ./times { Instant }
+
+pub fn add_routes(edit router: http.Router<Text>) {
+  router.write("PUT /voyages/:voyage_id/itinerary", replace_itinerary)
+  router.read("POST /voyages/:voyage_id/itinerary/preview", preview_replacement)
+  router.write("POST /voyages/:voyage_id/skip", skip_port)
+  router.read("POST /voyages/:voyage_id/skip/preview", preview_skip)
+}
+
+// `revision` is the one that the officer began from, so that an old copy can't bring back a port
+// that has since been canceled.
+data Replacement is Json { revision: Int, itinerary: ItineraryForm }
+data Skip is Json { port: PortName }
+type Alteration = replace(Replacement) | skip(Skip)
+
+fn replace_itinerary(
+  caller: Staff<Text>,
+  request: Request,
+  voyage_id: Str,
+  new: Replacement,
+) -> Response {
+  save(caller, request, voyage_id, :replace(new))
+}
+
+fn preview_replacement(
+  _: Staff<Text>,
+  request: Request,
+  voyage_id: Str,
+  new: Replacement,
+) -> Effects {
+  preview(request, voyage_id, :replace(new))
+}
+
+fn skip_port(caller: Staff<Text>, request: Request, voyage_id: Str, skip: Skip) -> Response {
+  save(caller, request, voyage_id, :skip(skip))
+}
+
+fn preview_skip(_: Staff<Text>, request: Request, voyage_id: Str, skip: Skip) -> Effects {
+  preview(request, voyage_id, :skip(skip))
+}
+
+fn save(caller: Staff<Text>, request: Request, voyage_id: Str, alteration: Alteration) -> Response {
+  access.permit(caller, :navigate)
+  database.write(request, caller, (state, tx) => {
+    http.json_of(200, revise(edit state, voyage_id, alteration, tx.now.seconds()))
+  })
+}
+
+// A preview makes the real change on a copy, so the two can't disagree.
+fn preview(request: Request, voyage_id: Str, alteration: Alteration) -> Effects {
+  now = Clock.now().seconds()
+  database.read(request, state => {
+    var trial = copy state
+    // allow(lost-edit): a preview saves nothing
+    revise(edit trial, voyage_id, alteration, now)
+  })
+}
+
+fn Alteration.applied_to(self, voyage: Voyage) -> Itinerary {
+  match self {
+    :replace(new) => {
+      if new.revision != voyage.revision {
+        fail error.conflict("the itinerary is now at revision {voyage.revision}", code: "stale")
+      }
+
+      Itinerary(new.itinerary)
+    }
+    :skip(skip) => {
+      var form = voyage.itinerary.form()
+      edit call = form.calls.first_where(listed => listed.port == skip.port)
+        else fail error.bad_request("the itinerary has no such port", code: "unknown_port")
+      call.canceled = true
+      Itinerary(form)
+    }
+  }
+}
+
+data Effect { id: Text, title: Text, before: Outlook, after: Outlook }
+data Effects is Json { offers: List<Effect> }
+
+// Changes the itinerary and its offers' schedules together.
+fn revise(edit state: State, voyage_id: Str, alteration: Alteration, now: Instant) -> Effects {
+  voyage = state.voyage(voyage_id)
+  itinerary = alteration.applied_to(voyage)
+  state.voyages.put(voyage_id, Voyage { ..voyage, itinerary, revision: voyage.revision + 1 })
+
+  var offers = List<Effect>()
+  for (id, offer) in state.offers_of(voyage_id) {
+    schedule = offer.schedule.map(was => was.revised(offer.terms.timing, itinerary, now))
+    revised = Offer { ..offer, schedule }
+    if revised != offer { state.offers.put((voyage_id, id), revised) }
+
+    (before, after) = (offer.outlook(voyage.itinerary, now), revised.outlook(itinerary, now))
+    if before != after {
+      offers.push(Effect { id, title: offer.terms.title, before, after })
+    }
+  }
+
+  Effects { offers }
+}

@@ -1,0 +1,82 @@
+import tasks
+import server/scenarios
+import ./samples { after_nassau, call, change, cruise_form, morning_at_sea }
+import ./scenes { wait_until, with_ship }
+
+with scenarios
+
+const nassau = `{"port":"Nassau"}`
+
+test "a preview of a skipped port changes nothing, and says just what the skip then does" {
+  with_ship(cruise_form(), ship => {
+    tied = ship.publish("After-sun", after_nassau())
+    _ = ship.publish("Facial", morning_at_sea(1))
+    _ = ship.draft("Massage", morning_at_sea(2))
+
+    foreseen = ship.staff.post("{ship.voyage}/skip/preview", nassau)
+    expect foreseen.int_at("offers.size") == 2
+    expect foreseen.text_at("offers.0.after.reason") == "port_canceled"
+    expect foreseen.text_at("offers.1.before.releases") == "2027-03-04T09:00:00-05:00"
+    expect foreseen.text_at("offers.1.after.releases") == "2027-03-03T09:00:00-05:00"
+    expect ship.staff.get(tied).text_at("status") == "scheduled"
+    expect ship.staff.get(ship.voyage).int_at("revision") == 1
+
+    expect ship.manager.post("{ship.voyage}/skip", nassau).status() == 403
+    expect ship.officer.post("{ship.voyage}/skip", nassau).body == foreseen.body
+    expect ship.staff.get(tied).text_at("status") == "withdrawn"
+  })
+}
+
+test "another port in a call's place doesn't inherit its offers" {
+  with_ship(cruise_form(), ship => {
+    tied = ship.publish("After-sun", after_nassau())
+    _ = ship.alter(form => form.calls[1].port = "Freeport")
+    expect ship.staff.get(tied).text_at("reason") == "port_canceled"
+
+    _ = ship.alter(form => form.calls[1] = call("Nassau", "04T08:00", "04T17:00"))
+    expect ship.staff.get(tied).text_at("releases") == "2027-03-04T19:00:00-05:00"
+  })
+}
+
+test "an offer that has run isn't released again when its morning is counted anew" {
+  with_ship(cruise_form(), ship => {
+    offer = ship.publish("Facial", morning_at_sea(1))
+    wait_until("02T11:15")
+    effects = ship.alter(form => form.calls.insert(1, call("Freeport", "02T11:30", "02T15:00")))
+    expect effects.int_at("offers.size") == 0
+
+    wait_until("04T09:30")
+    expect ship.staff.get(offer).text_at("status") == "expired"
+  })
+}
+
+test "a clock change is previewed, and an old copy of the itinerary is refused" {
+  with_ship(cruise_form(), ship => {
+    _ = ship.publish("Facial", morning_at_sea(1))
+    itinerary = ItineraryForm { ..cruise_form(), clock_changes: [change("02T02:00", 60)] }
+    body = json.encode(Replacement { revision: 1, itinerary })
+    foreseen = ship.staff.post("{ship.voyage}/itinerary/preview", body)
+    expect foreseen.text_at("offers.0.after.releases") == "2027-03-02T09:00:00-04:00"
+
+    expect ship.officer.post("{ship.voyage}/skip", `{"port":"Nasau"}`).status() == 400
+    expect ship.officer.post("{ship.voyage}/skip", nassau).status() == 200
+    expect ship.officer.put("{ship.voyage}/itinerary", body).text_at("error") == "stale"
+  })
+}
+
+test "an offer that's published as its port is skipped doesn't run" {
+  with_ship(cruise_form(), ship => {
+    offer = ship.draft("After-sun", after_nassau())
+    statuses = simulate(only: [], () => tasks.map_index(2, i => {
+      if i == 0 {
+        return ship.manager.post("{offer}/publish", `{"version":1}`).status()
+      }
+
+      ship.officer.post("{ship.voyage}/skip", nassau).status()
+    }))
+
+    shown = ship.staff.get(offer)
+    expect shown.text_at("reason") == "port_canceled"
+    expect statuses == [if shown.text_at("status") == "draft" { 409 } else { 200 }, 200]
+  })
+}
