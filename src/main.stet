@@ -11,6 +11,7 @@ import server/saved_state
 import ./access { Role }
 import ./crew
 import ./offers
+import ./passengers
 import ./revisions
 import ./state { database }
 import ./voyages
@@ -20,6 +21,7 @@ fn add_routes(edit router: http.Router<Text>) {
   voyages.add_routes(edit router)
   offers.add_routes(edit router)
   revisions.add_routes(edit router)
+  passengers.add_routes(edit router)
   router.health("/healthz", () => true)
 }
 

@@ -12,6 +12,8 @@ pub fn Period.new(span: Span, clock: ShipClock) -> Period {
   Period { from: clock.stamp(span.from), until: clock.stamp(span.until) }
 }
 
+pub fn Period.span(self) -> Span { Span { from: @from.at, until: @until.at } }
+
 // `paused` is an offer for sea time that will go on once the ship sails.
 pub type Status = draft | scheduled | running | paused | expired | withdrawn
 

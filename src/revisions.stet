@@ -60,6 +60,7 @@ fn preview(request: Request, voyage_id: Str, alteration: Alteration) -> Effects 
   now = Clock.now().seconds()
   database.read(request, state => {
     var trial = copy state
+
     // allow(lost-edit): a preview saves nothing
     revise(edit trial, voyage_id, alteration, now)
   })

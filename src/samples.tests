@@ -3,7 +3,7 @@ import time
 import ./itinerary { CallForm, Itinerary, ItineraryForm }
 import ./ship_clock { ClockChange, Jump }
 import ./state { Terms }
-import ./timing { AtSea, FromPort, Length, Release, Timing }
+import ./timing { AtSea, Fixed, FromPort, Length, NextTime, Release, Timing }
 import ./times { ClockTime, Instant, Offset, ShipTime, Span, Stamp }
 
 // As in `instant("03T01:30", "-04:00")`.
@@ -64,4 +64,15 @@ pub fn terms(title: Str, timing: Timing) -> Terms { Terms { title, text: "20% of
 // From 19:00 to 22:00 on the 3rd.
 pub fn after_nassau() -> Timing {
   lasting(180, :sailing(FromPort { port: "Nassau", minutes: 120 }))
+}
+
+pub fn between(from: Str, until: Str) -> Timing {
+  Timing {
+    release: :ship_time(Fixed { at: ship_time(from) }),
+    expiration: :clock(NextTime { at: clock_time(until) }),
+  }
+}
+
+pub fn from_clock(from: Str, minutes: Int) -> Timing {
+  lasting(minutes, :ship_time(Fixed { at: ship_time(from) }))
 }

@@ -1,6 +1,7 @@
 import ./itinerary { ItineraryForm }
 import ./samples {
-  after_nassau, call, change, cruise, cruise_form, eastern, lasting, morning_at_sea, ship_time,
+  after_nassau, call, change, cruise, cruise_form, eastern, from_clock, lasting, morning_at_sea,
+  ship_time,
 }
 import ./timing { Fixed, FromPort }
 
@@ -15,10 +16,6 @@ fn altered(alter: fn(edit ItineraryForm)) -> Itinerary {
 fn without_nassau() -> Itinerary { altered(form => form.calls[1].canceled = true) }
 
 fn published(timing: Timing) -> Schedule { Schedule(timing, cruise(), at("01T00:00")) }
-
-fn from_clock(from: Str, minutes: Int) -> Timing {
-  lasting(minutes, :ship_time(Fixed { at: ship_time(from) }))
-}
 
 test "an offer that's published late gets what's left of its time" {
   expect Schedule(after_nassau(), cruise(), at("03T20:00")) == :set(eastern("03T20:00", "03T22:00"))

@@ -100,3 +100,10 @@ pub fn ShipClock.span_of(self, date: time.Date) -> Span {
   midnight = ShipTime.midnight(date)
   Span { from: @reaches(midnight), until: @reaches(midnight.plus(day)) }
 }
+
+// The date whose span has that instant.
+pub fn ShipClock.date_of(self, at: Instant) -> time.Date {
+  var midnight = ShipTime.midnight(@reading(at).date())
+  while @reaches(midnight.plus(day)) <= at { midnight = midnight.plus(day) }
+  midnight.date()
+}

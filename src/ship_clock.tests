@@ -43,3 +43,9 @@ test "changes that are repeated, out of order, in a skipped hour or too far from
 
   expect ShipClock(atlantic, [first, second]) fails error.Error { status: 400, .. }
 }
+
+test "the date doesn't go back with a clock that's put back over midnight" {
+  clock = ShipClock(atlantic, [change("03T00:30", -60)])
+  expect clock.date_of(instant("02T23:45", "-04:00")).day == 2
+  expect clock.date_of(instant("02T23:45", "-05:00")).day == 3
+}

@@ -1,16 +1,9 @@
 import ./samples {
-  change, clock_time, cruise, cruise_form, eastern, lasting, morning_at_sea, ship_time,
+  between, change, clock_time, cruise, cruise_form, eastern, lasting, morning_at_sea, ship_time,
 }
 
 fn cruise_with_change(at: Str, minutes: ship_clock.Jump) -> Itinerary {
   Itinerary(itinerary.ItineraryForm { ..cruise_form(), clock_changes: [change(at, minutes)] })
-}
-
-fn between(from: Str, until: Str) -> Timing {
-  Timing {
-    release: :ship_time(Fixed { at: ship_time(from) }),
-    expiration: :clock(NextTime { at: clock_time(until) }),
-  }
 }
 
 test "two hours after sailing is two real hours, whatever the clock does" {

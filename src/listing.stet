@@ -1,0 +1,60 @@
+// What passengers are told about one date.
+import error
+import json { Json }
+import time { Date }
+import ./itinerary { Itinerary }
+import ./outlook { Outlook, Period }
+import ./state { State, Terms }
+import ./times { Instant, Span }
+
+// An offer that the manager has published. Passengers are shown nothing else.
+data Published { id: Text, terms: Terms, outlook: Outlook }
+
+fn published(state: State, voyage_id: Str, itinerary: Itinerary, now: Instant) -> List<Published> {
+  state.offers_of(voyage_id).filter_map(((id, offer)) => {
+    if offer.is_draft() { return none }
+    Published { id, terms: offer.terms, outlook: offer.outlook(itinerary, now) }
+  })
+}
+
+// The periods that touch a date, each given whole. A withdrawn offer is only listed on the dates
+// that had ended by then.
+fn Published.hours_on(self, date: Span) -> List<Period> {
+  if @outlook.status is :withdrawn and @outlook.expires is some(end) and end.at < date.until {
+    return []
+  }
+
+  @outlook.hours.filter(period => period.span().overlaps(date))
+}
+
+pub data Entry { id: Text, title: Text, text: Text, sea_only: Bool, hours: List<Period> }
+
+fn Published.entry(self, take hours: List<Period>) -> Entry {
+  Entry { id: @id, title: @terms.title, text: @terms.text, sea_only: @terms.timing.sea_only, hours }
+}
+
+pub fn running_offers(state: State, voyage_id: Str, now: Instant) -> List<Entry> {
+  published(state, voyage_id, state.voyage(voyage_id).itinerary, now)
+    .filter(offer => offer.outlook.status is :running)
+    .map(offer => offer.entry(offer.outlook.hours))
+}
+
+pub data Listing { voyage: Text, date: Date, offers: List<Entry> }
+pub Listing is Json
+
+// Fails with a 404 for a date that's outside the voyage and has nothing to show.
+pub fn Listing.new(state: State, voyage_id: Str, date: Date, now: Instant) -> Listing {
+  voyage = state.voyage(voyage_id)
+  span = voyage.itinerary.clock.span_of(date)
+  offers = published(state, voyage_id, voyage.itinerary, now)
+  entries = offers
+    .map(offer => offer.entry(offer.hours_on(span)))
+    .filter(entry => not entry.hours.is_empty())
+    .sorted_by(entry => entry.hours[0].from.at)
+
+  if entries.is_empty() and not span.overlaps(voyage.itinerary.span()) {
+    fail error.not_found("the voyage has no such date")
+  }
+
+  Listing { voyage: voyage.name, date, offers: entries }
+}

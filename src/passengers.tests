@@ -1,0 +1,76 @@
+import server/scenarios { anonymous, wait }
+import ./itinerary { ItineraryForm }
+import ./samples { after_nassau, between, change, cruise_form, from_clock, morning_at_sea }
+import ./scenes { Ship, wait_until, with_ship }
+import ./timing { Timing }
+
+with scenarios
+
+fn titles(ship: Ship, path: Str) -> List<Text> {
+  reply = anonymous().get("{ship.voyage}/{path}")
+  List.filled_by(reply.int_at("offers.size"), i => reply.text_at("offers.{i}.title"))
+}
+
+test "a listing has its date's published offers, earliest first" {
+  with_ship(cruise_form(), ship => {
+    _ = ship.publish("Overnight", between("02T22:00", "01:00"))
+    _ = ship.publish("Facial", morning_at_sea(1))
+    _ = ship.publish("Till midnight", between("01T22:00", "00:00"))
+    _ = ship.draft("Secret", morning_at_sea(1))
+    expect titles(ship, "listings/today") == ["Till midnight"]
+    expect titles(ship, "listings/2027-03-02") == ["Facial", "Overnight"]
+    expect titles(ship, "listings/2027-03-03") == ["Overnight"]
+    expect titles(ship, "listings/2027-03-04").is_empty()
+    expect anonymous().get("{ship.voyage}/listings/9999-12-31").status() == 404
+  })
+}
+
+test "a passenger who watches a repeated or skipped hour sees its offer once" {
+  clock_change = each(change("02T02:00", -60), change("02T01:00", 60))
+  with_ship(ItineraryForm { ..cruise_form(), clock_changes: [clock_change] }, ship => {
+    _ = ship.publish("Night owl", between("02T01:15", "01:45"))
+    wait_until("02T00:45")
+    var seen = ""
+    for _ in 0..10 {
+      seen.add_int(titles(ship, "now").size)
+      wait(15m)
+    }
+
+    expect seen == if clock_change.minutes < 0 { "0011000000" } else { "0110000000" }
+    expect titles(ship, "listings/today") == ["Night owl"]
+  })
+}
+
+test "an offer on a date that the date line skips is listed on the next" {
+  var form = cruise_form()
+  form.utc_offset.minutes = -660
+  form.clock_changes.push(change("02T00:00", 1440))
+  with_ship(form, ship => {
+    _ = ship.publish("Facial", between("02T09:00", "11:00"))
+    expect titles(ship, "listings/2027-03-03") == ["Facial"]
+  })
+}
+
+test "an offer for sea time pauses for a call that wasn't planned" {
+  with_ship(cruise_form(), ship => {
+    offer = ship.publish("Duty free", Timing { ..from_clock("02T08:00", 600), sea_only: true })
+    wait_until("02T10:00")
+    expect titles(ship, "now") == ["Duty free"]
+
+    _ = ship.alter(form => form.calls.insert(1, samples.call("Freeport", "02T09:55", "02T13:00")))
+    expect titles(ship, "now").is_empty() and ship.staff.get(offer).text_at("status") == "paused"
+
+    wait_until("02T13:00")
+    expect titles(ship, "now") == ["Duty free"]
+  })
+}
+
+test "a running offer is gone as soon as its port is canceled" {
+  with_ship(cruise_form(), ship => {
+    _ = ship.publish("After-sun", after_nassau())
+    wait_until("03T20:00")
+    expect titles(ship, "now") == ["After-sun"]
+    _ = ship.alter(form => form.calls[1].canceled = true)
+    expect titles(ship, "now").is_empty() and titles(ship, "listings/today").is_empty()
+  })
+}
