@@ -39,6 +39,8 @@ pub fn running_offers(state: State, voyage_id: Str, now: Instant) -> List<Entry>
     .map(offer => offer.entry(offer.outlook.hours))
 }
 
+pub data EditionId { date: Date, edition: Int }
+
 pub data Listing { voyage: Text, date: Date, offers: List<Entry> }
 pub Listing is Json
 

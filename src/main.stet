@@ -12,6 +12,7 @@ import ./access { Role }
 import ./crew
 import ./offers
 import ./passengers
+import ./printing
 import ./revisions
 import ./state { database }
 import ./voyages
@@ -22,6 +23,7 @@ fn add_routes(edit router: http.Router<Text>) {
   offers.add_routes(edit router)
   revisions.add_routes(edit router)
   passengers.add_routes(edit router)
+  printing.add_routes(edit router)
   router.health("/healthz", () => true)
 }
 

@@ -70,3 +70,7 @@ pub fn Ship.alter(self, make_edit: fn(edit ItineraryForm)) -> Reply {
   expect reply.status() == 200
   reply
 }
+
+pub fn Ship.print(self, day_of_month: Str) -> Reply {
+  @manager.post("{@voyage}/editions", json.object().put("date", "2027-03-{day_of_month}").finish())
+}

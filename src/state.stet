@@ -1,11 +1,12 @@
 // The stored data, and the rules that every change to it has to follow.
 import error
 import json
+import time
 import server/saved_state { Tx }
 import server/store
 import ./access
 import ./itinerary { Itinerary }
-import ./outlook { Outlook }
+import ./outlook { Outlook, Period }
 import ./schedule { Schedule }
 import ./times { Instant }
 import ./timing { Timing }
@@ -34,9 +35,18 @@ pub fn Offer.outlook(self, itinerary: Itinerary, now: Instant) -> Outlook {
   Outlook { ..Outlook(Schedule(timing, itinerary, now), timing, itinerary, now), status: :draft }
 }
 
+// A printed listing. The document is kept as text, so that not even a later version of this program
+// can show it differently.
+pub data Edition {
+  document: Text,
+  listed: Map<Text, List<Period>>,  // the hours that it gives each offer on its date
+}
+
 pub type State {
   pub voyages: store.Table<Text, Voyage> = store.Table(),
   pub offers: store.Table<(Text, Text), Offer> = store.Table(),  // by voyage and id
+  // by voyage, date and number
+  pub editions: store.Table<(Text, time.Date, Int), Edition> = store.Table(),
 }
 
 pub State is store.Tables
@@ -59,15 +69,19 @@ pub State is saved_state.Stored {
 
   fn rules(before: State, after: State, edit tx: Tx) {
     // A new table won't compile until it's listed here.
-    State { voyages, offers } = after
+    State { voyages, offers, editions } = after
     now = tx.now.seconds()
+
+    as_issued = editions.all_old_rows(before.editions, _ => false)
+    kept_as_issued = tx.keeps_rule("a printed listing is never changed or removed", as_issued)
+    proved require kept_as_issued
 
     by_officer = voyages.all_changes(before.voyages, (_, _, _) => access.allows(tx.role, :navigate))
     tx.guard_rule("only an officer changes a voyage", by_officer)
 
     by_manager = offers.all_changes(before.offers, (_, was, offer) => {
       was?.schedule is not none or offer?.schedule is none or access.allows(tx.role, :publish)
-    })
+    }) and editions.all_changes(before.editions, (_, _, _) => access.allows(tx.role, :publish))
 
     tx.guard_rule("only the manager publishes", by_manager)
 

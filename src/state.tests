@@ -1,5 +1,6 @@
 // These tests break each rule in `State.rules` on purpose. The routes never do, so nothing else
 // would notice if a rule were weakened or removed.
+import time
 import ./access { Role }
 import ./samples { after_nassau, cruise, morning_at_sea, terms }
 
@@ -11,6 +12,9 @@ fn published(from: Instant, until: Instant) -> Offer {
 
 const running: (Text, Text) = ("old", "running")
 const expired: (Text, Text) = ("old", "expired")
+const printed: (Text, time.Date, Int) = ("old", time.Date { year: 2027, month: 3, day: 3 }, 1)
+
+fn edition(document: Str) -> Edition { Edition { document, listed: Map() } }
 
 // Returns the name of the rule that refuses this edit, if any does. The time is 0.
 fn broken_rule(role: Role, make_edit: fn(edit State)) -> Text? {
@@ -18,6 +22,7 @@ fn broken_rule(role: Role, make_edit: fn(edit State)) -> Text? {
   before.voyages.put("old", voyage())
   before.offers.put(running, published(-10, 10))
   before.offers.put(expired, published(-10, 0))
+  before.editions.put(printed, edition("first"))
   var after = copy before, tx = saved_state.fake_tx("someone", Moment.epoch(), role.rank)
   make_edit(edit after)
   saved_state.run_rules(before, after, edit tx)
@@ -74,4 +79,16 @@ test "a canceled port's offers are withdrawn" {
   var elsewhere = published(10, 20)
   elsewhere.terms.timing.expiration = :arrival(timing.FromPort { port: "Freeport" })
   expect broken_rule(:manager, state => state.offers.put(("old", "new"), elsewhere)) == rule
+}
+
+test "only the manager prints" {
+  role = each(Role.all)
+  broken = broken_rule(role, state => state.editions.put(("old", printed.1, 2), edition("second")))
+  expect broken == if role is :manager { none } else { "only the manager publishes" }
+}
+
+test "a printed listing is never changed or removed" {
+  rule = "a printed listing is never changed or removed"
+  expect broken_rule(:manager, state => state.editions.put(printed, edition("second"))) == rule
+  expect broken_rule(:manager, state => state.editions.remove(printed)) == rule
 }
