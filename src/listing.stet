@@ -1,11 +1,15 @@
 // What passengers are told about one date.
+part corrections
+
 import error
+import format
 import json { Json }
 import time { Date }
 import ./itinerary { Itinerary }
 import ./outlook { Outlook, Period }
-import ./state { State, Terms }
+import ./state { Hours, State, Terms }
 import ./times { Instant, Span }
+import ./timing { Reason }
 
 // An offer that the manager has published. Passengers are shown nothing else.
 data Published { id: Text, terms: Terms, outlook: Outlook }
@@ -41,10 +45,10 @@ pub fn running_offers(state: State, voyage_id: Str, now: Instant) -> List<Entry>
 
 pub data EditionId { date: Date, edition: Int }
 
-pub data Listing { voyage: Text, date: Date, offers: List<Entry> }
+pub data Listing { voyage: Text, date: Date, offers: List<Entry>, corrections: List<Correction> }
 pub Listing is Json
 
-// Fails with a 404 for a date that's outside the voyage and has nothing to show.
+// Fails with a 404 for a date that's outside the voyage, unless it has an offer or an edition.
 pub fn Listing.new(state: State, voyage_id: Str, date: Date, now: Instant) -> Listing {
   voyage = state.voyage(voyage_id)
   span = voyage.itinerary.clock.span_of(date)
@@ -54,9 +58,15 @@ pub fn Listing.new(state: State, voyage_id: Str, date: Date, now: Instant) -> Li
     .filter(entry => not entry.hours.is_empty())
     .sorted_by(entry => entry.hours[0].from.at)
 
-  if entries.is_empty() and not span.overlaps(voyage.itinerary.span()) {
+  is_printed = state.editions.count_under((voyage_id, date)) > 0
+  if entries.is_empty() and not is_printed and not span.overlaps(voyage.itinerary.span()) {
     fail error.not_found("the voyage has no such date")
   }
 
-  Listing { voyage: voyage.name, date, offers: entries }
+  Listing {
+    voyage: voyage.name,
+    date,
+    offers: entries,
+    corrections: corrections_on(state, voyage_id, date, now),
+  }
 }

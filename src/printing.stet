@@ -34,7 +34,8 @@ fn issue(edit state: State, voyage_id: Str, date: Date, now: Instant) -> Text {
   issued = state.voyage(voyage_id).itinerary.clock.stamp(now)
   document = json.encode(Document { edition: number, issued, listing: format.Flat(listing) })
   listed = Map.of(listing.offers, entry => (entry.id, entry.hours))
-  state.editions.insert((voyage_id, date, number), Edition { document, listed })
+  corrected = Map.of(listing.corrections, it => (it.entry.value.id, it.entry.value.hours))
+  state.editions.insert((voyage_id, date, number), Edition { document, listed, corrected })
   document
 }
 

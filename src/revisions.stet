@@ -5,6 +5,7 @@ import server/http { Request, Response, Staff }
 import server/verbs { Verbs }
 import ./access
 import ./itinerary { Itinerary, ItineraryForm, PortName }
+import ./listing { Correction }
 import ./outlook { Outlook }
 import ./state { Offer, State, Voyage, database }
 import ./times { Instant }
@@ -86,7 +87,9 @@ fn Alteration.applied_to(self, voyage: Voyage) -> Itinerary {
 }
 
 data Effect { id: Text, title: Text, before: Outlook, after: Outlook }
-data Effects is Json { offers: List<Effect> }
+
+// The offers that change, and all the corrections that today's listing then has.
+data Effects is Json { offers: List<Effect>, corrections: List<Correction> }
 
 // Changes the itinerary and its offers' schedules together.
 fn revise(edit state: State, voyage_id: Str, alteration: Alteration, now: Instant) -> Effects {
@@ -106,5 +109,6 @@ fn revise(edit state: State, voyage_id: Str, alteration: Alteration, now: Instan
     }
   }
 
-  Effects { offers }
+  today = itinerary.clock.date_of(now)
+  Effects { offers, corrections: listing.corrections_on(state, voyage_id, today, now) }
 }

@@ -35,11 +35,15 @@ pub fn Offer.outlook(self, itinerary: Itinerary, now: Instant) -> Outlook {
   Outlook { ..Outlook(Schedule(timing, itinerary, now), timing, itinerary, now), status: :draft }
 }
 
+// Each offer's hours, by its id.
+pub type Hours = Map<Text, List<Period>>
+
 // A printed listing. The document is kept as text, so that not even a later version of this program
 // can show it differently.
 pub data Edition {
   document: Text,
-  listed: Map<Text, List<Period>>,  // the hours that it gives each offer on its date
+  listed: Hours,     // what it lists for its date
+  corrected: Hours,  // what its corrections say
 }
 
 pub type State {

@@ -14,7 +14,7 @@ const running: (Text, Text) = ("old", "running")
 const expired: (Text, Text) = ("old", "expired")
 const printed: (Text, time.Date, Int) = ("old", time.Date { year: 2027, month: 3, day: 3 }, 1)
 
-fn edition(document: Str) -> Edition { Edition { document, listed: Map() } }
+fn edition(document: Str) -> Edition { Edition { document, listed: Map(), corrected: Map() } }
 
 // Returns the name of the rule that refuses this edit, if any does. The time is 0.
 fn broken_rule(role: Role, make_edit: fn(edit State)) -> Text? {

@@ -1,0 +1,79 @@
+// Corrections to printed listings. They're worked out at each reading, by comparing what every
+// edition says with what's true now, so no change has to remember to issue one.
+part of listing
+
+pub type Change = added | rescheduled | withdrawn
+
+// The entry has all of the offer's hours, whatever their dates.
+pub data Correction is Json {
+  entry: format.Flat<Entry>,
+  change: Change,
+  reason: Reason?,
+  corrects: List<EditionId>,
+}
+
+// What an edition says, and the real time that its date now lasts.
+data Sheet { id: EditionId, span: Span, listed: Hours, corrected: Hours }
+
+// The corrections that a passenger needs on a date. Those are to any edition of that date or a
+// later one, and to an earlier one if it's wrong about hours that hadn't ended when this date
+// began.
+pub fn corrections_on(state: State, voyage_id: Str, date: Date, now: Instant) -> List<Correction> {
+  itinerary = state.voyage(voyage_id).itinerary
+  sheets = state.editions.all().under(voyage_id).map(row => {
+    (_, printed_for, number) = row.key()
+    edition = row.value()
+    Sheet {
+      id: EditionId { date: printed_for, edition: number },
+      span: itinerary.clock.span_of(printed_for),
+      listed: edition.listed,
+      corrected: edition.corrected,
+    }
+  })
+
+  since = itinerary.clock.span_of(date).from
+  published(state, voyage_id, itinerary, now).filter_map(offer => offer.correction(sheets, since))
+}
+
+fn Published.correction(self, sheets: [Sheet], since: Instant) -> Correction? {
+  var corrects = List<EditionId>(), was_announced = false
+  for sheet in sheets {
+    if not sheet.is_wrong_about(self, since) { continue }
+    corrects.push(sheet.id)
+    if sheet.announces(@id) { was_announced = true }
+  }
+
+  if corrects.is_empty() { return none }
+  change: Change = if @outlook.status is :withdrawn {
+    :withdrawn
+  } else if was_announced {
+    :rescheduled
+  } else {
+    :added
+  }
+
+  Correction { entry: format.Flat(@entry(@all_hours())), change, reason: @outlook.reason, corrects }
+}
+
+fn Published.all_hours(self) -> [Period] {
+  if @outlook.status is :withdrawn { [] } else { @outlook.hours }
+}
+
+// An edition's own corrections can go out of date too, as when a canceled port is restored.
+fn Sheet.is_wrong_about(self, offer: Published, since: Instant) -> Bool {
+  cutoff: Instant? = if @span.from < since { since } else { none }
+  differ(@listed.get(offer.id) else [], offer.hours_on(@span), cutoff)
+    or (@corrected.get(offer.id) is some(said) and differ(said, offer.all_hours(), cutoff))
+}
+
+fn Sheet.announces(self, id: Str) -> Bool {
+  @listed.has(id) or (@corrected.get(id) is some(hours) and not hours.is_empty())
+}
+
+// With a cutoff, this ignores the periods that had ended by then.
+fn differ(printed: [Period], actual: [Period], cutoff: Instant?) -> Bool {
+  if printed == actual { return false }
+  since = cutoff else return true
+  printed.filter(period => period.until.at > since)
+    != actual.filter(period => period.until.at > since)
+}

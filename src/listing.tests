@@ -1,0 +1,92 @@
+import server/scenarios { Reply, anonymous }
+import ./samples { after_nassau, change, cruise_form, from_clock, morning_at_sea }
+import ./scenes { Ship, wait_until, with_ship }
+
+with scenarios
+
+// Each correction in a line, which ends with the day and number of each edition that it corrects.
+fn notices(reply: Reply) -> List<Text> {
+  corrections = json.try_decode<List<Correction>>(reply.json_at("corrections"))
+    else panic("those aren't corrections")
+  corrections.map(correction => {
+    editions = correction.corrects.map(id => "{id.date.day}/{id.edition}").join(" ")
+    "{correction.entry.value.title} {correction.change} {editions}"
+  })
+}
+
+fn live(ship: Ship, day_of_month: Str) -> Reply {
+  anonymous().get("{ship.voyage}/listings/2027-03-{day_of_month}")
+}
+
+test "a skipped port's corrections are previewed, shown and then printed" {
+  with_ship(cruise_form(), ship => {
+    _ = ship.publish("After-sun", after_nassau())
+    _ = ship.publish("Facial", morning_at_sea(1))
+    _ = ship.publish("Massage", morning_at_sea(2))
+    for date in ["02", "03", "04"] { expect notices(ship.print(date)).is_empty() }
+
+    expected: List<Text> = ["After-sun withdrawn 3/1", "Massage rescheduled 3/1 4/1"]
+    expect notices(ship.staff.post("{ship.voyage}/skip/preview", `{"port":"Nassau"}`)) == expected
+    expect notices(live(ship, "03")).is_empty()
+
+    _ = ship.alter(form => form.calls[1].canceled = true)
+    expect notices(live(ship, "02")) == expected
+    expect notices(live(ship, "04")) == ["Massage rescheduled 4/1"]
+    expect notices(live(ship, "05")).is_empty()
+
+    reprint = ship.print("03")
+    expect notices(reprint) == expected and notices(live(ship, "03")) == expected
+    expect reprint.text_at("corrections.0.reason") == "port_canceled"
+    expect reprint.text_at("corrections.1.hours.0.from") == "2027-03-03T09:00:00-05:00"
+  })
+}
+
+test "an offer that's published after a printing is a correction to it" {
+  with_ship(cruise_form(), ship => {
+    _ = ship.print("02")
+    _ = ship.publish("Facial", morning_at_sea(1))
+    _ = ship.publish("Massage", morning_at_sea(2))
+    _ = ship.draft("Secret", morning_at_sea(1))
+    expect notices(live(ship, "02")) == ["Facial added 2/1"]
+  })
+}
+
+test "a clock change corrects a printed time, though the real time hasn't moved" {
+  with_ship(cruise_form(), ship => {
+    _ = ship.publish("After-sun", after_nassau())
+    _ = ship.print("03")
+    _ = ship.alter(form => form.clock_changes.push(change("02T02:00", 60)))
+    expect live(ship, "03").text_at("corrections.0.hours.0.from") == "2027-03-03T20:00:00-04:00"
+  })
+}
+
+test "an earlier date's edition is corrected while its promise would still hold" {
+  with_ship(cruise_form(), ship => {
+    offer = ship.publish("Spa pass", from_clock("01T12:00", 48 * 60))
+    _ = ship.print("01")
+    wait_until("02T12:00")
+    _ = ship.manager.post("{offer}/withdraw", "")
+    expect notices(live(ship, "03")) == ["Spa pass withdrawn 1/1"]
+    expect notices(live(ship, "04")).is_empty()
+  })
+}
+
+test "a printed correction is itself corrected when the port is restored" {
+  with_ship(cruise_form(), ship => {
+    _ = ship.publish("After-sun", after_nassau())
+    _ = ship.print("03")
+    _ = ship.alter(form => form.calls[1].canceled = true)
+    expect notices(ship.print("02")) == ["After-sun withdrawn 3/1"]
+    _ = ship.alter(form => form.calls[1].canceled = false)
+    expect notices(live(ship, "03")) == ["After-sun added 2/1"]
+  })
+}
+
+test "a date that's cut from the voyage still has its corrections" {
+  with_ship(cruise_form(), ship => {
+    _ = ship.publish("Massage", morning_at_sea(2))
+    _ = ship.print("04")
+    _ = ship.alter(form => form.calls[2].canceled = true)
+    expect notices(live(ship, "04")) == ["Massage withdrawn 4/1"]
+  })
+}
