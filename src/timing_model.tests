@@ -1,0 +1,183 @@
+// Compares schedules with a plain model, which sails a random voyage half an hour at a time and
+// writes down what the clock shows and where the ship is. The model counts in those half hours, or
+// ticks, from the start of 2027-03-01.
+import sim
+import time
+import ./itinerary { CallForm, Itinerary, ItineraryForm }
+import ./samples
+import ./schedule { Schedule }
+import ./ship_clock { ClockChange }
+import ./times { ClockTime, Instant, Offset, ShipTime, Stamp }
+import ./timing {
+  AtSea, DayPart, Expiration, Fixed, FromPort, Length, NextTime, PortDay, Release, Timing,
+}
+
+const ticks_per_day = 48
+const ticks = 12 * ticks_per_day
+
+data Stay { port: Text, arrives: Int, sails: Int, canceled: Bool }
+data Logbook { stays: List<Stay>, jumps: List<(Int, Int)>, shown: List<Int> }
+
+fn sail() -> Logbook {
+  var stays = List<Stay>(), sails = 2 * ticks_per_day
+  for index in 0..4 {
+    arrives = sails + 1 + Sim.below(70)
+    sails = arrives + 1 + Sim.below(24)
+    stays.push(Stay {
+      port: "{index}",
+      arrives,
+      sails,
+      canceled: index is 1 | 2 and Sim.below(4) == 0,
+    })
+  }
+
+  // Each is a reading from 23:00 to 03:00, and how far the clock is moved when it comes to that.
+  jumps =
+    List.filled_by(7, night => ((night + 2) * ticks_per_day - 2 + Sim.below(9), Sim.below(9) - 4))
+  var shown = List<Int>(), hands = 0, made = 0
+  for _ in 0..ticks {
+    if jumps.get(made) is some((at, size)) and hands == at {
+      hands += size
+      made += 1
+    }
+
+    shown.push(hands)
+    hands += 1
+  }
+
+  Logbook { stays, jumps, shown }
+}
+
+fn Logbook.is_at_sea(self, tick: Int) -> Bool {
+  @stays[0].sails <= tick < @stays[3].arrives
+    and @stays.all(stay => stay.canceled or tick < stay.arrives or stay.sails <= tick)
+}
+
+fn Logbook.first_showing(self, reading: Int) -> Int {
+  @shown.find_where(hands => hands >= reading) else panic("the logbook is too short")
+}
+
+fn Logbook.days_at_sea(self, from: Int, until: Int) -> List<Int> {
+  List.filled_by(11, day => day).filter(day => {
+    for tick in @first_showing(day * ticks_per_day + from)..@first_showing(
+      day * ticks_per_day + until
+    ) {
+      if not @is_at_sea(tick) { return false }
+    }
+
+    true
+  })
+}
+
+fn instant(tick: Int) -> Instant { samples.instant("01T00:00", "Z") + tick * 1800 }
+
+fn reading(tick: Int) -> ShipTime { ShipTime { seconds: instant(tick) } }
+
+fn time_of_day(tick: Int) -> ClockTime { time.TimeOfDay.from_ms_since_midnight(tick * 1_800_000) }
+
+fn Logbook.itinerary(self) -> Itinerary {
+  offset = Offset { minutes: 0 }
+  Itinerary(ItineraryForm {
+    utc_offset: offset,
+    clock_changes: @jumps.map(((at, size)) => ClockChange { at: reading(at), minutes: size * 30 }),
+    calls: @stays.map(stay => CallForm {
+      port: stay.port,
+      arrives: Stamp { at: instant(stay.arrives), offset },
+      sails: Stamp { at: instant(stay.sails), offset },
+      canceled: stay.canceled,
+    }),
+  })
+}
+
+// Half of them are in the small hours, when the clock changes.
+fn any_time_of_day() -> Int {
+  Sim.below(if Sim.below(2) == 0 { 10 } else { ticks_per_day })
+}
+
+// A random rule, and the tick that it means, if any.
+fn Logbook.any_release(self) -> (Release, Int?) {
+  (stay, shift, at) = (@stays[Sim.below(4)], Sim.below(48) - 24, any_time_of_day())
+  from_port = FromPort { port: stay.port, minutes: shift * 30 }
+  match Sim.below(5) {
+    0 => (:arrival(from_port), stay.if_made(stay.arrives + shift))
+    1 => (:sailing(from_port), stay.if_made(stay.sails + shift))
+    2 => {
+      days = Sim.below(3) - 1
+      tick = @first_showing((@shown[stay.arrives] / ticks_per_day + days) * ticks_per_day + at)
+      (:port_day(PortDay { port: stay.port, days, at: time_of_day(at) }), stay.if_made(tick))
+    }
+    3 => @any_time_at_sea()
+    else => {
+      wanted = (2 + Sim.below(6)) * ticks_per_day + at
+      (:ship_time(Fixed { at: reading(wanted) }), @first_showing(wanted))
+    }
+  }
+}
+
+fn Logbook.any_time_at_sea(self) -> (Release, Int?) {
+  parts: List<(DayPart, Int, Int)> = [
+    (:morning, 12, 24),
+    (:afternoon, 24, 36),
+    (:evening, 36, 48),
+    (:day, 0, 48),
+  ]
+  (part, from, until) = parts[Sim.below(4)]
+  (nth, at) = (1 + Sim.below(3), from + Sim.below(until - from))
+  tick = @days_at_sea(from, until).get(nth - 1).map(day => @first_showing(day * ticks_per_day + at))
+  (:at_sea(AtSea { nth, part, at: time_of_day(at) }), tick)
+}
+
+fn Stay.if_made(self, tick: Int) -> Int? {
+  if @canceled { none } else { tick }
+}
+
+fn Logbook.any_expiration(self, release: Release, start: Int) -> (Expiration, Int?) {
+  (stay, length) = (@stays[Sim.below(4)], 1 + any_time_of_day())
+  match Sim.below(5) {
+    0 => (:arrival(FromPort { port: stay.port, minutes: -30 }), stay.if_made(stay.arrives - 1))
+    1 => (:sailing(FromPort { port: stay.port, minutes: 60 }), stay.if_made(stay.sails + 2))
+    2 => (:after(Length { minutes: length * 30 }), start + length)
+    else => {
+      end = @named_reading(release, start) + length
+      tick = @first_showing(end)
+      (:clock(NextTime { at: time_of_day(end) }), if tick > start { tick } else { start + length })
+    }
+  }
+}
+
+// The reading that a release asks for, which is before the one that's shown if it was skipped.
+fn Logbook.named_reading(self, release: Release, start: Int) -> Int {
+  var hands = @shown[start]
+  match release {
+    :arrival(_) | :sailing(_) => {}
+    :port_day(PortDay { at, .. }) | :at_sea(AtSea { at, .. }) => while time_of_day(hands) != at {
+      hands -= 1
+    }
+    :ship_time(fixed) => while reading(hands) != fixed.at { hands -= 1 }
+  }
+
+  hands
+}
+
+test "an offer runs in just the half hours that the model says" (sea_only: Bool, _seed: u64) {
+  logbook = sail()
+  itinerary = logbook.itinerary()
+  for _ in 0..20 {
+    (release, start) = logbook.any_release()
+    var timing = Timing { ..samples.lasting(30, release), sea_only }, expected = List<Instant>()
+    if start is some(from) {
+      (expiration, end) = logbook.any_expiration(release, from)
+      timing.expiration = expiration
+      for tick in from..(end else from) {
+        if not sea_only or logbook.is_at_sea(tick) { expected.push(instant(tick)) }
+      }
+    }
+
+    var actual = List<Instant>()
+    for span in Schedule(timing, itinerary, instant(0)).hours(timing, itinerary) {
+      for at in span.from..span.until by 1800 { actual.push(at) }
+    }
+
+    expect actual == expected
+  }
+}
