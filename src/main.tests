@@ -1,8 +1,67 @@
-// These tests run the real server on a simulated network, disk and clock.
+// Tests of the whole server, which find each route by themselves.
+import json
+import server/access_test { Customer }
+import server/request_search
 import server/scenarios { anonymous }
+import ./samples { after_nassau, change, cruise_form, morning_at_sea }
+import ./scenes { Ship, add_voyage, hire, signed_in, with_server }
 
-test "a new server has no voyages" with scenarios {
+with scenarios
+
+test "a new server has no voyages" {
   scenarios.run(main, () => {
     expect anonymous().get("/voyages").int_at("voyages.size") == 0
   })
+}
+
+// Hires a crew, and sends each request whose body couldn't be guessed.
+fn set_up_crew(name: Str) -> Customer {
+  first_manager = signed_in("mia")
+  for role in Role.all { _ = hire(first_manager, "{name}-{role}", role.name) }
+  (manager, officer, staff) =
+    (signed_in("{name}-manager"), signed_in("{name}-officer"), signed_in("{name}-staff"))
+  ship = Ship { manager, officer, staff, voyage: add_voyage(officer, "Bahamas", cruise_form()) }
+
+  // Only this draft has the name in it, since passengers may read the rest.
+  draft = ship.draft("{name}'s secret", morning_at_sea(1))
+  _ = staff.put(draft, json.encode(samples.terms("{name}'s secret", morning_at_sea(2))))
+  _ = ship.publish("After-sun", after_nassau())
+  _ = manager.post("{ship.publish("Facial", morning_at_sea(2))}/withdraw", "")
+  _ = ship.print("03")
+  for path in ["listings/2027-03-03", "editions/2027-03-03/1"] {
+    _ = staff.get("{ship.voyage}/{path}")
+  }
+
+  unchanged = json.object().put("revision", 1).put("itinerary", cruise_form()).finish()
+  _ = staff.post("{ship.voyage}/itinerary/preview", unchanged)
+  _ = ship.alter(form => form.clock_changes.push(change("02T02:00", -60)))
+  for path in ["skip/preview", "skip"] {
+    _ = officer.post("{ship.voyage}/{path}", `{"port":"Nassau"}`)
+  }
+
+  var refused = List<(scenarios.TestClient, Text)>()
+  for route in for_manager { refused.append([(staff, route), (officer, route)]) }
+  for route in for_officer { refused.append([(staff, route), (manager, route)]) }
+  refused.push((officer, "POST PUT DELETE /voyages/:voyage_id/offers/*"))
+  Customer { people: [manager, officer, staff], refused }
+}
+
+const for_manager: List<Text> = [
+  "/crew/*",
+  "/voyages/:voyage_id/offers/:id/publish",
+  "/voyages/:voyage_id/offers/:id/withdraw",
+  "POST /voyages/:voyage_id/editions",
+]
+
+const for_officer: List<Text> = [
+  "POST /voyages", "/voyages/:voyage_id/itinerary", "/voyages/:voyage_id/skip",
+]
+
+test "each route refuses the roles that may not use it, and none shows a passenger a draft" {
+  set_time_limit(5m)
+  access_test.run(with_server, set_up_crew, [:shared("/*")])
+}
+
+test "no sequence of requests breaks a rule, panics or gets a 500" (seed: request_search.Seed) {
+  request_search.run(with_server, seed, set_up_crew)
 }
