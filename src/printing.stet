@@ -35,7 +35,12 @@ fn issue(edit state: State, voyage_id: Str, date: Date, now: Instant) -> Text {
   document = json.encode(Document { edition: number, issued, listing: format.Flat(listing) })
   listed = Map.of(listing.offers, entry => (entry.id, entry.hours))
   corrected = Map.of(listing.corrections, it => (it.entry.value.id, it.entry.value.hours))
-  state.editions.insert((voyage_id, date, number), Edition { document, listed, corrected })
+  state.editions.insert((voyage_id, date, number), Edition {
+    document,
+    listed: Frozen.of(listed),
+    corrected: Frozen.of(corrected),
+  })
+
   document
 }
 

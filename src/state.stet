@@ -35,8 +35,9 @@ pub fn Offer.outlook(self, itinerary: Itinerary, now: Instant) -> Outlook {
   Outlook { ..Outlook(Schedule(timing, itinerary, now), timing, itinerary, now), status: :draft }
 }
 
-// Each offer's hours, by its id.
-pub type Hours = Map<Text, List<Period>>
+// Each offer's hours, by its id. It's frozen so that corrections can use every edition's at once
+// without copying them.
+pub type Hours = Frozen<Map<Text, List<Period>>>
 
 // A printed listing. The document is kept as text, so that not even a later version of this program
 // can show it differently.
@@ -119,6 +120,16 @@ pub State is saved_state.Stored {
       "a voyage's offers are limited",
       has_room,
       message: "A voyage has at most 500 offers.",
+    )
+
+    can_print = editions.all_changes(
+      before.editions,
+      ((voyage_id, _, _), _, _) => editions.count_under(voyage_id) <= 500,
+    )
+    tx.guard_rule(
+      "a voyage's editions are limited",
+      can_print,
+      message: "A voyage has at most 500 editions.",
     )
   }
 }

@@ -14,7 +14,9 @@ const running: (Text, Text) = ("old", "running")
 const expired: (Text, Text) = ("old", "expired")
 const printed: (Text, time.Date, Int) = ("old", time.Date { year: 2027, month: 3, day: 3 }, 1)
 
-fn edition(document: Str) -> Edition { Edition { document, listed: Map(), corrected: Map() } }
+fn edition(document: Str) -> Edition {
+  Edition { document, listed: Frozen.of(Map()), corrected: Frozen.of(Map()) }
+}
 
 // Returns the name of the rule that refuses this edit, if any does. The time is 0.
 fn broken_rule(role: Role, make_edit: fn(edit State)) -> Text? {
@@ -91,4 +93,16 @@ test "a printed listing is never changed or removed" {
   rule = "a printed listing is never changed or removed"
   expect broken_rule(:manager, state => state.editions.put(printed, edition("second"))) == rule
   expect broken_rule(:manager, state => state.editions.remove(printed)) == rule
+}
+
+fn reprint(edit state: State, last: Int) {
+  for number in 2..=last {
+    state.editions.put(("old", printed.1, number), edition("again"))
+  }
+}
+
+test "a voyage has at most 500 editions" {
+  expect broken_rule(:manager, state => reprint(edit state, 500)) is none
+  expect broken_rule(:manager, state => reprint(edit state, 501))
+    == "A voyage has at most 500 editions."
 }
