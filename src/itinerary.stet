@@ -36,6 +36,10 @@ pub type Itinerary {
 
 pub Itinerary is store.Row
 
+spec fn CallForm.means(self, call: Call) -> Bool {
+  call.port == @port and call.stay.from == @arrives.at and call.stay.until == @sails.at
+}
+
 fn CallForm.to_call(self) -> Call {
   is_supported = times.is_supported(@arrives.at) and times.is_supported(@sails.at)
   error.check(is_supported, "a call must be in the years 2000 to 2999")
@@ -45,6 +49,19 @@ fn CallForm.to_call(self) -> Call {
 
 // Fails with a 400 if no ship could follow it.
 pub fn Itinerary.new(form: ItineraryForm) -> Itinerary {
+  // The ship makes just the calls that the officer hasn't canceled.
+  claim if succeeds {
+    every written in form.calls {
+      written.canceled or any call in result.calls { written.means(call) }
+    }
+  }
+
+  claim if succeeds {
+    every call in result.calls {
+      any written in form.calls { not written.canceled and written.means(call) }
+    }
+  }
+
   names = Set.of(form.calls.map(call => call.port))
   error.check(names.size == form.calls.size, "each call needs a name of its own")
 

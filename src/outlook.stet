@@ -37,6 +37,11 @@ pub fn Outlook.new(
     every call in itinerary.calls { now < call.stay.from or call.stay.until <= now }
   }
 
+  // An offer runs only between its one release and its expiration, and only a port interrupts it.
+  spec is_due = schedule is :set(window) and window.from <= now < window.until
+  claim if result.status is :running { is_due }
+  claim if is_due and not timing.sea_only { result.status is :running }
+
   hours = schedule.hours(timing, itinerary)
   status: Status = match schedule {
     :withdrawn(_) | :stopped(_, _) => :withdrawn

@@ -49,6 +49,10 @@ pub fn Schedule.hours(self, timing: Timing, itinerary: Itinerary) -> List<Span> 
     @window() is some(window) and window.from <= span.from < span.until <= window.until
   }
 
+  claim if not timing.sea_only and self is :set(window) and not window.is_empty() {
+    result == [window]
+  }
+
   hours_in(@window() else return [], timing, itinerary)
 }
 
