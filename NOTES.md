@@ -1,5 +1,11 @@
 # Notes
 
+## Open questions
+- **What counts as a morning at sea?** Here the ship has to be at sea from 06:00 to 12:00 on its own clock, even if it docks that afternoon. So a clock change that puts an arrival before noon changes the count, and an offer whose morning no longer exists is withdrawn. The preview shows that.
+- **Should the manager approve what an itinerary change does to offers?** Here it takes effect at once, corrections included, so that no offer runs while approval is awaited.
+- **Should a restored port bring its offers back?** Here it does, if they were never released and their time hasn't passed.
+- **Is a date that the date line repeats one day or two?** Here it's one, of 48 hours, with one listing, and a time of day means its first showing. For a port on the second of the two, time the offer from the arrival. A skipped date doesn't count as a day at sea.
+
 ## Rules that must always hold
 1. An offer is never released twice, even if the clock repeats an hour or the itinerary changes.
 2. An offer is never lost because the clock skipped its hour.
@@ -8,3 +14,17 @@
 5. A printed listing can always be fetched again, exactly as it was issued.
 6. If a printed listing is no longer right, passengers get a correction.
 7. Passengers see only what the manager has published, and only an officer changes the itinerary.
+
+## Other rules
+- An offer that's published after its release time starts at once. One that would never run can't be published.
+- A released offer keeps its release time. Its expiration follows a change of itinerary, unless its rule now means a time that doesn't overlap the old one.
+- If a change puts all of an unreleased offer's time in the past, the offer keeps the time that it had. If only its start is past, it's released at once.
+- An offer that has expired, was withdrawn after its release, or was withdrawn by the manager never runs again. Withdrawing it changes nothing.
+- An offer for sea time whose whole window is in port is withdrawn, even if a delayed sailing is the cause.
+- A call that's left out of an itinerary, or renamed, counts as canceled.
+- Time before the first call or after the last isn't sea time. Canceling the last call ends the voyage at the one before it.
+- An offer is listed on each date that its hours touch. One that's withdrawn as it runs stays only on the dates that had already ended.
+- A date outside the voyage has no listing, unless it has an offer or an edition.
+- A correction stays after a reprint, since a passenger may still hold the old edition. It goes once that edition is right again.
+- A printed time is corrected if either its real time or its ship time changes.
+- A manager may remove any account but their own.

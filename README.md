@@ -1,3 +1,109 @@
 # Salon Offers on Ship Time
 
-An HTTP service that publishes a cruise salon's daily offers relative to port calls.
+An HTTP service for a cruise ship's salon. Staff draft offers with rules such as "two hours after sailing", an officer keeps the itinerary and the clock changes, and the manager publishes. The service works out when each offer really runs, and gives passengers daily listings with corrections to those already printed.
+
+## Running it
+
+Build it with `stet build`, and start it with the first manager's name and password:
+
+    MANAGER_NAME=mia MANAGER_PASSWORD='a long password' tmp/main
+
+It listens on 127.0.0.1:8080 and keeps its data in data/. `HOST`, `PORT` and `DATA` change those, and `HOSTS` lists the names that it answers to.
+
+## A short cruise
+
+This needs curl and jq.
+
+```sh
+api=http://127.0.0.1:8080
+log_in() { curl -s $api/login -d "name=$1&password=a long password" | jq -r .token; }
+post() { curl -s "$api$2" -H "Authorization: Bearer $1" --json "$3"; }
+
+manager=$(log_in mia)
+post $manager /crew '{"name": "otto", "password": "a long password", "role": "officer"}'
+post $manager /crew '{"name": "sam", "password": "a long password", "role": "staff"}'
+officer=$(log_in otto)
+staff=$(log_in sam)
+
+voyage=/voyages/$(post $officer /voyages '{"name": "Caribbean", "itinerary": {
+  "utc_offset": "-05:00",
+  "clock_changes": [{"at": "2035-03-04T02:00", "minutes": 60}],
+  "calls": [
+    {"port": "Miami", "arrives": "2035-03-01T07:00:00-05:00", "sails": "2035-03-01T17:00:00-05:00"},
+    {"port": "Nassau", "arrives": "2035-03-03T08:00:00-05:00", "sails": "2035-03-03T17:00:00-05:00"},
+    {"port": "San Juan", "arrives": "2035-03-05T08:00:00-04:00", "sails": "2035-03-05T13:00:00-04:00"}
+  ]}}' | jq -r .id)
+
+offer=$(post $staff $voyage/offers '{"title": "After-sun facial", "text": "20% off", "timing": {
+  "release": {"type": "sailing", "port": "Nassau", "minutes": 120},
+  "expiration": {"type": "clock", "at": "22:00"},
+  "sea_only": true}}' | jq -r .id)
+post $manager $voyage/offers/$offer/publish '{"version": 1}'
+post $manager $voyage/editions '{"date": "2035-03-03"}'
+
+post $staff $voyage/skip/preview '{"port": "Nassau"}'
+post $officer $voyage/skip '{"port": "Nassau"}'
+curl -s $api$voyage/listings/2035-03-03      # has a correction that withdraws the offer
+curl -s $api$voyage/editions/2035-03-03/1    # is still exactly what was printed
+```
+
+## Routes
+
+Bodies and replies are JSON, and an error is `{"error": code, "message": …}`. A write that repeats an `Idempotency-Key` header gets its first reply again. Below, `…` is `/voyages/:id`.
+
+| Route | Who | What it does |
+|-|-|-|
+| `POST /login` | anyone | Gives a token for a `name` and `password` |
+| `POST /logout`, `POST /password` | crew | Ends a session, or changes `password` to `new_password` |
+| `GET`, `POST /crew`, `DELETE /crew/:id` | manager | Lists, adds and removes accounts |
+| `GET /voyages`, `GET …` | anyone | Lists voyages (pass `next` as `?from=` for more), or shows one with its `itinerary` and `revision` |
+| `POST /voyages` | officer | Adds a voyage |
+| `PUT …/itinerary` | officer | Replaces the `itinerary`, if `revision` is still the current one |
+| `POST …/skip` | officer | Cancels the call at `port` |
+| `POST …/itinerary/preview`, `POST …/skip/preview` | crew | Gives the same reply as those two, and saves nothing: each offer's `before` and `after`, and the `corrections` |
+| `GET …/offers`, `GET …/offers/:id` | crew | Shows offers with their `status`, `releases`, `expires` and `hours`, or the `reason` that they don't run |
+| `POST …/offers`, `PUT`, `DELETE …/offers/:id` | staff, manager | Adds, rewrites or discards a draft |
+| `POST …/offers/:id/publish` | manager | Publishes the draft, if `version` is still the current one. It can't be rewritten afterward |
+| `POST …/offers/:id/withdraw` | manager | Withdraws a published offer for good |
+| `GET …/now` | anyone | Shows the ship's time and the offers that are running |
+| `GET …/listings/today`, `GET …/listings/:date` | anyone | Shows a date's offers as they stand, with corrections |
+| `POST …/editions` | manager | Prints the listing for `date`, as its next edition |
+| `GET …/editions`, `GET …/editions/:date/:number` | anyone | Lists the editions, or returns one as it was issued |
+
+A correction says that an offer was `added`, `rescheduled` or `withdrawn`, gives its hours now, and names the editions that it `corrects`. A listing corrects the editions of its own and later dates, and earlier ones that are wrong about hours from its date on.
+
+A voyage may have 120 days, 120 calls, 120 clock changes, 500 offers and 500 editions, in the years 2000 to 2999. A name or title may have 200 bytes, and an offer's text 2,000.
+
+## Timing
+
+Arrivals and sailings are real times, with any offset. Replies give them in ship time. Each call needs its own name, as in "Miami (return)". A clock change moves the clock by `minutes`, up to a day either way, when it comes to `at`.
+
+| `type` | Fields | Means | For |
+|-|-|-|-|
+| `arrival`, `sailing` | `port`, `minutes` | That many real minutes after it, or before it if negative | both |
+| `port_day` | `port`, `days`, `at` | A time of day, that many days after the date of arrival | `release` |
+| `at_sea` | `nth`, `part`, `at` | A time in the nth `morning` (06–12), `afternoon` (12–18), `evening` (18–24) or `day` spent wholly at sea | `release` |
+| `ship_time` | `at` | A date and time on the ship's clock | `release` |
+| `after` | `minutes` | Real minutes after the release | `expiration` |
+| `clock` | `at` | The next time that the clock comes to that time of day | `expiration` |
+
+So "the second morning at sea" is `{"type": "at_sea", "nth": 2, "part": "morning", "at": "09:00"}`.
+
+A time that the clock repeats means its first showing, and one that it skips means the moment of the jump. An offer that's skipped whole runs for its full length from then. A `sea_only` offer waits for the ship to sail, and pauses in each port.
+
+## What's proved, and what isn't
+
+Proved, of the functions that work out an offer's times, for every itinerary and clock:
+- A ship time means the first real instant at which the clock shows it or later.
+- An offer runs only between its release and its expiration, and throughout them unless it's for sea time. A change of itinerary never moves a release that has happened, or revives an offer that's over.
+- An offer that's tied to a canceled port gets no time to run. If it's published and not yet over, it's withdrawn, and stops at once.
+- A change of itinerary or clock withdraws no other offer, unless that offer counts days at sea, expires at an arrival or a sailing, or is for sea time. That those three kinds are withdrawn only when they should be is only tested.
+- An offer for sea time has no hours in port, and never counts as running there.
+
+Proved of every route: a saved edition is never changed or removed.
+
+Checked on every change, before it's saved: a release that has happened isn't moved, no offer is left to run for a canceled port, a published offer keeps its terms, only the manager publishes, and only an officer changes a voyage.
+
+Only tested: the exact time that each rule means (against a plain model), that the routes use those functions rightly, listings, corrections, previews, that an edition is sent byte for byte, the other permissions, and what survives a crash.
+
+All of it trusts the machine's UTC clock, and takes the itinerary's word for where the ship is.
