@@ -1,7 +1,7 @@
 # Notes
 
 ## Open questions
-- **What counts as a morning at sea?** Here the ship has to be at sea from 06:00 to 12:00 on its own clock, even if it docks that afternoon. So a clock change that puts an arrival before noon changes the count, and an offer whose morning no longer exists is withdrawn. The preview shows that.
+- **What counts as a morning at sea?** Here the ship has to be at sea from 06:00 to 12:00 on its own clock, even if it docks that afternoon. So a clock change that puts an arrival before noon changes the count, and moves offers. The preview shows that.
 - **Should the manager approve what an itinerary change does to offers?** Here it takes effect at once, corrections included, so that no offer runs while approval is awaited.
 - **Should a restored port bring its offers back?** Here it does, if they were never released and their time hasn't passed.
 - **Is a date that the date line repeats one day or two?** Here it's one, of 48 hours, with one listing, and a time of day means its first showing. For a port on the second of the two, time the offer from the arrival. A skipped date doesn't count as a day at sea.
@@ -19,8 +19,9 @@
 - An offer that's published after its release time starts at once. One that would never run can't be published.
 - A released offer keeps its release time. Its expiration follows a change of itinerary, unless its rule now means a time that doesn't overlap the old one.
 - If a change puts all of an unreleased offer's time in the past, the offer keeps the time that it had. If only its start is past, it's released at once.
+- If a change leaves too few days at sea for a published offer, it keeps the time that it had, provided that the ship is at sea at its release. Otherwise it's withdrawn.
 - An offer that has expired, was withdrawn after its release, or was withdrawn by the manager never runs again. Withdrawing it changes nothing.
-- An offer for sea time whose whole window is in port is withdrawn, even if a delayed sailing is the cause.
+- An offer for sea time whose whole window is in port is withdrawn, even if a delayed sailing or a clock change is the cause. So is any offer that would expire at an arrival or a sailing before its release.
 - A call that's left out of an itinerary, or renamed, counts as canceled.
 - Time before the first call or after the last isn't sea time. Canceling the last call ends the voyage at the one before it.
 - An offer is listed on each date that its hours touch. One that's withdrawn as it runs stays only on the dates that had already ended.

@@ -3,7 +3,7 @@ import error
 import json { Json }
 import server/store
 import ./ship_clock { ClockChange, ShipClock }
-import ./times { Offset, Span, Stamp, day }
+import ./times { Instant, Offset, Span, Stamp, day }
 
 const max_days = 120
 
@@ -120,4 +120,8 @@ pub fn Itinerary.sea_time(self, window: Span) -> List<Span> {
   }
 
   spans
+}
+
+pub fn Itinerary.is_at_sea(self, at: Instant) -> Bool {
+  not @sea_time(Span { from: at, until: at + 1 }).is_empty()
 }

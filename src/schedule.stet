@@ -139,11 +139,13 @@ pub fn Schedule.revised(self, timing: Timing, itinerary: Itinerary, now: Instant
   }
 
   fresh = Schedule(timing, itinerary, now)
-  if fresh is not :withdrawn(:time_passed) { return fresh }
+  :set(window) = self else return if fresh is :withdrawn(:time_passed) { self } else { fresh }
 
-  // The rule now points at the past, as after a clock change that's entered late. Following it
-  // would lose the offer, so it keeps the time that it had.
-  if self is :set(window) { remainder(window, timing, itinerary, now) } else { self }
+  // A clock change can point a rule at the past if it's entered late, and can change the count of
+  // days at sea. Following the rule would then lose the offer, so it keeps the time that it had.
+  keeps_its_time = fresh is :withdrawn(:time_passed)
+    or (fresh is :withdrawn(:too_few_sea_days) and itinerary.is_at_sea(window.from))
+  if keeps_its_time { remainder(window, timing, itinerary, now) } else { fresh }
 }
 
 // An offer that has been released keeps its release. Its expiration follows its rule, unless that

@@ -74,3 +74,19 @@ test "a clock change that's entered late neither loses an offer nor repeats one"
   back = altered(form => form.clock_changes.push(change("02T02:00", -60)))
   expect before.revised(timing, back, at(each("02T02:17", "02T02:30"))) == before
 }
+
+test "a clock change that puts an arrival before noon doesn't lose that morning's offer" {
+  var form = cruise_form()
+  form.calls[1] = call("Nassau", "03T12:00", "03T17:00")
+  before = Schedule(morning_at_sea(3), Itinerary(form), at("01T00:00"))
+  expect before == :set(eastern("04T09:00", "04T11:00"))
+
+  form.clock_changes.push(change("03T02:00", -60))
+  expect before.revised(morning_at_sea(3), Itinerary(form), at("01T00:00")) == before
+}
+
+test "the last morning's offer is withdrawn if the ship will be in port then" {
+  early = altered(form => form.calls[2] = call("San Juan", "04T08:00", "05T12:00"))
+  expect published(morning_at_sea(2)).revised(morning_at_sea(2), early, at("01T00:00"))
+    == :withdrawn(:too_few_sea_days)
+}
