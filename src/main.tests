@@ -5,6 +5,7 @@ import server/request_search
 import server/scenarios { anonymous }
 import ./samples { after_nassau, change, cruise_form, morning_at_sea }
 import ./scenes { Ship, add_voyage, hire, signed_in, with_server }
+import ./timing { AtSea, DayPart, FromPort, PortDay, Timing }
 
 with scenarios
 
@@ -14,13 +15,40 @@ test "a new server has no voyages" {
   })
 }
 
+fn draft_each_kind(ship: Ship) {
+  (nassau, noon) = (FromPort { port: "Nassau" }, samples.clock_time("12:00"))
+  var timings: List<Timing> = [
+    samples.between("02T01:15", "01:45"),
+    Timing { release: :arrival(nassau), expiration: :sailing(nassau) },
+    Timing {
+      release: :port_day(PortDay { port: "Miami", at: noon }),
+      expiration: :arrival(nassau),
+    },
+  ]
+
+  for part in DayPart.all {
+    timings.push(samples.lasting(60, :at_sea(AtSea {
+      nth: 1,
+      part,
+      at: samples.clock_time("{part.first_hour.zero_pad(2)}:00"),
+    })))
+  }
+
+  for kind in timings {
+    _ = ship.staff.put(ship.draft("Trim", kind), json.encode(samples.terms("Cut", kind)))
+  }
+}
+
 // Hires a crew, and sends each request whose body couldn't be guessed.
 fn set_up_crew(name: Str) -> Customer {
   first_manager = signed_in("mia")
   for role in Role.all { _ = hire(first_manager, "{name}-{role}", role.name) }
   (manager, officer, staff) =
     (signed_in("{name}-manager"), signed_in("{name}-officer"), signed_in("{name}-staff"))
-  ship = Ship { manager, officer, staff, voyage: add_voyage(officer, "Bahamas", cruise_form()) }
+  var planned = cruise_form()
+  planned.clock_changes = [change("02T02:00", -60), change("03T02:00", 60)]
+  ship = Ship { manager, officer, staff, voyage: add_voyage(officer, "Bahamas", planned) }
+  draft_each_kind(ship)
 
   // Only this draft has the name in it, since passengers may read the rest.
   draft = ship.draft("{name}'s secret", morning_at_sea(1))
@@ -34,7 +62,7 @@ fn set_up_crew(name: Str) -> Customer {
 
   unchanged = json.object().put("revision", 1).put("itinerary", cruise_form()).finish()
   _ = staff.post("{ship.voyage}/itinerary/preview", unchanged)
-  _ = ship.alter(form => form.clock_changes.push(change("02T02:00", -60)))
+  _ = ship.alter(form => form.clock_changes.push(change("04T02:00", 60)))
   for path in ["skip/preview", "skip"] {
     _ = officer.post("{ship.voyage}/{path}", `{"port":"Nassau"}`)
   }
