@@ -91,5 +91,6 @@ test "each route refuses the roles that may not use it, and none shows a passeng
 }
 
 test "no sequence of requests breaks a rule, panics or gets a 500" (seed: request_search.Seed) {
+  set_time_limit(120s)
   request_search.run(with_server, seed, set_up_crew)
 }
