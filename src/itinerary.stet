@@ -105,16 +105,40 @@ pub fn Itinerary.stay_at(self, port: Str) -> Span? {
   @calls.first_where(call => call.port == port)?.stay
 }
 
+// What claims mean by "at sea": the voyage has begun and not ended, and the ship is in no port.
+pub spec fn Itinerary.is_under_way(self, at: Int) -> Bool {
+  @calls[0].stay.from <= at < @calls[@calls.size - 1].stay.until
+    and every call in @calls { at < call.stay.from or call.stay.until <= at }
+}
+
 // The parts of `window` that are between a sailing and the next arrival, in order.
 pub fn Itinerary.sea_time(self, window: Span) -> List<Span> {
-  claim every span in result { result[0].from <= span.from }
+  claim every span in result {
+    result[0].from <= span.from and span.until <= result[result.size - 1].until
+  }
+
   claim every span in result { window.from <= span.from < span.until <= window.until }
   claim every span in result {
     every call in @calls { span.until <= call.stay.from or call.stay.until <= span.from }
   }
 
+  // No time at sea is left out.
+  claim every at: Instant {
+    (any span in result { span.has(at) }) == (window.has(at) and @is_under_way(at))
+  }
+
   var spans = List<Span>()
   for next in 1..@calls.size {
+    invariant every at: Instant {
+      if at < @calls[next - 1].stay.until and window.has(at) and @is_under_way(at) {
+        any span in spans { span.has(at) }
+      }
+    }
+
+    invariant every span in spans {
+      @calls[0].stay.from <= span.from and span.until <= @calls[next - 1].stay.from
+    }
+
     leg = Span { from: @calls[next - 1].stay.until, until: @calls[next].stay.from }
     if leg.overlaps(window) { spans.push(leg.within(window)) }
   }
@@ -123,5 +147,7 @@ pub fn Itinerary.sea_time(self, window: Span) -> List<Span> {
 }
 
 pub fn Itinerary.is_at_sea(self, at: Instant) -> Bool {
+  claim result == @is_under_way(at)
+
   not @sea_time(Span { from: at, until: at + 1 }).is_empty()
 }

@@ -38,9 +38,15 @@ pub fn Outlook.new(
   }
 
   // An offer runs only between its one release and its expiration, and only a port interrupts it.
-  spec is_due = schedule is :set(window) and window.from <= now < window.until
-  claim if result.status is :running { is_due }
-  claim if is_due and not timing.sea_only { result.status is :running }
+  claim (result.status is :running) == schedule.runs_at(now, timing, itinerary)
+
+  // The hours that are shown are just those in which it runs.
+  claim if schedule is :set(_) {
+    every at: Instant {
+      (any period in result.hours { period.from.at <= at < period.until.at })
+        == schedule.runs_at(at, timing, itinerary)
+    }
+  }
 
   hours = schedule.hours(timing, itinerary)
   status: Status = match schedule {

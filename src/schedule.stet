@@ -37,6 +37,11 @@ pub fn Schedule.is_over(self, now: Instant) -> Bool {
   }
 }
 
+// Whether an offer with this schedule is running at that instant.
+pub spec fn Schedule.runs_at(self, at: Int, timing: Timing, itinerary: Itinerary) -> Bool {
+  self is :set(window) and window.from <= at < window.until and timing.may_run_at(at, itinerary)
+}
+
 // When the offer is open to passengers. One that's for sea time pauses in each port.
 pub fn Schedule.hours(self, timing: Timing, itinerary: Itinerary) -> List<Span> {
   claim if timing.sea_only {
@@ -51,6 +56,13 @@ pub fn Schedule.hours(self, timing: Timing, itinerary: Itinerary) -> List<Span> 
 
   claim if not timing.sea_only and self is :set(window) and not window.is_empty() {
     result == [window]
+  }
+
+  // Only being in port takes any time out of its window.
+  claim if @window() is some(window) {
+    every at: Instant {
+      (any span in result { span.has(at) }) == (window.has(at) and timing.may_run_at(at, itinerary))
+    }
   }
 
   hours_in(@window() else return [], timing, itinerary)

@@ -89,6 +89,11 @@ pub spec fn Timing.is_tied_to_canceled_port(self, itinerary: Itinerary) -> Bool 
   by_release or by_expiration
 }
 
+// Whether the ship is somewhere that an offer with this timing may run.
+pub spec fn Timing.may_run_at(self, at: Int, itinerary: Itinerary) -> Bool {
+  not @sea_only or itinerary.is_under_way(at)
+}
+
 // From the release to the expiration, before any time in port is taken out. Fails with a Reason.
 pub fn Timing.window(self, itinerary: Itinerary) -> Span {
   claim (fails Reason.port_canceled) == @is_tied_to_canceled_port(itinerary)
