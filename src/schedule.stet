@@ -99,6 +99,9 @@ pub fn Schedule.new(timing: Timing, itinerary: Itinerary, now: Instant) -> Sched
   }
 
   window = timing.window(itinerary) catch reason { return :withdrawn(reason) }
+
+  // This comes before any test for sea time, since `revised` doesn't follow a rule into the past.
+  if window.until <= now { return :withdrawn(:time_passed) }
   remainder(window, timing, itinerary, now)
 }
 

@@ -75,6 +75,16 @@ test "a clock change that's entered late neither loses an offer nor repeats one"
   expect before.revised(timing, back, at(each("02T02:17", "02T02:30"))) == before
 }
 
+test "an offer for sea time isn't lost to a late clock change that points it at a past call" {
+  timing = Timing { ..from_clock("01T17:30", 30), sea_only: true }
+  forward = altered(form => form.clock_changes.push(change("01T02:00", 60)))
+  expect published(timing).revised(timing, forward, at("01T17:10"))
+    == :set(eastern("01T17:30", "01T18:00"))
+
+  // Here the rule's new time is still to come, so the rule is followed.
+  expect published(timing).revised(timing, forward, at("01T16:59")) == :withdrawn(:no_sea_time)
+}
+
 test "a clock change that puts an arrival before noon doesn't lose that morning's offer" {
   var form = cruise_form()
   form.calls[1] = call("Nassau", "03T12:00", "03T17:00")
