@@ -111,6 +111,10 @@ pub spec fn Itinerary.is_under_way(self, at: Int) -> Bool {
     and every call in @calls { at < call.stay.from or call.stay.until <= at }
 }
 
+pub spec fn Itinerary.has_sea_time(self, span: Span) -> Bool {
+  any at: Instant { span.has(at) and @is_under_way(at) }
+}
+
 // The parts of `window` that are between a sailing and the next arrival, in order.
 pub fn Itinerary.sea_time(self, window: Span) -> List<Span> {
   claim every span in result {
@@ -126,6 +130,8 @@ pub fn Itinerary.sea_time(self, window: Span) -> List<Span> {
   claim every at: Instant {
     (any span in result { span.has(at) }) == (window.has(at) and @is_under_way(at))
   }
+
+  claim result.is_empty() == not @has_sea_time(window)
 
   var spans = List<Span>()
   for next in 1..@calls.size {
@@ -143,6 +149,7 @@ pub fn Itinerary.sea_time(self, window: Span) -> List<Span> {
     if leg.overlaps(window) { spans.push(leg.within(window)) }
   }
 
+  prove if spans.size > 0 { window.has(spans[0].from) and @is_under_way(spans[0].from) }
   spans
 }
 

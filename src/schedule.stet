@@ -42,6 +42,21 @@ pub spec fn Schedule.runs_at(self, at: Int, timing: Timing, itinerary: Itinerary
   self is :set(window) and window.from <= at < window.until and timing.may_run_at(at, itinerary)
 }
 
+// Whether, from now on, it runs whenever it may in that span, and never outside it.
+spec fn Schedule.runs_for_rest_of(
+  self,
+  span: Span,
+  timing: Timing,
+  itinerary: Itinerary,
+  now: Instant,
+) -> Bool {
+  every at: Instant {
+    if now <= at {
+      @runs_at(at, timing, itinerary) == (span.has(at) and timing.may_run_at(at, itinerary))
+    }
+  }
+}
+
 // When the offer is open to passengers. One that's for sea time pauses in each port.
 pub fn Schedule.hours(self, timing: Timing, itinerary: Itinerary) -> List<Span> {
   claim if timing.sea_only {
@@ -78,7 +93,8 @@ fn hours_in(window: Span, timing: Timing, itinerary: Itinerary) -> List<Span> {
   }
 }
 
-// Whether that may be why an offer with this timing doesn't run.
+// Whether that can be a reason for an offer with this timing. The claims on `new` and `revised` say
+// when it really is one.
 spec fn is_fair(reason: Reason, timing: Timing, itinerary: Itinerary) -> Bool {
   match reason {
     :port_canceled => timing.is_tied_to_canceled_port(itinerary)
@@ -98,6 +114,17 @@ pub fn Schedule.new(timing: Timing, itinerary: Itinerary, now: Instant) -> Sched
     :stopped(_, _) => false
   }
 
+  // It runs for all that's left of its rule's time, or of that time at sea, and at no other.
+  claim if timing.window(itinerary) returns wanted {
+    result.runs_for_rest_of(wanted, timing, itinerary, now)
+  }
+
+  claim if timing.window(itinerary) fails reason { result.withdrawal() == reason }
+  claim if timing.window(itinerary) returns wanted and result.withdrawal() is some(reason) {
+    is_all_in_port = timing.sea_only and not itinerary.has_sea_time(wanted)
+    reason == if is_all_in_port and now < wanted.until { Reason.no_sea_time } else { :time_passed }
+  }
+
   window = timing.window(itinerary) catch reason { return :withdrawn(reason) }
 
   // This comes before any test for sea time, since `revised` doesn't follow a rule into the past.
@@ -113,6 +140,10 @@ fn remainder(window: Span, timing: Timing, itinerary: Itinerary, now: Instant) -
     :withdrawn(:time_passed) => window.from < now or window.is_empty()
     else => false
   }
+
+  claim (result is :withdrawn(:no_sea_time))
+    == (timing.sea_only and not itinerary.has_sea_time(window))
+  claim result.runs_for_rest_of(window, timing, itinerary, now)
 
   if timing.sea_only and itinerary.sea_time(window).is_empty() { return :withdrawn(:no_sea_time) }
   hours = hours_in(Span { ..window, from: max(window.from, now) }, timing, itinerary)
@@ -146,6 +177,44 @@ pub fn Schedule.revised(self, timing: Timing, itinerary: Itinerary, now: Instant
   // No offer is lost without a reason.
   claim if self is :set(_) and result.withdrawal() is some(reason) {
     is_fair(reason, timing, itinerary)
+  }
+
+  // An offer loses no time that it had, if its rule still means that time and it may run then.
+  claim if timing.window(itinerary) returns wanted {
+    every at: Instant {
+      if now <= at and wanted.has(at) and @runs_at(at, timing, itinerary) {
+        result.runs_at(at, timing, itinerary)
+      }
+    }
+  }
+
+  // One that hasn't been released follows its rule. It keeps the time that it had if the rule's
+  // hours have all passed, and is only withdrawn if the rule's time is to come, and all in port.
+  claim if not @is_released(now) and not @is_over(now) and timing.window(itinerary) returns wanted {
+    if any at: Instant {
+      now <= at and wanted.has(at) and timing.may_run_at(at, itinerary)
+    } {
+      result.runs_for_rest_of(wanted, timing, itinerary, now)
+    } else if now < wanted.until and not itinerary.has_sea_time(wanted) {
+      result is :withdrawn(:no_sea_time)
+    } else if self is :set(had) {
+      result.runs_for_rest_of(had, timing, itinerary, now)
+    } else {
+      result == self
+    }
+  }
+
+  // One that has been released runs on until it expires.
+  claim if self is :set(had) and had.has(now) and timing.window(itinerary) returns wanted {
+    until = if wanted.overlaps(had) { wanted.until } else { had.until }
+    result.runs_for_rest_of(Span { ..had, until }, timing, itinerary, now)
+  }
+
+  // Too few days at sea only lose an offer that was yet to be released, and not at sea.
+  claim if self is :set(had) and timing.window(itinerary) fails Reason.too_few_sea_days {
+    if had.from <= now or itinerary.is_under_way(had.from) {
+      result.runs_for_rest_of(had, timing, itinerary, now)
+    }
   }
 
   if @is_over(now) { return self }
