@@ -126,6 +126,9 @@ pub fn Itinerary.sea_time(self, window: Span) -> List<Span> {
     every call in @calls { span.until <= call.stay.from or call.stay.until <= span.from }
   }
 
+  claim every i in 1..result.size { result[0].until < result[i].from }
+  claim every span in result { span.until == window.until or not @is_under_way(span.until) }
+
   // No time at sea is left out.
   claim every at: Instant {
     (any span in result { span.has(at) }) == (window.has(at) and @is_under_way(at))
@@ -151,6 +154,22 @@ pub fn Itinerary.sea_time(self, window: Span) -> List<Span> {
 
   prove if spans.size > 0 { window.has(spans[0].from) and @is_under_way(spans[0].from) }
   spans
+}
+
+// An empty span, such as a morning that the date line skips, isn't spent at sea.
+pub fn Itinerary.is_at_sea_throughout(self, span: Span) -> Bool {
+  claim result
+    == (span.from < span.until and every at: Instant {
+      if span.has(at) { @is_under_way(at) }
+    })
+
+  spec spans = @sea_time(span)
+  prove if span.from < span.until { span.has(span.from) }
+  prove if spans.size > 0 {
+    not @is_under_way(spans[0].until) or spans[0].until == span.until
+  }
+
+  @sea_time(span) == [span]
 }
 
 pub fn Itinerary.is_at_sea(self, at: Instant) -> Bool {

@@ -69,6 +69,11 @@ pub spec fn ShipClock.shows(self, at: Int) -> Int {
   at + 60 * (@shifts.last_where(shift => shift.at <= at)?.offset else @first_offset).minutes
 }
 
+// Whether the clock has shown that time, or a later one, by that instant.
+pub spec fn ShipClock.has_come_to(self, seconds: Int, at: Int) -> Bool {
+  any earlier: Instant { earlier <= at and @shows(earlier) >= seconds }
+}
+
 pub fn ShipClock.reading(self, at: Instant) -> ShipTime {
   claim result.seconds == @shows(at)
 
@@ -84,6 +89,8 @@ pub fn ShipClock.reaches(self, wanted: ShipTime) -> Instant {
   claim every earlier: Instant {
     if earlier < result { @shows(earlier) < wanted.seconds }
   }
+
+  claim every then: Instant { @has_come_to(wanted.seconds, then) == (result <= then) }
 
   var at = wanted.seconds - @first_offset.minutes * minute
   for shift in @shifts {

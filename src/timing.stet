@@ -101,7 +101,9 @@ pub fn Timing.window(self, itinerary: Itinerary) -> Span {
 
   // No clock change can squeeze an offer out. Only an arrival or a sailing can end it too soon.
   claim if fails Reason.expires_before_release { @expiration is :arrival(_) | :sailing(_) }
-  claim if fails Reason.too_few_sea_days { @release is :at_sea(_) }
+  claim if fails Reason.too_few_sea_days {
+    @release is :at_sea(rule) and every date: Int { not rule.falls_on(date, itinerary) }
+  }
 
   // This comes first, so that a canceled port is the reason even if there's another.
   until = match @expiration {
@@ -152,18 +154,58 @@ fn PortDay.ship_time(self, itinerary: Itinerary) -> ShipTime {
   itinerary.clock.reading(stay_at(@port, itinerary).from).plus(@days * day).at(@at)
 }
 
+// Here and below, `date` counts days on the ship's clock from 1970-01-01.
+spec fn DayPart.has(self, at: Int, date: Int, clock: ShipClock) -> Bool {
+  clock.has_come_to(date * day + @first_hour * hour, at)
+    and not clock.has_come_to(date * day + @end_hour * hour, at)
+}
+
+spec fn DayPart.is_spent_at_sea(self, date: Int, itinerary: Itinerary) -> Bool {
+  (any at: Instant { @has(at, date, itinerary.clock) }) and every at: Instant {
+    if @has(at, date, itinerary.clock) { itinerary.is_under_way(at) }
+  }
+}
+
+// How many of the voyage's mornings, say, are spent at sea before that date.
+spec fn DayPart.count_before(self, date: Int, itinerary: Itinerary) -> Int {
+  first = itinerary.clock.shows(itinerary.calls[0].stay.from).floor_div(day)
+  range_list(first, date).count(earlier => @is_spent_at_sea(earlier, itinerary))
+}
+
+spec fn AtSea.falls_on(self, date: Int, itinerary: Itinerary) -> Bool {
+  @part.is_spent_at_sea(date, itinerary) and @part.count_before(date, itinerary) == @nth - 1
+}
+
+fn DayPart.span_after(self, midnight: ShipTime, clock: ShipClock) -> Span {
+  Span {
+    from: clock.reaches(midnight.plus(@first_hour * hour)),
+    until: clock.reaches(midnight.plus(@end_hour * hour)),
+  }
+}
+
 fn AtSea.ship_time(self, itinerary: Itinerary) -> ShipTime? {
+  claim if result is some(found) { @falls_on(found.seconds.floor_div(day), itinerary) }
+  claim if result is none {
+    every date: Int { not @falls_on(date, itinerary) }
+  }
+
   clock = itinerary.clock
   voyage = itinerary.span()
   var midnight = ShipTime.midnight(clock.reading(voyage.from).date()), count = 0
   loop {
-    span = Span {
-      from: clock.reaches(midnight.plus(@part.first_hour * hour)),
-      until: clock.reaches(midnight.plus(@part.end_hour * hour)),
+    spec today = midnight.seconds.floor_div(day)
+
+    invariant midnight.seconds == today * day and today >= clock.shows(voyage.from).floor_div(day)
+    invariant count == @part.count_before(today, itinerary) and count < @nth
+    invariant every date: Int {
+      if date < today { not @falls_on(date, itinerary) }
     }
 
+    span = @part.span_after(midnight, clock)
+    prove every at: Instant { span.has(at) == @part.has(at, today, clock) }
+    prove span.is_empty() or @part.has(span.from, today, clock)
     if span.from >= voyage.until { return none }
-    if itinerary.sea_time(span) == [span] { count += 1 }
+    if itinerary.is_at_sea_throughout(span) { count += 1 }
     if count == @nth { return midnight.at(@at) }
     midnight = midnight.plus(day)
   }
