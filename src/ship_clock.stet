@@ -74,13 +74,21 @@ pub spec fn ShipClock.has_come_to(self, seconds: Int, at: Int) -> Bool {
   any earlier: Instant { earlier <= at and @shows(earlier) >= seconds }
 }
 
+pub spec fn ShipClock.comes_to(self, seconds: Int, at: Int) -> Bool {
+  @has_come_to(seconds, at) and not @has_come_to(seconds, at - 1)
+}
+
 pub fn ShipClock.reading(self, at: Instant) -> ShipTime {
   claim result.seconds == @shows(at)
 
   ShipTime { seconds: at + @offset_at(at).minutes * minute }
 }
 
-pub fn ShipClock.stamp(self, at: Instant) -> Stamp { Stamp { at, offset: @offset_at(at) } }
+pub fn ShipClock.stamp(self, at: Instant) -> Stamp {
+  claim result.at == at and at + 60 * result.offset.minutes == @shows(at)
+
+  Stamp { at, offset: @offset_at(at) }
+}
 
 // The first instant at which the clock shows `wanted` or later. So a time that's repeated means its
 // first showing, and one that's skipped means the moment that the clock jumps over it.
@@ -110,7 +118,14 @@ pub fn ShipClock.span_of(self, date: time.Date) -> Span {
 
 // The date whose span has that instant.
 pub fn ShipClock.date_of(self, at: Instant) -> time.Date {
+  claim @span_of(result).has(at)
+
   var midnight = ShipTime.midnight(@reading(at).date())
-  while @reaches(midnight.plus(day)) <= at { midnight = midnight.plus(day) }
+  while @reaches(midnight.plus(day)) <= at {
+    invariant midnight.seconds.floor_mod(day) == 0 and @has_come_to(midnight.seconds, at)
+
+    midnight = midnight.plus(day)
+  }
+
   midnight.date()
 }

@@ -1,4 +1,6 @@
 // The timing rules that staff write, and the real time that each means on an itinerary.
+part timing_spec
+
 import json { Json }
 import ./itinerary { Itinerary, PortName }
 import ./ship_clock { ShipClock }
@@ -98,9 +100,21 @@ pub spec fn Timing.may_run_at(self, at: Int, itinerary: Itinerary) -> Bool {
 pub fn Timing.window(self, itinerary: Itinerary) -> Span {
   claim (fails Reason.port_canceled) == @is_tied_to_canceled_port(itinerary)
   claim if succeeds { result.from < result.until }
+  claim if succeeds { @release.is_at(result.from, itinerary) }
+  claim if succeeds { @expiration.may_be_at(result.until, result.from, itinerary) }
 
   // No clock change can squeeze an offer out. Only an arrival or a sailing can end it too soon.
   claim if fails Reason.expires_before_release { @expiration is :arrival(_) | :sailing(_) }
+  claim if fails Reason.expires_before_release {
+    any from: Instant {
+      any until: Instant {
+        until <= from
+          and @release.is_at(from, itinerary)
+          and @expiration.may_be_at(until, from, itinerary)
+      }
+    }
+  }
+
   claim if fails Reason.too_few_sea_days {
     @release is :at_sea(rule) and every date: Int { not rule.falls_on(date, itinerary) }
   }
@@ -114,6 +128,8 @@ pub fn Timing.window(self, itinerary: Itinerary) -> Span {
   }
 
   window = Span { from: @release.start(itinerary).at, until }
+  prove @release.is_at(window.from, itinerary)
+    and @expiration.may_be_at(until, window.from, itinerary)
   if window.is_empty() { fail Reason.expires_before_release }
   window
 }
@@ -140,6 +156,8 @@ fn by_clock(named: ShipTime, clock: ShipClock) -> Start {
 }
 
 fn Release.start(self, itinerary: Itinerary) -> Start {
+  claim if succeeds { @is_at(result.at, itinerary) }
+
   clock = itinerary.clock
   match self {
     :arrival(rule) => at_instant(rule.after_arrival(itinerary), clock)
@@ -154,28 +172,6 @@ fn PortDay.ship_time(self, itinerary: Itinerary) -> ShipTime {
   itinerary.clock.reading(stay_at(@port, itinerary).from).plus(@days * day).at(@at)
 }
 
-// Here and below, `date` counts days on the ship's clock from 1970-01-01.
-spec fn DayPart.has(self, at: Int, date: Int, clock: ShipClock) -> Bool {
-  clock.has_come_to(date * day + @first_hour * hour, at)
-    and not clock.has_come_to(date * day + @end_hour * hour, at)
-}
-
-spec fn DayPart.is_spent_at_sea(self, date: Int, itinerary: Itinerary) -> Bool {
-  (any at: Instant { @has(at, date, itinerary.clock) }) and every at: Instant {
-    if @has(at, date, itinerary.clock) { itinerary.is_under_way(at) }
-  }
-}
-
-// How many of the voyage's mornings, say, are spent at sea before that date.
-spec fn DayPart.count_before(self, date: Int, itinerary: Itinerary) -> Int {
-  first = itinerary.clock.shows(itinerary.calls[0].stay.from).floor_div(day)
-  range_list(first, date).count(earlier => @is_spent_at_sea(earlier, itinerary))
-}
-
-spec fn AtSea.falls_on(self, date: Int, itinerary: Itinerary) -> Bool {
-  @part.is_spent_at_sea(date, itinerary) and @part.count_before(date, itinerary) == @nth - 1
-}
-
 fn DayPart.span_after(self, midnight: ShipTime, clock: ShipClock) -> Span {
   Span {
     from: clock.reaches(midnight.plus(@first_hour * hour)),
@@ -184,7 +180,11 @@ fn DayPart.span_after(self, midnight: ShipTime, clock: ShipClock) -> Span {
 }
 
 fn AtSea.ship_time(self, itinerary: Itinerary) -> ShipTime? {
-  claim if result is some(found) { @falls_on(found.seconds.floor_div(day), itinerary) }
+  claim if result is some(found) {
+    date = found.seconds.floor_div(day)
+    @falls_on(date, itinerary) and found.seconds == reading_on(date, @at)
+  }
+
   claim if result is none {
     every date: Int { not @falls_on(date, itinerary) }
   }
