@@ -1,6 +1,5 @@
 // Who may do what. The crew sign in, and passengers don't.
 import error
-import server/http { Staff }
 
 // `rank` is the role as it's saved with an account. The manager's is the highest, because a caller
 // can't give an account a higher rank than their own.
@@ -22,11 +21,18 @@ table may(role: Role, action: Action) -> Bool {
 }
 
 pub fn allows(rank: Int, action: Action) -> Bool {
+  // The routes and `State.rules` both ask this, so a slip in the table would fool both.
+  claim result == match action {
+    :draft => rank == Role.staff.rank or rank == Role.manager.rank
+    :navigate => rank == Role.officer.rank
+    :publish | :manage_crew => rank == Role.manager.rank
+  }
+
   Role.of_rank(rank) is some(role) and may(role, action)
 }
 
-pub fn permit(caller: Staff<Text>, action: Action) {
-  if not allows(caller.role, action) {
+pub fn permit(rank: Int, action: Action) {
+  if not allows(rank, action) {
     fail error.forbidden("your role may not do that", code: "not_allowed")
   }
 }

@@ -43,7 +43,7 @@ data Account is Json { id: Text, name: Text, role: Role }
 data Accounts is Json { crew: List<Account> }
 
 fn add(caller: Staff<Text>, request: Request, new: NewAccount) -> Response {
-  access.permit(caller, :manage_crew)
+  access.permit(caller.role, :manage_crew)
   hash = members.hash_password(new.password, database)
   database.write(request, caller, (_, tx) => {
     member = members.add_account(edit tx, new.name, hash, database)
@@ -53,7 +53,7 @@ fn add(caller: Staff<Text>, request: Request, new: NewAccount) -> Response {
 }
 
 fn list(caller: Staff<Text>) -> Accounts {
-  access.permit(caller, :manage_crew)
+  access.permit(caller.role, :manage_crew)
   crew = database.members().list().items.map(member => {
     role = Role.of_rank(member.role) else panic("every account is given a role")
     Account { id: member.id, name: member.name, role }
@@ -65,7 +65,7 @@ fn list(caller: Staff<Text>) -> Accounts {
 // Managers leave the ship too, so one may remove another, which `members.as_staff` wouldn't allow.
 // Nobody removes themselves, so a manager always remains.
 fn remove(caller: Staff<Text>, request: Request, id: Str) -> Response {
-  access.permit(caller, :manage_crew)
+  access.permit(caller.role, :manage_crew)
   if id == caller.id {
     fail error.conflict("you can't remove yourself", code: "own_account")
   }

@@ -59,8 +59,8 @@ fn show(_: Staff<Text>, request: Request, voyage_id: Str, id: Str) -> OfferView 
 }
 
 fn create(caller: Staff<Text>, request: Request, voyage_id: Str, terms: Terms) -> Response {
-  access.permit(caller, :draft)
   database.write(request, caller, (state, tx) => {
+    access.permit(tx.role, :draft)
     if not state.voyages.has(voyage_id) { fail error.not_found() }
     id = tx.new_id()
     state.offers.insert((voyage_id, id), Offer { terms })
@@ -84,8 +84,8 @@ fn rewrite(
   id: Str,
   terms: Terms,
 ) -> Response {
-  access.permit(caller, :draft)
   database.write(request, caller, (state, tx) => {
+    access.permit(tx.role, :draft)
     version = find_draft(state, voyage_id, id).version + 1
     state.offers.put((voyage_id, id), Offer { terms, version })
     http.json_of(200, saved_view(state, voyage_id, id, tx.now))
@@ -93,8 +93,8 @@ fn rewrite(
 }
 
 fn discard(caller: Staff<Text>, request: Request, voyage_id: Str, id: Str) -> Response {
-  access.permit(caller, :draft)
-  database.write(request, caller, (state, _) => {
+  database.write(request, caller, (state, tx) => {
+    access.permit(tx.role, :draft)
     _ = find_draft(state, voyage_id, id)
     state.offers.remove((voyage_id, id))
     http.empty(204)
@@ -111,8 +111,8 @@ fn publish(
   id: Str,
   approval: Approval,
 ) -> Response {
-  access.permit(caller, :publish)
   database.write(request, caller, (state, tx) => {
+    access.permit(tx.role, :publish)
     offer = find_draft(state, voyage_id, id)
     if approval.version != offer.version {
       fail error.conflict("the draft is now at version {offer.version}", code: "stale")
@@ -129,8 +129,8 @@ fn publish(
 }
 
 fn withdraw(caller: Staff<Text>, request: Request, voyage_id: Str, id: Str) -> Response {
-  access.permit(caller, :publish)
   database.write(request, caller, (state, tx) => {
+    access.permit(tx.role, :publish)
     offer = state.offer(voyage_id, id)
     published = offer.schedule else fail error.conflict("the offer is only a draft", code: "draft")
     schedule = published.withdrawn_by_manager(tx.now.seconds())

@@ -19,8 +19,8 @@ pub fn add_routes(edit router: http.Router<Text>) {
 data Order is Json { date: Date }
 
 fn print(caller: Staff<Text>, request: Request, voyage_id: Str, order: Order) -> Response {
-  access.permit(caller, :publish)
   database.write(request, caller, (state, tx) => {
+    access.permit(tx.role, :publish)
     as_issued(201, issue(edit state, voyage_id, order.date, tx.now.seconds()))
   })
 }

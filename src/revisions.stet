@@ -50,8 +50,8 @@ fn preview_skip(_: Staff<Text>, request: Request, voyage_id: Str, skip: Skip) ->
 }
 
 fn save(caller: Staff<Text>, request: Request, voyage_id: Str, alteration: Alteration) -> Response {
-  access.permit(caller, :navigate)
   database.write(request, caller, (state, tx) => {
+    access.permit(tx.role, :navigate)
     http.json_of(200, revise(edit state, voyage_id, alteration, tx.now.seconds()))
   })
 }
@@ -93,14 +93,43 @@ data Effects is Json { offers: List<Effect>, corrections: List<Correction> }
 
 // Changes the itinerary and its offers' schedules together.
 fn revise(edit state: State, voyage_id: Str, alteration: Alteration, now: Instant) -> Effects {
+  // Each of the voyage's offers follows the itinerary that's saved.
+  claim if succeeds {
+    state.voyages.row(voyage_id) is some(saved) and every id: Text {
+      state.offers.row((voyage_id, id))
+        == (old state).offers.row((voyage_id, id)).map(was => was.revised(saved.itinerary, now))
+    }
+  }
+
+  claim if succeeds {
+    state.voyages.row(voyage_id) is some(saved) and every id: Text {
+      if state.offers.row((voyage_id, id)) is some(offer) {
+        not offer.runs_for_canceled_port(saved.itinerary, now)
+      }
+    }
+  }
+
+  claim state.voyages.differs_only_at((old state).voyages, voyage_id)
+
   voyage = state.voyage(voyage_id)
   itinerary = alteration.applied_to(voyage)
   state.voyages.put(voyage_id, Voyage { ..voyage, itinerary, revision: voyage.revision + 1 })
 
   var offers = List<Effect>()
-  for (id, offer) in state.offers_of(voyage_id) {
-    schedule = offer.schedule.map(was => was.revised(offer.terms.timing, itinerary, now))
-    revised = Offer { ..offer, schedule }
+  rows = state.offers_of(voyage_id)
+  for done, (id, offer) in rows {
+    invariant every i in 0..done {
+      state.offers.row((voyage_id, rows[i].0)) is some(saved)
+        and not saved.runs_for_canceled_port(itinerary, now)
+    }
+
+    invariant every i in 0..done {
+      state.offers.row((voyage_id, rows[i].0)) == rows[i].1.revised(itinerary, now)
+    }
+
+    invariant every i in done..rows.size { state.offers.row((voyage_id, rows[i].0)) == rows[i].1 }
+
+    revised = offer.revised(itinerary, now)
     if revised != offer { state.offers.put((voyage_id, id), revised) }
 
     (before, after) = (offer.outlook(voyage.itinerary, now), revised.outlook(itinerary, now))

@@ -28,6 +28,18 @@ pub data Offer { terms: Terms, version: Int = 1, schedule: Schedule? = none }
 
 pub fn Offer.is_draft(self) -> Bool { @schedule is none }
 
+pub spec fn Offer.runs_for_canceled_port(self, itinerary: Itinerary, now: Instant) -> Bool {
+  @schedule is some(:set(window))
+    and max(window.from, now) < window.until
+    and @terms.timing.is_tied_to_canceled_port(itinerary)
+}
+
+pub fn Offer.revised(self, itinerary: Itinerary, now: Instant) -> Offer {
+  claim not result.runs_for_canceled_port(itinerary, now)
+
+  Offer { ..self, schedule: @schedule.map(was => was.revised(@terms.timing, itinerary, now)) }
+}
+
 // A draft is shown with the times that it would get if it were published now.
 pub fn Offer.outlook(self, itinerary: Itinerary, now: Instant) -> Outlook {
   timing = @terms.timing
@@ -66,6 +78,15 @@ pub fn State.offer(self, voyage_id: Str, id: Str) -> Offer {
 
 // A voyage's offers with their ids, oldest first.
 pub fn State.offers_of(self, voyage_id: Str) -> List<(Text, Offer)> {
+  claim every (id, offer) in result { @offers.row((voyage_id, id)) == offer }
+  claim every j in 0..result.size {
+    every i in 0..j { result[i].0 < result[j].0 }
+  }
+
+  claim every id: Text {
+    if @offers.row((voyage_id, id)) is some(offer) { result.has((id, offer)) }
+  }
+
   @offers.all().under(voyage_id).to_list().map((((_, id), offer)) => (id, offer))
 }
 
@@ -82,35 +103,40 @@ pub State is saved_state.Stored {
     proved require kept_as_issued
 
     by_officer = voyages.all_changes(before.voyages, (_, _, _) => access.allows(tx.role, :navigate))
-    tx.guard_rule("only an officer changes a voyage", by_officer)
+    kept_by_officer = tx.keeps_rule("only an officer changes a voyage", by_officer)
+    proved require kept_by_officer
 
     by_manager = offers.all_changes(before.offers, (_, was, offer) => {
       was?.schedule is not none or offer?.schedule is none or access.allows(tx.role, :publish)
     }) and editions.all_changes(before.editions, (_, _, _) => access.allows(tx.role, :publish))
 
-    tx.guard_rule("only the manager publishes", by_manager)
+    kept_by_manager = tx.keeps_rule("only the manager publishes", by_manager)
+    proved require kept_by_manager
 
     as_published = offers.all_changes(before.offers, (_, was, offer) => {
       was?.schedule is none or (offer?.schedule is not none and offer?.terms == was?.terms)
     })
 
-    tx.guard_rule("a published offer keeps its terms", as_published)
+    kept_as_published = tx.keeps_rule("a published offer keeps its terms", as_published)
+    proved require kept_as_published
 
     released_once = offers.all_changes(before.offers, (_, was, offer) => {
       keeps_release(was?.schedule, offer?.schedule, now)
     })
 
-    tx.guard_rule("an offer is released only once", released_once)
+    kept_released_once = tx.keeps_rule("an offer is released only once", released_once)
+    proved require kept_released_once
 
     // Either a voyage's change or an offer's could break this.
     has_ports = voyages.all_changes(before.voyages, (id, _, voyage) => {
-      offers.all().under(id).values().all(offer => not misses_a_port(offer, voyage, now))
+      after.offers_of(id).all(((_, offer)) => not misses_a_port(offer, voyage, now))
     })
       and offers.all_changes(before.offers, ((voyage_id, _), _, changed) => {
         not (changed is some(offer) and misses_a_port(offer, voyages.get(voyage_id), now))
       })
 
-    tx.guard_rule("a canceled port's offers are withdrawn", has_ports)
+    kept_has_ports = tx.keeps_rule("a canceled port's offers are withdrawn", has_ports)
+    proved require kept_has_ports
 
     has_room = offers.all_changes(
       before.offers,
@@ -142,6 +168,8 @@ fn keeps_release(before: Schedule?, after: Schedule?, now: Instant) -> Bool {
 
 // Whether the offer is still to run, though the ship isn't calling at a port that it's tied to.
 fn misses_a_port(offer: Offer, voyage: Voyage?, now: Instant) -> Bool {
+  claim if voyage is some(found) { result == offer.runs_for_canceled_port(found.itinerary, now) }
+
   is_to_run = offer.schedule is some(schedule) and schedule is :set(_) and not schedule.is_over(now)
   is_to_run and offer.terms.timing.ports().any(port => voyage?.itinerary.stay_at(port) is none)
 }
