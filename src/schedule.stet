@@ -152,6 +152,8 @@ fn remainder(window: Span, timing: Timing, itinerary: Itinerary, now: Instant) -
 }
 
 pub fn Schedule.withdrawn_by_manager(self, now: Instant) -> Schedule {
+  claim result.is_over(now)
+
   if @is_over(now) { return self }
   if @window() is some(window) and window.from <= now {
     return :stopped(Span { ..window, until: now }, :by_manager)

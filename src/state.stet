@@ -113,6 +113,20 @@ pub State is saved_state.Stored {
     kept_by_manager = tx.keeps_rule("only the manager publishes", by_manager)
     proved require kept_by_manager
 
+    by_drafter = offers.all_changes(before.offers, (_, was, offer) => {
+      offer?.terms == was?.terms or access.allows(tx.role, :draft)
+    })
+
+    kept_by_drafter = tx.keeps_rule("only staff and the manager write offers", by_drafter)
+    proved require kept_by_drafter
+
+    by_scheduler = offers.all_changes(before.offers, (_, was, offer) => {
+      may_reschedule(tx.role, was?.schedule, offer?.schedule)
+    })
+
+    kept_by_scheduler = tx.keeps_rule("only an officer or the manager reschedules", by_scheduler)
+    proved require kept_by_scheduler
+
     as_published = offers.all_changes(before.offers, (_, was, offer) => {
       was?.schedule is none or (offer?.schedule is not none and offer?.terms == was?.terms)
     })
@@ -160,7 +174,23 @@ pub State is saved_state.Stored {
   }
 }
 
+// An officer's change can withdraw an offer, but not in the manager's name.
+fn may_reschedule(rank: Int, before: Schedule?, after: Schedule?) -> Bool {
+  after == before
+    or access.allows(rank, :publish)
+    or (access.allows(rank, :navigate) and after?.withdrawal() is not some(:by_manager))
+}
+
 fn keeps_release(before: Schedule?, after: Schedule?, now: Instant) -> Bool {
+  // The harm, in terms that the routes don't share: an offer that has begun gets another
+  // beginning, or one that has ended runs again.
+  claim if result and before is some(:set(had) | :stopped(had, _)) and had.from <= now {
+    after is some(:set(window) | :stopped(window, _)) and window.from == had.from
+  }
+
+  claim if result and before is some(:set(had)) and had.until <= now { after == before }
+  claim if result and before is some(:stopped(_, _) | :withdrawn(:by_manager)) { after == before }
+
   was = before else return true
   if was.is_over(now) { return after == was }
   not was.is_released(now) or after?.window()?.from == was.window()?.from

@@ -55,6 +55,23 @@ test "only the manager publishes" {
   expect broken == if role is :manager { none } else { "only the manager publishes" }
 }
 
+test "only staff and the manager write offers" {
+  role = each(Role.all)
+  broken = broken_rule(role, state => add_drafts(edit state, 1))
+  expect broken == if role is :officer { "only staff and the manager write offers" } else { none }
+}
+
+test "staff can't move a published offer, and an officer can't withdraw it as the manager" {
+  (role, rule) = (each(Role.all), "only an officer or the manager reschedules")
+  broken = broken_rule(role, state => state.offers.put(running, published(-10, 20)))
+  expect broken == if role is :staff { rule } else { none }
+
+  var stopped = published(-10, 10)
+  stopped.schedule = :stopped(times.Span { from: -10, until: 0 }, :by_manager)
+  expect broken_rule(role, state => state.offers.put(running, stopped))
+    == if role is :manager { none } else { rule }
+}
+
 test "a published offer keeps its terms" {
   rule = "a published offer keeps its terms"
   expect broken_rule(:manager, state => state.offers.remove(running)) == rule
