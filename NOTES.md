@@ -27,5 +27,6 @@
 - An offer is listed on each date that its hours touch. One that's withdrawn as it runs stays only on the dates that had already ended.
 - A date outside the voyage has no listing, unless it has an offer or an edition.
 - A correction stays after a reprint, since a passenger may still hold the old edition. It goes once that edition is right again.
+- If a call that's entered late leaves an expired offer with no time at sea, its correction says that it was withdrawn.
 - A printed time is corrected if either its real time or its ship time changes.
 - A manager may remove any account but their own.

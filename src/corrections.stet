@@ -44,7 +44,8 @@ fn Published.correction(self, sheets: [Sheet], since: Instant) -> Correction? {
   }
 
   if corrects.is_empty() { return none }
-  change: Change = if @outlook.status is :withdrawn {
+  hours = @all_hours()
+  change: Change = if hours.is_empty() {
     :withdrawn
   } else if was_announced {
     :rescheduled
@@ -52,7 +53,10 @@ fn Published.correction(self, sheets: [Sheet], since: Instant) -> Correction? {
     :added
   }
 
-  Correction { entry: format.Flat(@entry(@all_hours())), change, reason: @outlook.reason, corrects }
+  // An offer that has expired keeps its schedule, but a call that's entered late can take all of
+  // its time at sea.
+  reason: Reason? = if hours.is_empty() { @outlook.reason else Reason.no_sea_time } else { none }
+  Correction { entry: format.Flat(@entry(hours)), change, reason, corrects }
 }
 
 fn Published.all_hours(self) -> [Period] {

@@ -90,3 +90,14 @@ test "a date that's cut from the voyage still has its corrections" {
     expect notices(live(ship, "04")) == ["Massage withdrawn 4/1"]
   })
 }
+
+test "an expired offer that turns out to have been all in port is corrected as withdrawn" {
+  with_ship(cruise_form(), ship => {
+    _ = ship.publish("Duty free", timing.Timing { ..from_clock("01T17:00", 60), sea_only: true })
+    _ = ship.print("01")
+    wait_until("01T19:00")
+    _ = ship.alter(form => form.calls[0] = samples.call("Miami", "01T07:00", "01T18:30"))
+    expect notices(live(ship, "01")) == ["Duty free withdrawn 1/1"]
+    expect live(ship, "01").text_at("corrections.0.reason") == "no_sea_time"
+  })
+}
