@@ -36,8 +36,21 @@ pub fn corrections_on(state: State, voyage_id: Str, date: Date, now: Instant) ->
 }
 
 fn Published.correction(self, sheets: [Sheet], since: Instant) -> Correction? {
+  claim (result is none) == every sheet in sheets { sheet.is_right_about(self, since) }
+  claim if result is some(correction) { correction.is_right(self, sheets, since) }
+  claim every sheet in sheets {
+    if sheet.misleads(self, since) {
+      result is some(correction) and correction.corrects.has(sheet.id)
+    }
+  }
+
   var corrects = List<EditionId>(), was_announced = false
-  for sheet in sheets {
+  for done, sheet in sheets {
+    spec wrong = sheets[..done].filter(it => not it.is_right_about(self, since))
+
+    invariant corrects == wrong.map(it => it.id)
+    invariant was_announced == any it in wrong { it.tells_of(@id) }
+
     if not sheet.is_wrong_about(self, since) { continue }
     corrects.push(sheet.id)
     if sheet.announces(@id) { was_announced = true }
@@ -65,6 +78,9 @@ fn Published.all_hours(self) -> [Period] {
 
 // An edition's own corrections can go out of date too, as when a canceled port is restored.
 fn Sheet.is_wrong_about(self, offer: Published, since: Instant) -> Bool {
+  claim result == not @is_right_about(offer, since)
+  claim if @misleads(offer, since) { result }
+
   cutoff: Instant? = if @span.from < since { since } else { none }
   differ(@listed.get(offer.id) else [], offer.hours_on(@span), cutoff)
     or (@corrected.get(offer.id) is some(said) and differ(said, offer.all_hours(), cutoff))

@@ -1,5 +1,5 @@
 // What passengers are told about one date.
-part corrections
+part corrections, listing_spec
 
 import error
 import format
@@ -24,6 +24,8 @@ fn published(state: State, voyage_id: Str, itinerary: Itinerary, now: Instant) -
 // The periods that touch a date, each given whole. A withdrawn offer is only listed on the dates
 // that had ended by then.
 fn Published.hours_on(self, date: Span) -> List<Period> {
+  claim result == @due_on(date)
+
   if @outlook.status is :withdrawn and @outlook.expires is some(end) and end.at < date.until {
     return []
   }

@@ -1,0 +1,75 @@
+// What a listing has to say, for the claims in listing.stet and corrections.stet.
+part of listing
+
+spec fn touches(period: Period, date: Span) -> Bool {
+  max(period.from.at, date.from) < min(period.until.at, date.until)
+}
+
+// The hours that a listing of that date should give for the offer.
+spec fn Published.due_on(self, date: Span) -> [Period] {
+  is_gone = @outlook.status is :withdrawn and (@outlook.expires?.at else date.until) < date.until
+  if is_gone { [] } else { @outlook.hours.filter(period => touches(period, date)) }
+}
+
+// The hours that a correction should give for it.
+spec fn Published.standing_hours(self) -> [Period] {
+  if @outlook.status is :withdrawn { [] } else { @outlook.hours }
+}
+
+spec fn Entry.shows(self, offer: Published, hours: [Period]) -> Bool {
+  @id == offer.id
+    and @title == offer.terms.title
+    and @text == offer.terms.text
+    and @sea_only == offer.terms.timing.sea_only
+    and @hours == hours
+}
+
+// An earlier date's edition only matters for the hours that hadn't ended by `since`.
+spec fn Sheet.agrees(self, said: [Period], truth: [Period], since: Instant) -> Bool {
+  if @span.from >= since { return said == truth }
+  said.filter(period => period.until.at > since) == truth.filter(period => period.until.at > since)
+}
+
+spec fn Sheet.is_right_about(self, offer: Published, since: Instant) -> Bool {
+  @agrees(@listed.get(offer.id) else [], offer.due_on(@span), since)
+    and if @corrected.get(offer.id) is some(said) {
+      @agrees(said, offer.standing_hours(), since)
+    } else {
+      true
+    }
+}
+
+spec fn Sheet.tells_of(self, id: Str) -> Bool {
+  @listed.has(id) or (@corrected.get(id) else []).size > 0
+}
+
+// The harm that corrections prevent: whoever holds the edition turns up for hours that the offer
+// doesn't have, or misses some that it has on that date.
+spec fn Sheet.misleads(self, offer: Published, since: Instant) -> Bool {
+  listed = @listed.get(offer.id) else []
+  promised = listed + (@corrected.get(offer.id) else [])
+  (any period in promised {
+    period.until.at > since and not offer.outlook.hours.has(period)
+  })
+    or any period in offer.standing_hours() {
+      period.until.at > since and touches(period, @span) and not listed.has(period)
+    }
+}
+
+// Whether it gives the offer's hours and the right kind of change, and names just the editions that
+// are wrong.
+spec fn Correction.is_right(self, offer: Published, sheets: [Sheet], since: Instant) -> Bool {
+  wrong = sheets.filter(sheet => not sheet.is_right_about(offer, since))
+  has_right_change = if offer.standing_hours().is_empty() {
+    @change is :withdrawn and @reason == (offer.outlook.reason else Reason.no_sea_time)
+  } else if any sheet in wrong { sheet.tells_of(offer.id) } {
+    @change is :rescheduled and @reason is none
+  } else {
+    @change is :added and @reason is none
+  }
+
+  has_right_change
+    and @entry.value.shows(offer, offer.standing_hours())
+    and wrong.size > 0
+    and @corrects == wrong.map(sheet => sheet.id)
+}
