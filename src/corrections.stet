@@ -15,24 +15,72 @@ pub data Correction is Json {
 // What an edition says, and the real time that its date now lasts.
 data Sheet { id: EditionId, span: Span, listed: Hours, corrected: Hours }
 
+fn sheets_of(
+  editions: store.Table<(Text, Date, Int), Edition>,
+  voyage_id: Str,
+  clock: ShipClock,
+) -> List<Sheet> {
+  claim every sheet in result {
+    editions.row((voyage_id, sheet.id.date, sheet.id.edition)) is some(edition)
+      and identical(sheet.listed, edition.listed)
+      and identical(sheet.corrected, edition.corrected)
+      and sheet.span == clock.span_of(sheet.id.date)
+  }
+
+  claim every id: EditionId {
+    editions.row((voyage_id, id.date, id.edition)) is none or any sheet in result { sheet.id == id }
+  }
+
+  editions.all().under(voyage_id).keys().map(key => {
+    (_, printed_for, number) = key
+    (listed, corrected) = editions.read(key, edition => (edition.listed, edition.corrected))
+      else panic("the key was just listed")
+    id = EditionId { date: printed_for, edition: number }
+    Sheet { id, span: clock.span_of(printed_for), listed, corrected }
+  })
+}
+
 // The corrections that a passenger needs on a date. Those are to any edition of that date or a
 // later one, and to an earlier one if it's wrong about hours that hadn't ended when this date
 // began.
 pub fn corrections_on(state: State, voyage_id: Str, date: Date, now: Instant) -> List<Correction> {
-  itinerary = state.voyage(voyage_id).itinerary
-  sheets = state.editions.all().under(voyage_id).map(row => {
-    (_, printed_for, number) = row.key()
-    edition = row.value()
-    Sheet {
-      id: EditionId { date: printed_for, edition: number },
-      span: itinerary.clock.span_of(printed_for),
-      listed: edition.listed,
-      corrected: edition.corrected,
-    }
-  })
+  claim if state.voyages.row(voyage_id) is some(voyage) {
+    succeeds
+      and are_right_corrections(
+        result,
+        published(state, voyage_id, voyage.itinerary, now),
+        sheets_of(state.editions, voyage_id, voyage.itinerary.clock),
+        voyage.itinerary.clock.span_of(date).from,
+      )
+  }
 
+  claim if succeeds { has_each_offer_once(result) }
+
+  itinerary = state.voyage(voyage_id).itinerary
+  sheets = sheets_of(state.editions, voyage_id, itinerary.clock)
   since = itinerary.clock.span_of(date).from
-  published(state, voyage_id, itinerary, now).filter_map(offer => offer.correction(sheets, since))
+  corrections_to(sheets, published(state, voyage_id, itinerary, now), since)
+}
+
+fn corrections_to(sheets: [Sheet], offers: [Published], since: Instant) -> List<Correction> {
+  proved require every j in 0..offers.size {
+    every i in 0..j { offers[i].id != offers[j].id }
+  }
+
+  claim are_right_corrections(result, offers, sheets, since)
+  claim has_each_offer_once(result)
+
+  var corrections = List<Correction>()
+  for done, offer in offers {
+    invariant has_each_offer_once(corrections)
+    invariant every made in corrections {
+      every i in done..offers.size { made.entry.value.id != offers[i].id }
+    }
+
+    if offer.correction(sheets, since) is some(correction) { corrections.push(correction) }
+  }
+
+  corrections
 }
 
 fn Published.correction(self, sheets: [Sheet], since: Instant) -> Correction? {

@@ -5,9 +5,11 @@ import error
 import format
 import json { Json }
 import time { Date }
+import server/store
 import ./itinerary { Itinerary }
 import ./outlook { Outlook, Period }
-import ./state { Hours, State, Terms }
+import ./ship_clock { ShipClock }
+import ./state { Edition, Hours, State, Terms }
 import ./times { Instant, Span }
 import ./timing { Reason }
 
@@ -15,6 +17,21 @@ import ./timing { Reason }
 data Published { id: Text, terms: Terms, outlook: Outlook }
 
 fn published(state: State, voyage_id: Str, itinerary: Itinerary, now: Instant) -> List<Published> {
+  claim every shown in result {
+    state.offers.row((voyage_id, shown.id)) is some(offer)
+      and offer.schedule is some(schedule)
+      and shown.terms == offer.terms
+      and shown.outlook == Outlook(schedule, offer.terms.timing, itinerary, now)
+  }
+
+  claim every id: Text {
+    state.offers.row((voyage_id, id))?.schedule is none or any shown in result { shown.id == id }
+  }
+
+  claim every j in 0..result.size {
+    every i in 0..j { result[i].id != result[j].id }
+  }
+
   state.offers_of(voyage_id).filter_map(((id, offer)) => {
     if offer.is_draft() { return none }
     Published { id, terms: offer.terms, outlook: offer.outlook(itinerary, now) }
@@ -40,6 +57,15 @@ fn Published.entry(self, take hours: List<Period>) -> Entry {
 }
 
 pub fn running_offers(state: State, voyage_id: Str, now: Instant) -> List<Entry> {
+  claim if state.voyages.row(voyage_id) is some(voyage) {
+    succeeds and every id: Text {
+      (any entry in result { entry.id == id })
+        == (state.offers.row((voyage_id, id)) is some(offer)
+          and offer.schedule is some(schedule)
+          and schedule.runs_at(now, offer.terms.timing, voyage.itinerary))
+    }
+  }
+
   published(state, voyage_id, state.voyage(voyage_id).itinerary, now)
     .filter(offer => offer.outlook.status is :running)
     .map(offer => offer.entry(offer.outlook.hours))
@@ -52,6 +78,23 @@ pub Listing is Json
 
 // Fails with a 404 for a date that's outside the voyage, unless it has an offer or an edition.
 pub fn Listing.new(state: State, voyage_id: Str, date: Date, now: Instant) -> Listing {
+  claim if succeeds {
+    result.date == date and result.corrections == corrections_on(state, voyage_id, date, now)
+  }
+
+  claim if succeeds { has_each_offer_once(result.corrections) }
+  claim if state.voyages.row(voyage_id)?.itinerary is some(itinerary) {
+    when = itinerary.clock.span_of(date)
+    all = published(state, voyage_id, itinerary, now)
+    if succeeds {
+      are_right_entries(result.offers, all, when)
+    } else {
+      are_right_entries([], all, when)
+        and not when.overlaps(itinerary.span())
+        and every number: Int { state.editions.row((voyage_id, date, number)) is none }
+    }
+  }
+
   voyage = state.voyage(voyage_id)
   span = voyage.itinerary.clock.span_of(date)
   offers = published(state, voyage_id, voyage.itinerary, now)

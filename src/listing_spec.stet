@@ -73,3 +73,38 @@ spec fn Correction.is_right(self, offer: Published, sheets: [Sheet], since: Inst
     and wrong.size > 0
     and @corrects == wrong.map(sheet => sheet.id)
 }
+
+// Each correction is right, and no offer that needs one is left without.
+spec fn are_right_corrections(
+  corrections: [Correction],
+  offers: [Published],
+  sheets: [Sheet],
+  since: Instant,
+) -> Bool {
+  (every correction in corrections {
+    any offer in offers { correction.is_right(offer, sheets, since) }
+  })
+    and every offer in offers {
+      (every sheet in sheets { sheet.is_right_about(offer, since) })
+        or any correction in corrections { correction.is_right(offer, sheets, since) }
+    }
+}
+
+// The entries are for just the offers that have hours on that date.
+spec fn are_right_entries(entries: [Entry], offers: [Published], date: Span) -> Bool {
+  (every entry in entries {
+    entry.hours.size > 0 and any offer in offers { entry.shows(offer, offer.due_on(date)) }
+  })
+    and every offer in offers {
+      offer.due_on(date).is_empty()
+        or any entry in entries { entry.shows(offer, offer.due_on(date)) }
+    }
+}
+
+spec fn has_each_offer_once(corrections: [Correction]) -> Bool {
+  every j in 0..corrections.size {
+    every i in 0..j {
+      corrections[i].entry.value.id != corrections[j].entry.value.id
+    }
+  }
+}

@@ -6,8 +6,8 @@ import time { Date }
 import server/http { Anyone, Request, Response, Staff }
 import server/verbs { Verbs }
 import ./access
-import ./listing { EditionId, Listing }
-import ./state { Edition, State, database }
+import ./listing { EditionId, Entry, Listing }
+import ./state { Edition, Hours, State, database }
 import ./times { Instant, Stamp }
 
 pub fn add_routes(edit router: http.Router<Text>) {
@@ -27,20 +27,40 @@ fn print(caller: Staff<Text>, request: Request, voyage_id: Str, order: Order) ->
 
 data Document is Json { edition: Int, issued: Stamp, listing: format.Flat<Listing> }
 
+spec fn has_hours_of(saved: Hours, entries: [Entry]) -> Bool {
+  (every entry in entries { saved.get(entry.id) == entry.hours }) and every id: Text {
+    not saved.has(id) or any entry in entries { entry.id == id }
+  }
+}
+
+fn hours_of(entries: [Entry]) -> Hours {
+  proved require every a in entries {
+    every b in entries { a.id != b.id or a.hours == b.hours }
+  }
+
+  claim has_hours_of(result, entries)
+
+  Frozen.of(Map.of(entries, entry => (entry.id, entry.hours)))
+}
+
 // Saves the date's next edition, and returns its document.
 fn issue(edit state: State, voyage_id: Str, date: Date, now: Instant) -> Text {
+  // Corrections are worked out from the saved hours, so those have to be the ones that are printed.
+  claim if succeeds and Listing(old state, voyage_id, date, now) returns printed {
+    next = (old state).editions.count_under((voyage_id, date)) + 1
+    state.editions.row((voyage_id, date, next)) is some(saved)
+      and saved.document == result
+      and has_hours_of(saved.listed, printed.offers)
+      and has_hours_of(saved.corrected, printed.corrections.map(it => it.entry.value))
+  }
+
   listing = Listing(state, voyage_id, date, now)
   number = state.editions.count_under((voyage_id, date)) + 1
   issued = state.voyage(voyage_id).itinerary.clock.stamp(now)
   document = json.encode(Document { edition: number, issued, listing: format.Flat(listing) })
-  listed = Map.of(listing.offers, entry => (entry.id, entry.hours))
-  corrected = Map.of(listing.corrections, it => (it.entry.value.id, it.entry.value.hours))
-  state.editions.insert((voyage_id, date, number), Edition {
-    document,
-    listed: Frozen.of(listed),
-    corrected: Frozen.of(corrected),
-  })
-
+  listed = hours_of(listing.offers)
+  corrected = hours_of(listing.corrections.map(it => it.entry.value))
+  state.editions.insert((voyage_id, date, number), Edition { document, listed, corrected })
   document
 }
 

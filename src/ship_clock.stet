@@ -112,8 +112,18 @@ pub fn ShipClock.reaches(self, wanted: ShipTime) -> Instant {
 // The real time that a date lasts. Every instant is in just one date, even if the clock is put back
 // over midnight.
 pub fn ShipClock.span_of(self, date: time.Date) -> Span {
+  claim @comes_to(date.day_number() * 86_400, result.from)
+  claim @comes_to((date.day_number() + 1) * 86_400, result.until)
+
   midnight = ShipTime.midnight(date)
   Span { from: @reaches(midnight), until: @reaches(midnight.plus(day)) }
+}
+
+// Corrections rely on this to tell an earlier date's edition from a later one's.
+pub proof fn dates_are_in_order(clock: ShipClock, earlier: time.Date, later: time.Date) {
+  require earlier.day_number() < later.day_number()
+
+  claim clock.span_of(earlier).from <= clock.span_of(earlier).until <= clock.span_of(later).from
 }
 
 // The date whose span has that instant.
