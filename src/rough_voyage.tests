@@ -1,15 +1,16 @@
 // Sails a voyage on which anything may change at any time, and after each event checks the rules in
 // NOTES.md by what the server shows.
+import format
 import json { Json }
 import sim
 import server/scenarios { Reply, anonymous, wait }
 import ./itinerary { CallForm, ItineraryForm }
-import ./listing { EditionId, Listing }
+import ./listing { Change, EditionId, Listing }
 import ./outlook { Outlook, Period }
 import ./samples { after_nassau, between, change, cruise_form, from_clock, morning_at_sea }
 import ./scenes { Ship, with_ship }
-import ./times { Instant, hour }
-import ./timing { Timing }
+import ./times { Instant, Stamp, hour }
+import ./timing { Reason, Timing }
 
 with scenarios
 
@@ -30,7 +31,7 @@ fn Observer.publish_any(edit self) {
     from_clock("02T20:00", 30 * 60),
   ]
   timing = Timing { ..choices[Sim.below(4)], sea_only: Sim.below(2) == 0 }
-  path = @ship.draft("Offer", timing)
+  path = @ship.draft("Offer {@offers.size}", timing)
   reply = @ship.manager.post("{path}/publish", `{"version":1}`)
   expect reply.status()
     == if decode<Outlook>(@ship.staff.get(path).body).reason is none { 200 } else { 409 }
@@ -72,6 +73,7 @@ fn Observer.check_offers(edit self) {
   now = Clock.now().seconds()
   calls = decode<ItineraryForm>(anonymous().get(@ship.voyage).json_at("itinerary")).calls
   is_in_port = calls.any(call => not call.canceled and call.arrives.at <= now < call.sails.at)
+  is_at_sea = calls[0].sails.at <= now < calls[2].arrives.at and not is_in_port
   running = anonymous().get("{@ship.voyage}/now")
   for edit offer in @offers {
     reply = @ship.staff.get(offer.path)
@@ -82,6 +84,11 @@ fn Observer.check_offers(edit self) {
     }
 
     shown = decode<Outlook>(reply.body)
+    is_due =
+      shown.reason is none and (shown.releases?.at else now) <= now < (shown.expires?.at else now)
+    expect running.contains(reply.text_at("id"))
+      == (is_due and (is_at_sea or not offer.timing.sea_only))
+
     if offer.released is some(at) { expect shown.releases?.at == at }
     if shown.releases is some(stamp) and stamp.at <= now {
       offer.released = stamp.at
@@ -117,6 +124,77 @@ fn Watched.hours_in(self, listing: Listing) -> List<Period>? {
   listing.offers.first_where(entry => @path.ends_with(entry.id))?.hours
 }
 
+// An offer as the crew are shown it, from which the model below works out every listing.
+data Known is Json { id: Text, title: Text, outlook: format.Flat<Outlook> }
+
+// This voyage's clock never changes near midnight, so a stamp's own text says what date it's on.
+fn day_of(stamp: Stamp) -> Int { "{stamp}"[8..10].to_int() else panic("a stamp has a date") }
+
+fn last_day(period: Period) -> Int { day_of(Stamp { ..period.until, at: period.until.at - 1 }) }
+
+fn Known.hours_on(self, day: Int) -> List<Period> {
+  Outlook { status, expires, hours, .. } = @outlook.value
+  if status is :withdrawn and expires is some(end) and day_of(end) <= day { return [] }
+  hours.filter(period => day_of(period.from) <= day <= last_day(period))
+}
+
+// The correction that the listing of that day should have for this offer.
+fn Known.correction(self, editions: [(EditionId, Listing)], day: Int) -> Notice? {
+  Outlook { status, reason, .. } = @outlook.value
+  hours: List<Period> = if status is :withdrawn { [] } else { @outlook.value.hours }
+  var notice = Notice { title: @title, hours, change: :added, reason, corrects: [] }
+  for (id, printed) in editions {
+    listed = printed.offers.first_where(entry => entry.id == @id)?.hours else []
+    var statements: List<(List<Period>, List<Period>)> = [(listed, @hours_on(id.date.day))]
+    for earlier in printed.corrections {
+      if earlier.entry.value.id == @id { statements.push((earlier.entry.value.hours, hours)) }
+    }
+
+    since = if id.date.day < day { day } else { 0 }
+    is_right = statements.all(((said, truth)) => {
+      said.filter(it => last_day(it) >= since) == truth.filter(it => last_day(it) >= since)
+    })
+
+    if is_right { continue }
+    notice.corrects.push(id)
+    if statements.any(((said, _)) => not said.is_empty()) { notice.change = :rescheduled }
+  }
+
+  if notice.corrects.is_empty() { return none }
+  if not hours.is_empty() { return notice }
+  Notice { ..notice, change: :withdrawn, reason: reason else Reason.no_sea_time }
+}
+
+data Notice {
+  title: Text,
+  hours: List<Period>,
+  change: Change,
+  reason: Reason?,
+  corrects: List<EditionId>,
+}
+
+fn Observer.check_listings(self) {
+  offers = decode<List<Known>>(@ship.staff.get("{@ship.voyage}/offers").json_at("offers"))
+    .filter(offer => offer.outlook.value.status is not :draft)
+  editions = @printouts.sorted_by(it => it.id.date).map(it => (it.id, decode<Listing>(it.body)))
+  for day in 1..=5 {
+    shown = decode<Listing>(anonymous().get("{@ship.voyage}/listings/2027-03-0{day}").body)
+    expected = offers.map(offer => (offer.title, offer.hours_on(day))).filter(it => it.1.size > 0)
+    expect shown.offers.map(entry => (entry.title, entry.hours))
+      == expected.sorted_by(((_, hours)) => hours[0].from.at)
+
+    notices = shown.corrections.map(it => Notice {
+      title: it.entry.value.title,
+      hours: it.entry.value.hours,
+      change: it.change,
+      reason: it.reason,
+      corrects: it.corrects,
+    })
+
+    expect notices == offers.filter_map(offer => offer.correction(editions, day))
+  }
+}
+
 test "the rules hold however the voyage goes" (_seed: u64) {
   set_time_limit(5m)
   with_ship(cruise_form(), ship => {
@@ -126,6 +204,7 @@ test "the rules hold however the voyage goes" (_seed: u64) {
       observer.act()
       observer.check_offers()
       observer.check_printouts()
+      observer.check_listings()
 
       // Saving the same itinerary again moves nothing.
       expect ship.alter(_ => {}).int_at("offers.size") == 0
