@@ -27,8 +27,11 @@ fn sheets_of(
       and sheet.span == clock.span_of(sheet.id.date)
   }
 
-  claim every id: EditionId {
-    editions.row((voyage_id, id.date, id.edition)) is none or any sheet in result { sheet.id == id }
+  claim every date: Date {
+    every number: Int {
+      editions.row((voyage_id, date, number)) is none
+        or any sheet in result { sheet.id.date == date and sheet.id.edition == number }
+    }
   }
 
   editions.all().under(voyage_id).keys().map(key => {
@@ -63,10 +66,7 @@ pub fn corrections_on(state: State, voyage_id: Str, date: Date, now: Instant) ->
 }
 
 fn corrections_to(sheets: [Sheet], offers: [Published], since: Instant) -> List<Correction> {
-  proved require every j in 0..offers.size {
-    every i in 0..j { offers[i].id != offers[j].id }
-  }
-
+  proved require have_distinct_ids(offers)
   claim are_right_corrections(result, offers, sheets, since)
   claim has_each_offer_once(result)
 

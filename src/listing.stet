@@ -1,4 +1,5 @@
-// What passengers are told about one date.
+// What passengers are told about one date. The functions that take the State only fetch rows, and
+// pass them to others that can't see a draft. The proof in privacy.stet depends on that.
 part corrections, listing_spec
 
 import error
@@ -9,7 +10,7 @@ import server/store
 import ./itinerary { Itinerary }
 import ./outlook { Outlook, Period }
 import ./ship_clock { ShipClock }
-import ./state { Edition, Hours, State, Terms }
+import ./state { Edition, Hours, Offer, State, Terms, Voyage }
 import ./times { Instant, Span }
 import ./timing { Reason }
 
@@ -28,12 +29,13 @@ fn published(state: State, voyage_id: Str, itinerary: Itinerary, now: Instant) -
     state.offers.row((voyage_id, id))?.schedule is none or any shown in result { shown.id == id }
   }
 
-  claim every j in 0..result.size {
-    every i in 0..j { result[i].id != result[j].id }
-  }
+  claim have_distinct_ids(result)
 
-  state.offers_of(voyage_id).filter_map(((id, offer)) => {
-    if offer.is_draft() { return none }
+  with_outlooks(state.published_offers(voyage_id), itinerary, now)
+}
+
+fn with_outlooks(offers: [(Text, Offer)], itinerary: Itinerary, now: Instant) -> List<Published> {
+  offers.map(((id, offer)) => {
     Published { id, terms: offer.terms, outlook: offer.outlook(itinerary, now) }
   })
 }
@@ -66,7 +68,11 @@ pub fn running_offers(state: State, voyage_id: Str, now: Instant) -> List<Entry>
     }
   }
 
-  published(state, voyage_id, state.voyage(voyage_id).itinerary, now)
+  running_entries(published(state, voyage_id, state.voyage(voyage_id).itinerary, now))
+}
+
+fn running_entries(offers: [Published]) -> List<Entry> {
+  offers
     .filter(offer => offer.outlook.status is :running)
     .map(offer => offer.entry(offer.outlook.hours))
 }
@@ -96,22 +102,29 @@ pub fn Listing.new(state: State, voyage_id: Str, date: Date, now: Instant) -> Li
   }
 
   voyage = state.voyage(voyage_id)
-  span = voyage.itinerary.clock.span_of(date)
   offers = published(state, voyage_id, voyage.itinerary, now)
-  entries = offers
-    .map(offer => offer.entry(offer.hours_on(span)))
-    .filter(entry => not entry.hours.is_empty())
-    .sorted_by(entry => entry.hours[0].from.at)
+  compose(voyage, date, offers, sheets_of(state.editions, voyage_id, voyage.itinerary.clock))
+}
 
-  is_printed = state.editions.count_under((voyage_id, date)) > 0
+fn compose(voyage: Voyage, date: Date, offers: [Published], sheets: [Sheet]) -> Listing {
+  proved require have_distinct_ids(offers)
+
+  span = voyage.itinerary.clock.span_of(date)
+  entries = entries_on(span, offers)
+  is_printed = sheets.any(sheet => sheet.id.date == date)
   if entries.is_empty() and not is_printed and not span.overlaps(voyage.itinerary.span()) {
     fail error.not_found("the voyage has no such date")
   }
 
-  Listing {
-    voyage: voyage.name,
-    date,
-    offers: entries,
-    corrections: corrections_on(state, voyage_id, date, now),
-  }
+  corrections = corrections_to(sheets, offers, span.from)
+  Listing { voyage: voyage.name, date, offers: entries, corrections }
+}
+
+fn entries_on(date: Span, offers: [Published]) -> List<Entry> {
+  claim are_right_entries(result, offers, date)
+
+  offers
+    .map(offer => offer.entry(offer.hours_on(date)))
+    .filter(entry => not entry.hours.is_empty())
+    .sorted_by(entry => entry.hours[0].from.at)
 }

@@ -108,3 +108,9 @@ spec fn has_each_offer_once(corrections: [Correction]) -> Bool {
     }
   }
 }
+
+spec fn have_distinct_ids(offers: [Published]) -> Bool {
+  every j in 0..offers.size {
+    every i in 0..j { offers[i].id != offers[j].id }
+  }
+}

@@ -26,6 +26,7 @@ import ./crew
 import ./offers
 import ./passengers
 import ./printing
+import ./privacy
 import ./revisions
 import ./state { database }
 import ./voyages

@@ -78,7 +78,7 @@ pub fn State.offer(self, voyage_id: Str, id: Str) -> Offer {
 
 // A voyage's offers with their ids, oldest first.
 pub fn State.offers_of(self, voyage_id: Str) -> List<(Text, Offer)> {
-  claim every (id, offer) in result { @offers.row((voyage_id, id)) == offer }
+  claim every (id, offer) in result { identical(@offers.row((voyage_id, id)), some(offer)) }
   claim every j in 0..result.size {
     every i in 0..j { result[i].0 < result[j].0 }
   }
@@ -88,6 +88,32 @@ pub fn State.offers_of(self, voyage_id: Str) -> List<(Text, Offer)> {
   }
 
   @offers.all().under(voyage_id).to_list().map((((_, id), offer)) => (id, offer))
+}
+
+// Whether the rows are just the voyage's published offers, oldest first.
+pub spec fn State.has_published(self, voyage_id: Str, rows: [(Text, Offer)]) -> Bool {
+  are_saved = every (id, offer) in rows {
+    identical(@offers.row((voyage_id, id)), some(offer)) and offer.schedule is not none
+  }
+
+  are_in_order = every j in 0..rows.size {
+    every i in 0..j { rows[i].0 < rows[j].0 }
+  }
+
+  are_all = every id: Text {
+    @offers.row((voyage_id, id))?.schedule is none or any row in rows { row.0 == id }
+  }
+
+  are_saved and are_in_order and are_all
+}
+
+// The offers that passengers may know of.
+pub fn State.published_offers(self, voyage_id: Str) -> List<(Text, Offer)> {
+  claim @has_published(voyage_id, result)
+
+  var offers = @offers_of(voyage_id)
+  offers.retain(((_, offer)) => not offer.is_draft())
+  offers
 }
 
 pub State is saved_state.Stored {
