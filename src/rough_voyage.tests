@@ -41,6 +41,8 @@ fn Observer.publish_any(edit self) {
 fn Observer.print_any(edit self) {
   reply = @ship.print("0{2 + Sim.below(3)}")
   id = EditionId { date: decode<Listing>(reply.body).date, edition: reply.int_at("edition") }
+  expect decode<Listing>(reply.body)
+    == decode<Listing>(anonymous().get("{@ship.voyage}/listings/{id.date}").body)
   @printouts.push(Printout { id, body: reply.body })
 }
 
@@ -193,12 +195,20 @@ fn Observer.check_listings(self) {
 
     expect notices == offers.filter_map(offer => offer.correction(editions, day))
   }
+
+  expect anonymous().get("{@ship.voyage}/listings/2027-03-06").status() == 404
 }
 
 test "the rules hold however the voyage goes" (_seed: u64) {
   set_time_limit(5m)
   with_ship(cruise_form(), ship => {
     var observer = Observer { ship }
+
+    // These stay drafts, so passengers should see no sign of them.
+    for timing in [after_nassau(), morning_at_sea(2), from_clock("01T00:00", 9 * 24 * 60)] {
+      _ = ship.draft("Secret", timing)
+    }
+
     for _ in 0..4 { observer.publish_any() }
     for _ in 0..20 {
       observer.act()

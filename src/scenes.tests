@@ -25,14 +25,17 @@ pub fn hire(manager: TestClient, name: Str, role: Str) -> Reply {
 pub data Ship { manager: TestClient, officer: TestClient, staff: TestClient, voyage: Text }
 
 pub fn with_ship(itinerary: ItineraryForm, scene: fn(Ship)) {
-  with_server(() => {
-    manager = signed_in("mia")
-    _ = hire(manager, "otto", "officer")
-    _ = hire(manager, "sam", "staff")
-    officer = signed_in("otto")
-    voyage = add_voyage(officer, "Bahamas", itinerary)
-    scene(Ship { manager, officer, staff: signed_in("sam"), voyage })
-  })
+  with_server(() => scene(board(itinerary)))
+}
+
+// Hires the crew on a new server, and adds their voyage.
+pub fn board(itinerary: ItineraryForm) -> Ship {
+  manager = signed_in("mia")
+  _ = hire(manager, "otto", "officer")
+  _ = hire(manager, "sam", "staff")
+  officer = signed_in("otto")
+  voyage = add_voyage(officer, "Bahamas", itinerary)
+  Ship { manager, officer, staff: signed_in("sam"), voyage }
 }
 
 // Returns the new voyage's path.
