@@ -32,6 +32,15 @@ import ./state { database }
 import ./voyages
 
 fn add_routes(edit router: http.Router<Text>) {
+  // Before you add a public route to this list, add it to `privacy.Question` if it reads offers.
+  claim before http.Router.adds(_, route, _) {
+    route.entry is :staff | :credential
+      or route.text is "GET /healthz" | "POST /login" | "GET /voyages" | "GET /voyages/:voyage_id"
+        | "GET /voyages/:voyage_id/now" | "GET /voyages/:voyage_id/listings/today"
+        | "GET /voyages/:voyage_id/listings/:date" | "GET /voyages/:voyage_id/editions"
+        | "GET /voyages/:voyage_id/editions/:date/:number"
+  }
+
   crew.add_routes(edit router)
   voyages.add_routes(edit router)
   offers.add_routes(edit router)

@@ -30,6 +30,9 @@ pub fn Schedule.is_released(self, now: Instant) -> Bool {
 // Whether nothing can make the offer run from now on. An empty window was ended in the very second
 // of its release.
 pub fn Schedule.is_over(self, now: Instant) -> Bool {
+  // Many claims leave out an offer that's over, so it mustn't be said of one that has time left.
+  claim if self is :set(window) { result == (window.until <= max(window.from, now)) }
+
   match self {
     :set(window) => window.until <= now or window.is_empty()
     :withdrawn(reason) => reason is :by_manager

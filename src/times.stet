@@ -20,7 +20,11 @@ pub fn Span.within(self, other: Span) -> Span {
   Span { from: max(@from, other.from), until: min(@until, other.until) }
 }
 
-pub fn Span.overlaps(self, other: Span) -> Bool { not @within(other).is_empty() }
+pub fn Span.overlaps(self, other: Span) -> Bool {
+  claim result == (max(@from, other.from) < min(@until, other.until))
+
+  not @within(other).is_empty()
+}
 
 // Times of either kind are only accepted in the years 2000 to 2999, so that any time that's worked
 // out from one can be written.
