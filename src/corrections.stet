@@ -71,12 +71,7 @@ fn corrections_to(sheets: [Sheet], offers: [Published], since: Instant) -> List<
   claim has_each_offer_once(result)
 
   var corrections = List<Correction>()
-  for done, offer in offers {
-    invariant has_each_offer_once(corrections)
-    invariant every made in corrections {
-      every i in done..offers.size { made.entry.value.id != offers[i].id }
-    }
-
+  for offer in offers {
     if offer.correction(sheets, since) is some(correction) { corrections.push(correction) }
   }
 

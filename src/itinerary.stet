@@ -138,12 +138,6 @@ pub fn Itinerary.sea_time(self, window: Span) -> List<Span> {
 
   var spans = List<Span>()
   for next in 1..@calls.size {
-    invariant every at: Instant {
-      if at < @calls[next - 1].stay.until and window.has(at) and @is_under_way(at) {
-        any span in spans { span.has(at) }
-      }
-    }
-
     invariant every span in spans {
       @calls[0].stay.from <= span.from and span.until <= @calls[next - 1].stay.from
     }
@@ -162,12 +156,6 @@ pub fn Itinerary.is_at_sea_throughout(self, span: Span) -> Bool {
     == (span.from < span.until and every at: Instant {
       if span.has(at) { @is_under_way(at) }
     })
-
-  spec spans = @sea_time(span)
-  prove if span.from < span.until { span.has(span.from) }
-  prove if spans.size > 0 {
-    not @is_under_way(spans[0].until) or spans[0].until == span.until
-  }
 
   @sea_time(span) == [span]
 }

@@ -39,7 +39,6 @@ pub fn draft_changes_no_answer(
   if draft is some(offer) { state.offers.put(key, offer) } else { state.offers.remove(key) }
 
   (known, still_known) = (original.published_offers(voyage_id), state.published_offers(voyage_id))
-  prove state.has_published(voyage_id, known)
   proof only_one_list_is_published(state, voyage_id, known, still_known)
 
   before = answer(original, voyage_id, question, now)
@@ -56,20 +55,6 @@ proof fn only_one_list_is_published(
   require state.has_published(voyage_id, a), state.has_published(voyage_id, b)
 
   claim identical(a, b)
-
-  prove every i in 0..a.size {
-    any j in 0..b.size { a[i].0 == b[j].0 }
-  }
-
-  prove every i in 0..b.size {
-    any j in 0..a.size { a[j].0 == b[i].0 }
-  }
-
-  prove every i in 0..a.size {
-    every j in 0..b.size {
-      if a[i].0 == b[j].0 { identical(a[i], b[j]) }
-    }
-  }
 
   same_members_sorted(a, b, (first, second) => first.0 < second.0)
 }

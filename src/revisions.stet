@@ -123,10 +123,6 @@ fn revise(edit state: State, voyage_id: Str, alteration: Alteration, now: Instan
         and not saved.runs_for_canceled_port(itinerary, now)
     }
 
-    invariant every i in 0..done {
-      state.offers.row((voyage_id, rows[i].0)) == rows[i].1.revised(itinerary, now)
-    }
-
     invariant every i in done..rows.size { state.offers.row((voyage_id, rows[i].0)) == rows[i].1 }
 
     revised = offer.revised(itinerary, now)
