@@ -93,17 +93,36 @@ A time that the clock repeats means its first showing, and one that it skips mea
 
 ## What's proved, and what isn't
 
-Proved, of the functions that work out an offer's times, for every itinerary and clock:
-- A ship time means the first real instant at which the clock shows it or later.
-- An offer runs only between its release and its expiration, and throughout them unless it's for sea time. A change of itinerary never moves a release that has happened, or revives an offer that's over.
+### Proved of every route
+These are also checked on each change, before it's saved. Each says that no change breaks the rule.
+- A release that has happened is never moved, and an offer that's over never runs again.
+- No offer is left to run for a canceled port.
+- A saved edition is never changed or removed, and a published offer keeps its terms.
+- Only an officer changes a voyage, only staff and the manager write offers, and only the manager publishes or prints. Staff can't move or withdraw a published offer, and an officer can't withdraw one in the manager's name.
+
+### Proved of the functions that the routes call
+**When an offer runs,** for every itinerary and clock:
+- A ship time means the first real instant at which the clock shows it or later. Each timing rule means the time that the table above gives, including the count of days at sea. Of a `clock` expiration, it's only proved that it comes after the release.
+- An offer runs at every instant from its release to its expiration, and at no other. One for sea time runs at just those of them when the ship is at sea.
+- When it's published, an offer gets all that's left of its rule's time, or of that time at sea.
+- A change of itinerary or clock reschedules each of the voyage's published offers. None loses an instant that its rule still means, unless it's for sea time and the ship isn't at sea then. An unreleased one follows its rule, or keeps its time if the rule now means the past.
 - An offer that's tied to a canceled port gets no time to run. If it's published and not yet over, it's withdrawn, and stops at once.
-- A change of itinerary or clock withdraws no other offer, unless that offer counts days at sea, expires at an arrival or a sailing, or is for sea time. That those three kinds are withdrawn only when they should be is only tested.
-- An offer for sea time has no hours in port, and never counts as running there.
 
-Proved of every route: a saved edition is never changed or removed.
+**What passengers are told,** for any saved offers and editions:
+- The offers that are shown as running are just the published ones that are running. A listing has just the published offers that have hours on its date, less those that were withdrawn before the date ended. A date that has an offer or an edition, or is in the voyage, isn't refused.
+- A listing has one correction for each offer that an edition is wrong about, by the rule under Routes, and no others. The correction gives the offer's hours and the right kind of change, and names just the wrong editions. An edition is saved with the hours of the listing that it was printed from.
+- Adding, rewriting or discarding a draft changes nothing in any listing, in its corrections, in what's running, or in a refusal of one of those. It's also proved that no route is public but those marked "anyone" above, and `GET /healthz`.
 
-Checked on every change, before it's saved: a release that has happened isn't moved, no offer is left to run for a canceled port, a published offer keeps its terms, only the manager publishes, and only an officer changes a voyage.
+### Where the proofs stop
+They cover the calls that return, so they don't rule out a panic or a request that runs out of time. They take the store's word for what its tables do, and the sign-in's for a caller's role. All of it trusts the machine's UTC clock, and takes the itinerary's word for where the ship is.
 
-Only tested: the exact time that each rule means (against a plain model), that the routes use those functions rightly, listings, corrections, previews, that an edition is sent byte for byte, the other permissions, and what survives a crash.
+Nothing hides how long a reply takes, which grows with the number of drafts. An id shows when it was made, so a published offer's shows when it was first drafted.
 
-All of it trusts the machine's UTC clock, and takes the itinerary's word for where the ship is.
+### Checked at run time
+The limits of 500 offers and 500 editions.
+
+### Only tested
+- That each handler passes those functions the right voyage and time, saves or sends what they return, and accepts a valid request. Random voyages compare every date's offers and corrections with a plain model.
+- The exact time of a `clock` expiration, and that the clock is made rightly from the officer's changes, both against a plain model.
+- That the other public routes don't depend on a draft, and that publishing, printing or skipping a port carries nothing of one to passengers. The tests play a scene with the draft and without, and compare the replies.
+- How times and replies are read and written, the order of a listing, previews, that an edition is sent byte for byte, the crew's accounts, and what survives a crash.

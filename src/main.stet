@@ -3,15 +3,16 @@
 // The reckoning is pure, and each module builds on the last: times, ship_clock, itinerary, timing,
 // schedule, outlook and listing. state has the stored data, and the rest have the routes.
 //
-// What keeps each rule in NOTES.md:
+// What keeps each rule in NOTES.md, where those in `State.rules` are proved for every route:
 // 1. No second release: a Schedule has one window of real time, whose start `Schedule.revised`
 //    keeps once it has come. `State.rules` refuses a change that moves it.
-// 2. No offer lost to the clock: the claims on `Timing.window` and `Schedule.revised`.
+// 2. No offer lost to the clock: the claims on `Timing.window`, `Schedule.new` and
+//    `Schedule.revised`.
 // 3. A canceled port's offers are withdrawn: the claims on `Schedule.revised`, and `State.rules`.
 // 4. Sea time only: the claims on `Schedule.hours` and `Outlook.new`, which every reply comes from.
 // 5. Editions are kept as issued: `State.rules`.
-// 6. Corrections: they're worked out at each reading, in corrections.stet.
-// 7. Roles: `access.permit` and `State.rules`. `listing.published` keeps drafts from passengers.
+// 6. Corrections: they're worked out at each reading, and listing_spec.stet says what they must be.
+// 7. Roles: `access.permit` and `State.rules`. privacy.stet proves that drafts stay hidden.
 
 import cores
 import settings
