@@ -97,6 +97,10 @@ pub fn Itinerary.form(self) -> ItineraryForm {
 }
 
 pub fn Itinerary.span(self) -> Span {
+  claim every call in @calls {
+    result.from <= call.stay.from and call.stay.until <= result.until
+  }
+
   Span { from: @calls[0].stay.from, until: @calls[@calls.size - 1].stay.until }
 }
 

@@ -48,6 +48,23 @@ pub fn Outlook.new(
     }
   }
 
+  // Listings and corrections go by these to tell whether an offer was withdrawn, why and when.
+  claim match schedule {
+    :set(window) => result.status is not :withdrawn
+      and result.reason is none
+      and result.expires?.at == window.until
+    :withdrawn(reason) =>
+      result.status is :withdrawn and result.reason == reason and result.hours.is_empty()
+    :stopped(window, reason) =>
+      result.status is :withdrawn and result.reason == reason and result.expires?.at == window.until
+  }
+
+  claim result.hours.map(period => period.span()) == schedule.hours(timing, itinerary)
+  claim every period in result.hours {
+    period.from == itinerary.clock.stamp(period.from.at)
+      and period.until == itinerary.clock.stamp(period.until.at)
+  }
+
   hours = schedule.hours(timing, itinerary)
   status: Status = match schedule {
     :withdrawn(_) | :stopped(_, _) => :withdrawn

@@ -1,4 +1,4 @@
-// Proves that nothing that passengers are sent depends on a draft. Nothing calls this code.
+// Proves that a draft makes no difference to a listing or to what's running. Nothing calls this.
 import error
 import time { Date }
 import ./listing { Listing }
