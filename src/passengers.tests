@@ -65,6 +65,21 @@ test "an offer for sea time pauses for a call that wasn't planned" {
   })
 }
 
+test "an offer for sea time goes on if a port is skipped after the ship was due there" {
+  with_ship(cruise_form(), ship => {
+    // The ship is due in Nassau from 08:00 to 17:00.
+    _ = ship.publish("Duty free", Timing { ..between("03T06:00", "16:00"), sea_only: true })
+    wait_until("03T08:30")
+    expect titles(ship, "now").is_empty()
+
+    _ = ship.officer.post("{ship.voyage}/skip", `{"port":"Nassau"}`)
+    expect titles(ship, "now") == ["Duty free"]
+
+    wait_until("03T16:00")
+    expect titles(ship, "now").is_empty()
+  })
+}
+
 test "a running offer is gone as soon as its port is canceled" {
   with_ship(cruise_form(), ship => {
     _ = ship.publish("After-sun", after_nassau())
