@@ -45,7 +45,8 @@ pub spec fn Schedule.runs_at(self, at: Int, timing: Timing, itinerary: Itinerary
   self is :set(window) and window.from <= at < window.until and timing.may_run_at(at, itinerary)
 }
 
-// Whether, from now on, it runs whenever it may in that span, and never outside it.
+// Whether, from now on, it runs whenever it may in that span, and never outside it. It lasts to the
+// end of the span even if that's in port, since the ship may turn out to be at sea then.
 spec fn Schedule.runs_for_rest_of(
   self,
   span: Span,
@@ -53,7 +54,8 @@ spec fn Schedule.runs_for_rest_of(
   itinerary: Itinerary,
   now: Instant,
 ) -> Bool {
-  every at: Instant {
+  lasts = if self is :set(window) { max(window.until, now) == max(span.until, now) } else { true }
+  lasts and every at: Instant {
     if now <= at {
       @runs_at(at, timing, itinerary) == (span.has(at) and timing.may_run_at(at, itinerary))
     }
@@ -213,6 +215,13 @@ pub fn Schedule.revised(self, timing: Timing, itinerary: Itinerary, now: Instant
   claim if self is :set(had) and had.has(now) and timing.window(itinerary) returns wanted {
     until = if wanted.overlaps(had) { wanted.until } else { had.until }
     result.runs_for_rest_of(Span { ..had, until }, timing, itinerary, now)
+  }
+
+  // Being in port only ends a released offer if it turns out to have no time at sea at all.
+  claim if self is :set(had) and result is :stopped(_, :no_sea_time) {
+    not itinerary.has_sea_time(had)
+      or (timing.window(itinerary) returns wanted
+        and not itinerary.has_sea_time(Span { ..had, until: wanted.until }))
   }
 
   // Too few days at sea only lose an offer that was yet to be released, and not at sea.
