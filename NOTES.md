@@ -20,6 +20,7 @@
 - A released offer keeps its release time. Its expiration follows a change of itinerary, unless its rule now means a time that doesn't overlap the old one.
 - If a change puts all of an unreleased offer's time in the past, the offer keeps the time that it had, even if it's for sea time and that past time was in port. If only its start is past, it's released at once.
 - If a change leaves too few days at sea for a published offer, it keeps the time that it had, provided that the ship is at sea at its release. Otherwise it's withdrawn.
+- An offer for sea time whose expiration is in port is `paused` from the arrival until then. So it goes on if the ship turns out to be late, or skips the port.
 - An offer that has expired, was withdrawn after its release, or was withdrawn by the manager never runs again. Withdrawing it changes nothing.
 - An offer for sea time whose whole window is in port is withdrawn, even if a delayed sailing or a clock change is the cause. So is any offer that would expire at an arrival or a sailing before its release.
 - A call that's left out of an itinerary, or renamed, counts as canceled.

@@ -14,7 +14,7 @@ pub fn Period.new(span: Span, clock: ShipClock) -> Period {
 
 pub fn Period.span(self) -> Span { Span { from: @from.at, until: @until.at } }
 
-// `paused` is an offer for sea time that will go on once the ship sails.
+// `paused` is an offer for sea time that goes on if the ship is at sea again before it expires.
 pub type Status = draft | scheduled | running | paused | expired | withdrawn
 
 pub data Outlook {

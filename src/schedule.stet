@@ -137,7 +137,7 @@ pub fn Schedule.new(timing: Timing, itinerary: Itinerary, now: Instant) -> Sched
   remainder(window, timing, itinerary, now)
 }
 
-// What's left of a window, without any time in port at either end.
+// What's left of a window, from the first moment at which the offer may run.
 fn remainder(window: Span, timing: Timing, itinerary: Itinerary, now: Instant) -> Schedule {
   claim match result {
     :set(rest) => now <= rest.from < rest.until
@@ -153,7 +153,7 @@ fn remainder(window: Span, timing: Timing, itinerary: Itinerary, now: Instant) -
   if timing.sea_only and itinerary.sea_time(window).is_empty() { return :withdrawn(:no_sea_time) }
   hours = hours_in(Span { ..window, from: max(window.from, now) }, timing, itinerary)
   if hours.is_empty() { return :withdrawn(:time_passed) }
-  :set(Span { from: hours[0].from, until: hours[hours.size - 1].until })
+  :set(Span { ..window, from: hours[0].from })
 }
 
 pub fn Schedule.withdrawn_by_manager(self, now: Instant) -> Schedule {
@@ -256,9 +256,9 @@ fn continued(window: Span, timing: Timing, itinerary: Itinerary, now: Instant) -
   }
 
   until = if wanted.overlaps(window) { wanted.until } else { window.until }
-  match remainder(Span { ..window, until }, timing, itinerary, now) {
-    :set(rest) => :set(Span { ..window, until: rest.until })
-    :withdrawn(:time_passed) => :set(so_far)
-    :withdrawn(reason) | :stopped(_, reason) => :stopped(so_far, reason)
+  if hours_in(Span { ..window, until }, timing, itinerary).is_empty() {
+    return :stopped(so_far, :no_sea_time)
   }
+
+  :set(Span { ..window, until: max(until, now) })
 }

@@ -58,11 +58,21 @@ test "a late sailing moves a running offer's expiration, but not its release" {
     == :set(eastern("03T19:00", "03T23:00"))
 }
 
-test "a running offer stays put when its morning stops counting, but ends at an early arrival" {
+test "a running offer stays put when its morning stops counting, but pauses at an early arrival" {
   early = altered(form => form.calls[1] = call("Nassau", "02T10:30", each("03T17:00", "04T17:00")))
   timing = Timing { ..morning_at_sea(1), sea_only: each(false, true) }
-  expect published(timing).revised(timing, early, at("02T10:00"))
-    == :set(eastern("02T09:00", if timing.sea_only { "02T10:30" } else { "02T11:00" }))
+  revised = published(timing).revised(timing, early, at("02T10:00"))
+  expect revised == :set(eastern("02T09:00", "02T11:00"))
+  expect revised.hours(timing, early)
+    == [eastern("02T09:00", if timing.sea_only { "02T10:30" } else { "02T11:00" })]
+}
+
+test "an offer for sea time goes on if a sailing is put off past its end, and then brought back" {
+  timing = Timing { ..from_clock("03T06:00", 14 * 60), sea_only: true }
+  delayed = altered(form => form.calls[1] = call("Nassau", "03T08:00", "03T21:00"))
+  waiting = published(timing).revised(timing, delayed, at("03T09:00"))
+  expect waiting.revised(timing, cruise(), at("03T10:00")).hours(timing, cruise())
+    == [eastern("03T06:00", "03T08:00"), eastern("03T17:00", "03T20:00")]
 }
 
 test "a clock change that's entered late neither loses an offer nor repeats one" {
