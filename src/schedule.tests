@@ -110,3 +110,39 @@ test "the last morning's offer is withdrawn if the ship will be in port then" {
   expect published(morning_at_sea(2)).revised(morning_at_sea(2), early, at("01T00:00"))
     == :withdrawn(:too_few_sea_days)
 }
+
+fn until_arrival(port: Str, timing: Timing) -> Timing {
+  Timing { ..timing, expiration: :arrival(FromPort { port }) }
+}
+
+test "a running offer lasts until its arrival, though a late clock change puts its rule after that" {
+  timing = until_arrival("Nassau", from_clock("03T07:15", 1))
+  back = altered(form => form.clock_changes.push(change("03T02:00", -60)))
+  expect published(timing).revised(timing, back, at("03T07:20"))
+    == :set(eastern("03T07:15", "03T08:00"))
+}
+
+test "an offer whose morning stops counting still expires at its arrival, released or not" {
+  timing = until_arrival("San Juan", morning_at_sea(2))
+  early = altered(form => form.calls[2] = call("San Juan", "04T11:00", "05T12:00"))
+  expect published(timing).revised(timing, early, at(each("01T00:00", "04T10:00")))
+    == :set(eastern("04T09:00", "04T11:00"))
+}
+
+test "an offer that lasts until a sailing doesn't begin after the ship has sailed early" {
+  timing = Timing {
+    release: :sailing(FromPort { port: "Nassau", minutes: -60 }),
+    expiration: :sailing(FromPort { port: "Nassau" }),
+  }
+
+  early = altered(form => form.calls[1] = call("Nassau", "03T08:00", "03T14:00"))
+  expect published(timing).revised(timing, early, at("03T14:10")) == :withdrawn(:time_passed)
+}
+
+test "a running offer lasts until its sailing, though the call is put off by a day" {
+  nassau = FromPort { port: "Nassau" }
+  timing = Timing { release: :arrival(nassau), expiration: :sailing(nassau) }
+  later = altered(form => form.calls[1] = call("Nassau", "04T08:00", "04T17:00"))
+  expect published(timing).revised(timing, later, at("03T08:10"))
+    == :set(eastern("03T08:00", "04T17:00"))
+}
