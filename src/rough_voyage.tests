@@ -10,7 +10,7 @@ import ./outlook { Outlook, Period }
 import ./samples { after_nassau, between, change, cruise_form, from_clock, morning_at_sea }
 import ./scenes { Ship, with_ship }
 import ./times { Instant, Stamp, hour }
-import ./timing { Reason, Timing }
+import ./timing { FromPort, Reason, Timing }
 
 with scenarios
 
@@ -30,7 +30,8 @@ fn Observer.publish_any(edit self) {
     between("03T01:15", "01:45"),
     from_clock("02T20:00", 30 * 60),
   ]
-  timing = Timing { ..choices[Sim.below(4)], sea_only: Sim.below(2) == 0 }
+  var timing = Timing { ..choices[Sim.below(4)], sea_only: Sim.below(2) == 0 }
+  if Sim.below(4) == 0 { timing.expiration = :sailing(FromPort { port: "Nassau" }) }
   path = @ship.draft("Offer {@offers.size}", timing)
   reply = @ship.manager.post("{path}/publish", `{"version":1}`)
   expect reply.status()
@@ -83,6 +84,9 @@ fn Observer.check_offers(edit self) {
       expect not offer.has_ended
       expect not (offer.timing.sea_only and is_in_port)
       expect not (offer.timing.release is :sailing(_) and calls[1].canceled)
+      if offer.timing.expiration is :sailing(_) {
+        expect not calls[1].canceled and now < calls[1].sails.at
+      }
     }
 
     shown = decode<Outlook>(reply.body)
@@ -97,7 +101,9 @@ fn Observer.check_offers(edit self) {
       if shown.status is :expired | :withdrawn { offer.has_ended = true }
     }
 
-    if offer.timing.release is :ship_time(_) and not offer.timing.sea_only {
+    if offer.timing.release is :ship_time(_)
+        and offer.timing.ports().is_empty()
+        and not offer.timing.sea_only {
       expect shown.reason == :by_manager or shown.hours.size == 1
     }
   }

@@ -217,6 +217,21 @@ pub fn Schedule.revised(self, timing: Timing, itinerary: Itinerary, now: Instant
     result.runs_for_rest_of(Span { ..had, until }, timing, itinerary, now)
   }
 
+  // Whatever becomes of its release, an offer doesn't outlast the arrival or sailing at which it
+  // expires, and once it's released it doesn't stop short of that.
+  claim if timing.expiration is :arrival(_) | :sailing(_) and not @is_over(now) {
+    if result is :set(window) and now < window.until {
+      timing.expires_by_port_at(window.until, itinerary)
+    }
+  }
+
+  claim if timing.expiration is :arrival(_) | :sailing(_) and self is :set(had) and had.has(now) {
+    timing.is_tied_to_canceled_port(itinerary) or any until: Instant {
+      timing.expires_by_port_at(until, itinerary)
+        and result.runs_for_rest_of(Span { ..had, until }, timing, itinerary, now)
+    }
+  }
+
   // Being in port only ends a released offer if it turns out to have no time at sea at all.
   claim if self is :set(had) and result is :stopped(_, :no_sea_time) {
     not itinerary.has_sea_time(had)

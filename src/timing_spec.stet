@@ -52,6 +52,15 @@ spec fn Release.is_at(self, at: Int, itinerary: Itinerary) -> Bool {
   }
 }
 
+// Whether it expires at an arrival or a sailing, and that's the instant.
+pub spec fn Timing.expires_by_port_at(self, at: Int, itinerary: Itinerary) -> Bool {
+  match @expiration {
+    :arrival(rule) => rule.is_after_arrival(at, itinerary)
+    :sailing(rule) => rule.is_after_sailing(at, itinerary)
+    :after(_) | :clock(_) => false
+  }
+}
+
 // This leaves the time of a `clock` expiration open. timing_model.tests checks that.
 spec fn Expiration.may_be_at(self, at: Int, released: Int, itinerary: Itinerary) -> Bool {
   match self {
