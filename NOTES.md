@@ -18,6 +18,7 @@
 ## Other rules
 - An offer that's published after its release time starts at once. One that would never run can't be published.
 - A released offer keeps its release time. Its expiration follows a change of itinerary, unless its rule now means a time that doesn't overlap the old one.
+- An expiration at an arrival or a sailing always follows that call, even for an offer that keeps its time by the rules here. If that leaves the offer no time, it's withdrawn.
 - If a change puts all of an unreleased offer's time in the past, the offer keeps the time that it had, even if it's for sea time and that past time was in port. If only its start is past, it's released at once.
 - If a change leaves too few days at sea for a published offer, it keeps the time that it had, provided that the ship is at sea at its release. Otherwise it's withdrawn.
 - An offer for sea time whose expiration is in port is `paused` from the arrival until then. So it goes on if the ship turns out to be late, or skips the port.

@@ -182,8 +182,9 @@ pub fn Schedule.revised(self, timing: Timing, itinerary: Itinerary, now: Instant
   }
 
   // No offer is lost without a reason.
-  claim if self is :set(_) and result.withdrawal() is some(reason) {
+  claim if self is :set(had) and result.withdrawal() is some(reason) {
     is_fair(reason, timing, itinerary)
+      or (reason is :time_passed and keeping_release(had, timing, itinerary).is_empty())
   }
 
   // An offer loses no time that it had, if its rule still means that time and it may run then.
@@ -195,8 +196,8 @@ pub fn Schedule.revised(self, timing: Timing, itinerary: Itinerary, now: Instant
     }
   }
 
-  // One that hasn't been released follows its rule. It keeps the time that it had if the rule's
-  // hours have all passed, and is only withdrawn if the rule's time is to come, and all in port.
+  // One that hasn't been released follows its rule. It's withdrawn if the rule's time is to come,
+  // and all in port, and keeps its release if the rule's hours have all passed.
   claim if not @is_released(now) and not @is_over(now) and timing.window(itinerary) returns wanted {
     if any at: Instant {
       now <= at and wanted.has(at) and timing.may_run_at(at, itinerary)
@@ -205,7 +206,7 @@ pub fn Schedule.revised(self, timing: Timing, itinerary: Itinerary, now: Instant
     } else if now < wanted.until and not itinerary.has_sea_time(wanted) {
       result is :withdrawn(:no_sea_time)
     } else if self is :set(had) {
-      result.runs_for_rest_of(had, timing, itinerary, now)
+      result.runs_for_rest_of(keeping_release(had, timing, itinerary), timing, itinerary, now)
     } else {
       result == self
     }
@@ -213,7 +214,8 @@ pub fn Schedule.revised(self, timing: Timing, itinerary: Itinerary, now: Instant
 
   // One that has been released runs on until it expires.
   claim if self is :set(had) and had.has(now) and timing.window(itinerary) returns wanted {
-    until = if wanted.overlaps(had) { wanted.until } else { had.until }
+    kept = keeping_release(had, timing, itinerary)
+    until = if wanted.overlaps(had) { wanted.until } else { kept.until }
     result.runs_for_rest_of(Span { ..had, until }, timing, itinerary, now)
   }
 
@@ -234,15 +236,15 @@ pub fn Schedule.revised(self, timing: Timing, itinerary: Itinerary, now: Instant
 
   // Being in port only ends a released offer if it turns out to have no time at sea at all.
   claim if self is :set(had) and result is :stopped(_, :no_sea_time) {
-    not itinerary.has_sea_time(had)
+    not itinerary.has_sea_time(keeping_release(had, timing, itinerary))
       or (timing.window(itinerary) returns wanted
         and not itinerary.has_sea_time(Span { ..had, until: wanted.until }))
   }
 
   // Too few days at sea only lose an offer that was yet to be released, and not at sea.
   claim if self is :set(had) and timing.window(itinerary) fails Reason.too_few_sea_days {
-    if had.from <= now or itinerary.is_under_way(had.from) {
-      result.runs_for_rest_of(had, timing, itinerary, now)
+    if not @is_over(now) and (had.from <= now or itinerary.is_under_way(had.from)) {
+      result.runs_for_rest_of(keeping_release(had, timing, itinerary), timing, itinerary, now)
     }
   }
 
@@ -255,22 +257,42 @@ pub fn Schedule.revised(self, timing: Timing, itinerary: Itinerary, now: Instant
   :set(window) = self else return if fresh is :withdrawn(:time_passed) { self } else { fresh }
 
   // A clock change can point a rule at the past if it's entered late, and can change the count of
-  // days at sea. Following the rule would then lose the offer, so it keeps the time that it had.
-  keeps_its_time = fresh is :withdrawn(:time_passed)
+  // days at sea. Following the rule would then lose the offer, so it keeps its release.
+  keeps_its_release = fresh is :withdrawn(:time_passed)
     or (fresh is :withdrawn(:too_few_sea_days) and itinerary.is_at_sea(window.from))
-  if keeps_its_time { remainder(window, timing, itinerary, now) } else { fresh }
+  kept = keeping_release(window, timing, itinerary)
+  if keeps_its_release and not kept.is_empty() {
+    remainder(kept, timing, itinerary, now)
+  } else {
+    fresh
+  }
+}
+
+// The window of an offer whose rule no longer means the time that it had. It stays put, except that
+// an arrival or a sailing still ends it.
+fn keeping_release(had: Span, timing: Timing, itinerary: Itinerary) -> Span {
+  // The claims on `revised` call this too.
+  claim result.from == had.from
+  claim if timing.expiration is :after(_) | :clock(_) { result == had }
+  claim if timing.expiration is :arrival(_) | :sailing(_) {
+    timing.expires_by_port_at(result.until, itinerary) or timing.is_tied_to_canceled_port(itinerary)
+  }
+
+  Span { ..had, until: timing.expiration_by_port(itinerary) else had.until }
 }
 
 // An offer that has been released keeps its release. Its expiration follows its rule, unless that
 // now means some other time altogether, as when the mornings at sea are counted again.
 fn continued(window: Span, timing: Timing, itinerary: Itinerary, now: Instant) -> Schedule {
   so_far = Span { ..window, until: now }
+  kept = keeping_release(window, timing, itinerary)
   wanted = timing.window(itinerary) catch reason {
-    if reason is not :too_few_sea_days { return :stopped(so_far, reason) }
-    window
+    if reason is :port_canceled { return :stopped(so_far, reason) }
+    kept
   }
 
-  until = if wanted.overlaps(window) { wanted.until } else { window.until }
+  until = if wanted.overlaps(window) { wanted.until } else { kept.until }
+  if until <= window.from { return :stopped(so_far, :expires_before_release) }
   if hours_in(Span { ..window, until }, timing, itinerary).is_empty() {
     return :stopped(so_far, :no_sea_time)
   }

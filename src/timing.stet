@@ -134,6 +134,21 @@ pub fn Timing.window(self, itinerary: Itinerary) -> Span {
   window
 }
 
+// The expiration, if it's by an arrival or a sailing, and so doesn't depend on the release. Returns
+// none if that call is canceled.
+pub fn Timing.expiration_by_port(self, itinerary: Itinerary) -> Instant? {
+  claim if result is some(at) { @expires_by_port_at(at, itinerary) }
+  claim if result is none {
+    @expiration is :after(_) | :clock(_) or @is_tied_to_canceled_port(itinerary)
+  }
+
+  match @expiration {
+    :arrival(rule) => itinerary.stay_at(rule.port).map(stay => stay.from + rule.minutes * minute)
+    :sailing(rule) => itinerary.stay_at(rule.port).map(stay => stay.until + rule.minutes * minute)
+    :after(_) | :clock(_) => none
+  }
+}
+
 fn stay_at(port: Str, itinerary: Itinerary) -> Span {
   itinerary.stay_at(port) else fail Reason.port_canceled
 }
