@@ -4,7 +4,12 @@
 - **What counts as a morning at sea?** Here the ship has to be at sea from 06:00 to 12:00 on its own clock, even if it docks that afternoon. So a clock change that puts an arrival before noon changes the count, and moves offers. The preview shows that.
 - **Should the manager approve what an itinerary change does to offers?** Here it takes effect at once, corrections included, so that no offer runs while approval is awaited.
 - **Should a restored port bring its offers back?** Here it does, if they were never released and their time hasn't passed.
-- **Is a date that the date line repeats one day or two?** Here it's one, of 48 hours, with one listing, and a time of day means its first showing. For a port on the second of the two, time the offer from the arrival. A skipped date doesn't count as a day at sea.
+- **Is a date that the date line repeats one day or two?** Here it's one, of 48 hours, with one listing, and a time of day means its first showing. For a port on the second of the two, time the offer from the arrival. A skipped date doesn't count as a day at sea. So an offer from 22:00 to 01:00 on the first of the two runs for 27 hours, and another clock change during the second is refused: add its minutes to the date line's.
+- **Should an offer wait for a delayed sailing that's entered after its release time?** Here it counts as released, so that it's never released twice. One for the first hour after sailing then runs in port, or is withdrawn for good if it's for sea time.
+- **Should a `clock` expiration go on to the next day when a delay passes it?** Here it does. If sailing slips from 17:00 to 20:00, "two hours after sailing, until 22:00" runs for 24 hours. The preview shows that. It could be withdrawn instead.
+- **Is the ship still at sea when its last call is canceled?** Here the voyage ends at the call before, so later offers for sea time are withdrawn, and for good if they were running. To divert, replace the call in one change. Skipping one of only two calls is refused.
+- **Can the machine's clock be set back?** Here it's trusted to keep UTC. If it's put back an hour, an offer that expired in that hour runs again. The service would have to save the latest time that it had seen to prevent that.
+- **Are 500 offers and 500 editions enough?** The spec gives no limit. Expired and withdrawn offers count, so a voyage of 120 days has about four a day.
 
 ## Rules that must always hold
 1. An offer is never released twice, even if the clock repeats an hour or the itinerary changes.

@@ -49,7 +49,7 @@ curl -s $api$voyage/editions/2035-03-03/1    # is still exactly what was printed
 
 ## Routes
 
-Bodies and replies are JSON, and an error is `{"error": code, "message": …}`. A write that repeats an `Idempotency-Key` header gets its first reply again. Below, `…` is `/voyages/:id`.
+Bodies and replies are JSON, and an error is `{"error": code, "message": …}`. A write that repeats an `Idempotency-Key` header gets its first reply again, or a 409 `already_done` if it had a password or its reply was too large to keep. Below, `…` is `/voyages/:id`.
 
 | Route | Who | What it does |
 |-|-|-|
@@ -89,7 +89,7 @@ Arrivals and sailings are real times, with any offset. Replies give them in ship
 
 So "the second morning at sea" is `{"type": "at_sea", "nth": 2, "part": "morning", "at": "09:00"}`.
 
-A time that the clock repeats means its first showing, and one that it skips means the moment of the jump. An offer that's skipped whole runs for its full length from then. A `sea_only` offer waits for the ship to sail, and pauses in each port.
+A time that the clock repeats means its first showing, and one that it skips means the moment of the jump. An offer that's skipped whole runs for its full length from then. A `sea_only` offer waits for the ship to sail, and pauses in each port until it expires.
 
 ## What's proved, and what isn't
 
@@ -105,7 +105,9 @@ These are also checked on each change, before it's saved. Each says that no chan
 - A ship time means the first real instant at which the clock shows it or later. Each timing rule means the time that the table above gives, including the count of days at sea. Of a `clock` expiration, it's only proved that it comes after the release.
 - An offer runs at every instant from its release to its expiration, and at no other. One for sea time runs at just those of them when the ship is at sea.
 - When it's published, an offer gets all that's left of its rule's time, or of that time at sea.
-- A change of itinerary or clock reschedules each of the voyage's published offers. None loses an instant that its rule still means, unless it's for sea time and the ship isn't at sea then. An unreleased one follows its rule, or keeps its time if the rule now means the past.
+- A change of itinerary or clock reschedules each of the voyage's published offers. None loses an instant that it had and that its rule still means, unless it's for sea time and the ship isn't at sea then. An unreleased one follows its rule, or keeps its release if the rule now means the past.
+- A port only pauses an offer for sea time, unless it leaves it no time at sea at all.
+- An offer that expires at an arrival or a sailing is never left to run past it. Once it's released, it runs until then whenever it may, unless it's withdrawn by the manager, for a canceled port or for having no time at sea.
 - An offer that's tied to a canceled port gets no time to run. If it's published and not yet over, it's withdrawn, and stops at once.
 
 **What passengers are told,** for any saved offers and editions:
@@ -114,7 +116,7 @@ These are also checked on each change, before it's saved. Each says that no chan
 - Adding, rewriting or discarding a draft changes nothing in any listing, in its corrections, in what's running, or in a refusal of one of those. It's also proved that no route is public but those marked "anyone" above, and `GET /healthz`.
 
 ### Where the proofs stop
-They cover the calls that return, so they don't rule out a panic or a request that runs out of time. They take the store's word for what its tables do, and the sign-in's for a caller's role. All of it trusts the machine's UTC clock, and takes the itinerary's word for where the ship is.
+They cover the calls that return, so they don't rule out a panic or a request that runs out of time. They take the store's word for what its tables do, and the sign-in's for a caller's role. All of it takes the itinerary's word for where the ship is, and trusts the machine's UTC clock: if that's set back, an offer that had expired can run again.
 
 Nothing hides how long a reply takes, which grows with the number of drafts. An id shows when it was made, so a published offer's shows when it was first drafted.
 
@@ -123,6 +125,7 @@ The limits of 500 offers and 500 editions.
 
 ### Only tested
 - That each handler passes those functions the right voyage and time, saves or sends what they return, and accepts a valid request. Random voyages compare every date's offers and corrections with a plain model.
+- That skipping a port cancels that call, and leaves the rest of the itinerary as it was.
 - The exact time of a `clock` expiration, and that the clock is made rightly from the officer's changes, both against a plain model.
 - That the other public routes don't depend on a draft, and that publishing, printing or skipping a port carries nothing of one to passengers. The tests play a scene with the draft and without, and compare the replies.
 - How times and replies are read and written, the order of a listing, previews, that an edition is sent byte for byte, the crew's accounts, and what survives a crash.

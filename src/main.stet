@@ -9,7 +9,8 @@
 // 2. No offer lost to the clock: the claims on `Timing.window`, `Schedule.new` and
 //    `Schedule.revised`.
 // 3. A canceled port's offers are withdrawn: the claims on `Schedule.revised`, and `State.rules`.
-// 4. Sea time only: the claims on `Schedule.hours` and `Outlook.new`, which every reply comes from.
+// 4. Sea time only: the claims on `Schedule.hours` and `Outlook.new`, which every reply comes from,
+//    and those on `Schedule.new` and `Schedule.revised`, by which a port only pauses an offer.
 // 5. Editions are kept as issued: `State.rules`.
 // 6. Corrections: they're worked out at each reading, and listing_spec.stet says what they must be.
 // 7. Roles: `access.permit` and `State.rules`. privacy.stet proves that drafts stay hidden.
