@@ -46,6 +46,11 @@ pub fn cruise_form() -> ItineraryForm {
 
 pub fn cruise() -> Itinerary { Itinerary(cruise_form()) }
 
+// The cruise in README.md, whose clock goes forward to -04:00 on the night after Nassau.
+pub fn readme_form() -> ItineraryForm {
+  ItineraryForm { ..cruise_form(), clock_changes: [change("04T02:00", 60)] }
+}
+
 pub fn clock_time(text: Str) -> ClockTime {
   time.TimeOfDay.parse(text) else panic("that isn't a time of day")
 }
