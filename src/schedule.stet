@@ -219,6 +219,18 @@ pub fn Schedule.revised(self, timing: Timing, itinerary: Itinerary, now: Instant
     result.runs_for_rest_of(Span { ..had, until }, timing, itinerary, now)
   }
 
+  // However late the ship sails, an offer for sea time that the sailing releases gets all the time
+  // at sea that its rule still means.
+  claim if timing.sea_only and timing.release is :sailing(_) and not @is_over(now) {
+    if timing.window(itinerary) returns wanted {
+      every at: Instant {
+        if now <= at and wanted.has(at) and itinerary.is_under_way(at) {
+          result.runs_at(at, timing, itinerary)
+        }
+      }
+    }
+  }
+
   // Whatever becomes of its release, an offer doesn't outlast the arrival or sailing at which it
   // expires, and once it's released it doesn't stop short of that.
   claim if timing.expiration is :arrival(_) | :sailing(_) and not @is_over(now) {
