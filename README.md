@@ -91,6 +91,8 @@ So "the second morning at sea" is `{"type": "at_sea", "nth": 2, "part": "morning
 
 A time that the clock repeats means its first showing, and one that it skips means the moment of the jump. An offer that's skipped whole runs for its full length from then. A `sea_only` offer waits for the ship to sail, and pauses in each port until it expires.
 
+If a `sea_only` offer with a `sailing` release is running or paused when that sailing is put off, it keeps its release time, and its expiration follows its rule, however long the delay. An offer that's already over stays over.
+
 ## What's proved, and what isn't
 
 ### Proved of every route
@@ -106,6 +108,7 @@ These are also checked on each change, before it's saved. Each says that no chan
 - An offer runs at every instant from its release to its expiration, and at no other. One for sea time runs at just those of them when the ship is at sea.
 - When it's published, an offer gets all that's left of its rule's time, or of that time at sea.
 - A change of itinerary or clock reschedules each of the voyage's published offers. None loses an instant that it had and that its rule still means, unless it's for sea time and the ship isn't at sea then. An unreleased one follows its rule, or keeps its release if the rule now means the past.
+- After any change, an offer for sea time with a `sailing` release runs for all the time at sea that its rule still means, unless it was already over.
 - A port only pauses an offer for sea time, unless it leaves it no time at sea at all.
 - An offer that expires at an arrival or a sailing is never left to run past it. Once it's released, it runs until then whenever it may, unless it's withdrawn by the manager, for a canceled port or for having no time at sea.
 - An offer that's tied to a canceled port gets no time to run. If it's published and not yet over, it's withdrawn, and stops at once.

@@ -14,6 +14,7 @@
 // 5. Editions are kept as issued: `State.rules`.
 // 6. Corrections: they're worked out at each reading, and listing_spec.stet says what they must be.
 // 7. Roles: `access.permit` and `State.rules`. privacy.stet proves that drafts stay hidden.
+// 8. No offer for sea time lost to a late sailing: the claims on `Schedule.revised`.
 
 import cores
 import settings

@@ -215,7 +215,8 @@ pub fn Schedule.revised(self, timing: Timing, itinerary: Itinerary, now: Instant
   // One that has been released runs on until it expires.
   claim if self is :set(had) and had.has(now) and timing.window(itinerary) returns wanted {
     kept = keeping_release(had, timing, itinerary)
-    until = if wanted.overlaps(had) { wanted.until } else { kept.until }
+    waits = timing.sea_only and timing.release is :sailing(_) and had.from < wanted.from
+    until = if wanted.overlaps(had) or waits { wanted.until } else { kept.until }
     result.runs_for_rest_of(Span { ..had, until }, timing, itinerary, now)
   }
 
@@ -294,7 +295,8 @@ fn keeping_release(had: Span, timing: Timing, itinerary: Itinerary) -> Span {
 }
 
 // An offer that has been released keeps its release. Its expiration follows its rule, unless that
-// now means some other time altogether, as when the mornings at sea are counted again.
+// now means some other time altogether, as when the mornings at sea are counted again. But one for
+// sea time waits for the sailing that releases it, however long that's put off.
 fn continued(window: Span, timing: Timing, itinerary: Itinerary, now: Instant) -> Schedule {
   so_far = Span { ..window, until: now }
   kept = keeping_release(window, timing, itinerary)
@@ -303,7 +305,8 @@ fn continued(window: Span, timing: Timing, itinerary: Itinerary, now: Instant) -
     kept
   }
 
-  until = if wanted.overlaps(window) { wanted.until } else { kept.until }
+  awaits_sailing = timing.sea_only and timing.release is :sailing(_) and window.until <= wanted.from
+  until = if wanted.overlaps(window) or awaits_sailing { wanted.until } else { kept.until }
   if until <= window.from { return :stopped(so_far, :expires_before_release) }
   if hours_in(Span { ..window, until }, timing, itinerary).is_empty() {
     return :stopped(so_far, :no_sea_time)
