@@ -71,6 +71,15 @@ pub fn after_nassau() -> Timing {
   lasting(180, :sailing(FromPort { port: "Nassau", minutes: 120 }))
 }
 
+// For sea time, from that many minutes after Nassau's sailing until 22:00.
+pub fn until_ten(minutes: Int) -> Timing {
+  Timing {
+    release: :sailing(FromPort { port: "Nassau", minutes }),
+    expiration: :clock(NextTime { at: clock_time("22:00") }),
+    sea_only: true,
+  }
+}
+
 pub fn between(from: Str, until: Str) -> Timing {
   Timing {
     release: :ship_time(Fixed { at: ship_time(from) }),
