@@ -96,6 +96,19 @@ pub fn Itinerary.form(self) -> ItineraryForm {
   ItineraryForm { utc_offset: @clock.first_offset, clock_changes: @clock.changes(), calls }
 }
 
+// The itinerary with a canceled call made after all, in place of any that has taken its time.
+// Returns none if there's no such call, or no ship could make it.
+pub fn Itinerary.restoring(self, port: Str) -> Itinerary? {
+  stay = try @canceled.first_where(call => call.port == port)?.stay
+  var form = @form()
+  for edit call in form.calls {
+    clashes = call.arrives.at <= stay.until and stay.from <= call.sails.at
+    if clashes { call.canceled = call.port != port }
+  }
+
+  Itinerary(form) catch _ { none }
+}
+
 pub fn Itinerary.span(self) -> Span {
   claim every call in @calls {
     result.from <= call.stay.from and call.stay.until <= result.until

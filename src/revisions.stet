@@ -95,10 +95,12 @@ data Effects is Json { offers: List<Effect>, corrections: List<Correction> }
 fn revise(edit state: State, voyage_id: Str, alteration: Alteration, now: Instant) -> Effects {
   // Each of the voyage's offers follows the itinerary that's saved.
   claim if succeeds {
-    state.voyages.row(voyage_id) is some(saved) and every id: Text {
-      state.offers.row((voyage_id, id))
-        == (old state).offers.row((voyage_id, id)).map(was => was.revised(saved.itinerary, now))
-    }
+    (old state).voyages.row(voyage_id)?.itinerary is some(former)
+      and state.voyages.row(voyage_id)?.itinerary is some(saved)
+      and every id: Text {
+        state.offers.row((voyage_id, id))
+          == (old state).offers.row((voyage_id, id)).map(was => was.revised(former, saved, now))
+      }
   }
 
   claim if succeeds {
@@ -125,7 +127,7 @@ fn revise(edit state: State, voyage_id: Str, alteration: Alteration, now: Instan
 
     invariant every i in done..rows.size { state.offers.row((voyage_id, rows[i].0)) == rows[i].1 }
 
-    revised = offer.revised(itinerary, now)
+    revised = offer.revised(voyage.itinerary, itinerary, now)
     if revised != offer { state.offers.put((voyage_id, id), revised) }
 
     (before, after) = (offer.outlook(voyage.itinerary, now), revised.outlook(itinerary, now))

@@ -8,7 +8,7 @@ import ./access
 import ./itinerary { Itinerary }
 import ./outlook { Outlook, Period }
 import ./schedule { Schedule }
-import ./times { Instant }
+import ./times { Instant, Seconds }
 import ./timing { Timing }
 
 pub type VoyageName = Text where not it.is_blank() and it.size <= 200
@@ -24,7 +24,14 @@ pub data Terms { title: Title, text: OfferText = "", timing: Timing }
 pub Terms is json.Json
 
 // `version` counts the drafts of its terms. It has a schedule once it's published.
-pub data Offer { terms: Terms, version: Int = 1, schedule: Schedule? = none }
+pub data Offer {
+  terms: Terms,
+  version: Int = 1,
+  schedule: Schedule? = none,
+  // This is only for a `clock` expiration. Until the itinerary changes, it can be worked out
+  // from that, so it's the first change after publishing that saves it.
+  published_length: Seconds? = none,
+}
 
 pub fn Offer.is_draft(self) -> Bool { @schedule is none }
 
@@ -34,10 +41,19 @@ pub spec fn Offer.runs_for_canceled_port(self, itinerary: Itinerary, now: Instan
     and @terms.timing.is_tied_to_canceled_port(itinerary)
 }
 
-pub fn Offer.revised(self, itinerary: Itinerary, now: Instant) -> Offer {
+// The offer once `itinerary` has replaced `former`.
+pub fn Offer.revised(self, former: Itinerary, itinerary: Itinerary, now: Instant) -> Offer {
   claim not result.runs_for_canceled_port(itinerary, now)
+  claim keeps_release(@schedule, result.schedule, now)
+  claim if not @is_draft() and @published_length is none and @terms.timing.expiration is :clock(_) {
+    if @terms.timing.window(former) returns meant {
+      result.published_length is some(length) and length == meant.until - meant.from
+    }
+  }
 
-  Offer { ..self, schedule: @schedule.map(was => was.revised(@terms.timing, itinerary, now)) }
+  was = @schedule else return self
+  published_length = @published_length else @terms.timing.length_by_clock(former)
+  Offer { ..self, published_length, schedule: was.revised(@terms.timing, itinerary, now) }
 }
 
 // A draft is shown with the times that it would get if it were published now.
@@ -159,6 +175,15 @@ pub State is saved_state.Stored {
 
     kept_as_published = tx.keeps_rule("a published offer keeps its terms", as_published)
     proved require kept_as_published
+
+    as_long = offers.all_changes(before.offers, (_, was, offer) => {
+      was?.schedule is none
+        or was?.published_length is none
+        or offer?.published_length == was?.published_length
+    })
+
+    kept_as_long = tx.keeps_rule("an offer keeps its published length", as_long)
+    proved require kept_as_long
 
     released_once = offers.all_changes(before.offers, (_, was, offer) => {
       keeps_release(was?.schedule, offer?.schedule, now)

@@ -7,7 +7,8 @@ import ./samples { after_nassau, cruise, morning_at_sea, terms }
 fn voyage() -> Voyage { Voyage { name: "Bahamas", itinerary: cruise() } }
 
 fn published(from: Instant, until: Instant) -> Offer {
-  Offer { terms: terms("After-sun", after_nassau()), schedule: :set(times.Span { from, until }) }
+  schedule = Schedule.set(times.Span { from, until })
+  Offer { terms: terms("After-sun", after_nassau()), schedule, published_length: 10 }
 }
 
 const running: (Text, Text) = ("old", "running")
@@ -79,6 +80,15 @@ test "a published offer keeps its terms" {
   var renamed = published(-10, 10)
   renamed.terms.title = "Massage"
   expect broken_rule(:manager, state => state.offers.put(running, renamed)) == rule
+}
+
+test "an offer keeps its published length" {
+  lengths: List<Seconds?> = [none, 11]
+  for published_length in lengths {
+    offer = Offer { ..published(-10, 10), published_length }
+    expect broken_rule(:officer, state => state.offers.put(running, offer))
+      == "an offer keeps its published length"
+  }
 }
 
 test "an offer is released only once" {

@@ -9,6 +9,9 @@ pub const day = 24 * hour
 // Whole seconds since the start of 1970 in UTC.
 pub type Instant = Int
 
+// A length of real time.
+pub type Seconds = Int where it >= 1
+
 // A stretch of real time, which includes `from` and doesn't include `until`.
 pub data Span { from: Instant, until: Instant }
 

@@ -4,7 +4,7 @@ part timing_spec
 import json { Json }
 import ./itinerary { Itinerary, PortName }
 import ./ship_clock { ShipClock }
-import ./times { ClockTime, Instant, ShipTime, Span, day, hour, minute }
+import ./times { ClockTime, Instant, Seconds, ShipTime, Span, day, hour, minute }
 
 pub data Timing { release: Release, expiration: Expiration, sea_only: Bool = false }
 
@@ -132,6 +132,22 @@ pub fn Timing.window(self, itinerary: Itinerary) -> Span {
     and @expiration.may_be_at(until, window.from, itinerary)
   if window.is_empty() { fail Reason.expires_before_release }
   window
+}
+
+// How many seconds a rule with a `clock` expiration means, and none for any other rule. If its port
+// is canceled, this goes by the times that the itinerary still lists for that call.
+pub fn Timing.length_by_clock(self, itinerary: Itinerary) -> Seconds? {
+  claim if @expiration is :clock(_) and @window(itinerary) returns meant {
+    result is some(length) and length == meant.until - meant.from
+  }
+
+  if @expiration is not :clock(_) { return none }
+  window = @window(itinerary) catch _ {
+    restored = try itinerary.restoring(try @ports().first())
+    @window(restored) catch _ { return none }
+  }
+
+  window.until - window.from
 }
 
 // The expiration, if it's by an arrival or a sailing, and so doesn't depend on the release. Returns

@@ -1,5 +1,6 @@
 import ./samples {
   between, change, clock_time, cruise, cruise_form, eastern, lasting, morning_at_sea, ship_time,
+  until_ten,
 }
 
 fn cruise_with_change(at: Str, minutes: ship_clock.Jump) -> Itinerary {
@@ -59,4 +60,16 @@ test "an offer in a repeated hour runs once" {
   release = Release.sailing(FromPort { port: "Miami", minutes: 555 })
   timing = Timing { ..between("02T01:15", "01:45"), release }
   expect timing.window(back) == eastern("02T02:15", "02T02:45")
+}
+
+test "a canceled port's offer has the length that its call would give, while that's listed" {
+  var form = cruise_form()
+  form.calls[1].canceled = true
+  expect until_ten(120).length_by_clock(Itinerary(form)) == 3 * hour
+
+  form.calls.insert(2, samples.call("Freeport", each("03T09:00", "03T17:00"), "03T20:00"))
+  expect until_ten(120).length_by_clock(Itinerary(form)) == 3 * hour
+
+  form.calls.remove(1)
+  expect until_ten(120).length_by_clock(Itinerary(form)) is none
 }
