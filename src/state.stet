@@ -51,6 +51,16 @@ pub fn Offer.revised(self, former: Itinerary, itinerary: Itinerary, now: Instant
     }
   }
 
+  // No change moves a `clock` expiration further from its rule's start than the published length
+  // and 12 hours.
+  claim if @terms.timing.expiration is :clock(_) and result.schedule is some(:set(window)) {
+    if result.published_length is some(length) and now < window.until {
+      @schedule?.window()?.until == window.until
+        or (@terms.timing.window(itinerary) returns meant
+          and window.until <= meant.from + length + 12 * 3_600)
+    }
+  }
+
   was = @schedule else return self
   published_length = @published_length else @terms.timing.length_by_clock(former)
   Offer { ..self, published_length, schedule: was.revised(@terms.timing, itinerary, now) }

@@ -7,7 +7,8 @@ import ./itinerary { CallForm, Itinerary, ItineraryForm }
 import ./samples
 import ./schedule { Schedule }
 import ./ship_clock { ClockChange }
-import ./times { ClockTime, Instant, Offset, ShipTime, Stamp }
+import ./state { Offer }
+import ./times { ClockTime, Instant, Offset, ShipTime, Span, Stamp }
 import ./timing {
   AtSea, DayPart, Expiration, Fixed, FromPort, Length, NextTime, PortDay, Release, Timing,
 }
@@ -159,6 +160,24 @@ fn Logbook.named_reading(self, release: Release, start: Int) -> Int {
   hands
 }
 
+fn Logbook.open_times(self, from: Int, until: Int, sea_only: Bool) -> List<Instant> {
+  var open = List<Instant>()
+  for tick in from..until {
+    if not sea_only or @is_at_sea(tick) { open.push(instant(tick)) }
+  }
+
+  open
+}
+
+fn half_hours(spans: [Span]) -> List<Instant> {
+  var starts = List<Instant>()
+  for span in spans {
+    for at in span.from..span.until by 1800 { starts.push(at) }
+  }
+
+  starts
+}
+
 test "an offer runs in just the half hours that the model says" (sea_only: Bool, _seed: u64) {
   logbook = sail()
   itinerary = logbook.itinerary()
@@ -168,16 +187,36 @@ test "an offer runs in just the half hours that the model says" (sea_only: Bool,
     if start is some(from) {
       (expiration, end) = logbook.any_expiration(release, from)
       timing.expiration = expiration
-      for tick in from..(end else from) {
-        if not sea_only or logbook.is_at_sea(tick) { expected.push(instant(tick)) }
-      }
+      expected = logbook.open_times(from, end else from, sea_only)
     }
 
-    var actual = List<Instant>()
-    for span in Schedule(timing, itinerary, instant(0)).hours(timing, itinerary) {
-      for at in span.from..span.until by 1800 { actual.push(at) }
-    }
+    expect half_hours(Schedule(timing, itinerary, instant(0)).hours(timing, itinerary)) == expected
+  }
+}
 
-    expect actual == expected
+test "an offer runs when the model says after its voyage is replanned twice" (
+  sea_only: Bool,
+  _seed: u64,
+) {
+  logbook = sail()
+  (first, second, last) = (sail().itinerary(), sail().itinerary(), logbook.itinerary())
+  for _ in 0..40 {
+    (release, some(from)) = logbook.any_release() else continue
+    (expiration, end) = logbook.any_expiration(release, from)
+    timing = Timing { release, expiration, sea_only }
+    schedule = Schedule(timing, first, instant(0))
+    if schedule is :withdrawn(_) { continue }
+
+    // The test above checks what a rule means on one itinerary.
+    meant = timing.window(first)
+    length = (meant.until - meant.from) / 1800
+    var until = end else from
+    if expiration is :clock(_) and until - from > length + 24 { until = from + length }
+
+    offer = Offer { terms: samples.terms("Facial", timing), schedule }
+      .revised(first, second, instant(0))
+      .revised(second, last, instant(0))
+    hours = offer.outlook(last, instant(0)).hours.map(period => period.span())
+    expect half_hours(hours) == logbook.open_times(from, until, sea_only)
   }
 }
