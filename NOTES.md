@@ -5,7 +5,6 @@
 - **Should the manager approve what an itinerary change does to offers?** Here it takes effect at once, corrections included, so that no offer runs while approval is awaited.
 - **Should a restored port bring its offers back?** Here it does, if they were never released and their time hasn't passed.
 - **Is a date that the date line repeats one day or two?** Here it's one, of 48 hours, with one listing, and a time of day means its first showing. For a port on the second of the two, time the offer from the arrival. A skipped date doesn't count as a day at sea. So an offer from 22:00 to 01:00 on the first of the two runs for 27 hours, and another clock change during the second is refused: add its minutes to the date line's.
-- **Should a `clock` expiration go on to the next day when a delay passes it?** Here it does. If sailing slips from 17:00 to 20:00, "two hours after sailing, until 22:00" runs for 24 hours. The preview shows that. It could be withdrawn instead.
 - **Is the ship still at sea when its last call is canceled?** Here the voyage ends at the call before, so later offers for sea time are withdrawn, and for good if they were running. To divert, replace the call in one change. Skipping one of only two calls is refused.
 - **Can the machine's clock be set back?** Here it's trusted to keep UTC. If it's put back an hour, an offer that expired in that hour runs again. The service would have to save the latest time that it had seen to prevent that.
 - **Are 500 offers and 500 editions enough?** The spec gives no limit. Expired and withdrawn offers count, so a voyage of 120 days has about four a day.
@@ -19,11 +18,13 @@
 6. If a printed listing is no longer right, passengers get a correction.
 7. Passengers see only what the manager has published, and no reply to them depends on a draft. Only staff and the manager write offers, only the manager withdraws one by hand, and only an officer changes the itinerary.
 8. Putting off a sailing never loses a running or paused offer for sea time that's released by it, so long as its rule still means some time at sea to come.
+9. No change makes a rule with a `clock` expiration mean more than its published length and 12 hours.
 
 ## Other rules
 - An offer that's published after its release time starts at once. One that would never run can't be published.
 - A released offer keeps its release time. Its expiration follows a change of itinerary, unless its rule now means a time that doesn't overlap the old one. So one that isn't for sea time runs in port if its sailing is put off after its release.
 - A running or paused offer for sea time with a `sailing` release also follows its rule to any later time. It doesn't follow it to one that ended before its release, even when that sailing is put off.
+- An offer that was saved before published lengths were kept takes its own from the itinerary as it was then saved. If its port was canceled, that's by the times still listed for the call. If its rule meant no time even so, it takes the first length that a later itinerary gives it.
 - An expiration at an arrival or a sailing always follows that call, even for an offer that keeps its time by the rules here. If that leaves the offer no time, it's withdrawn.
 - If a change puts all of an unreleased offer's time in the past, the offer keeps the time that it had, even if it's for sea time and that past time was in port. If only its start is past, it's released at once.
 - If a change leaves too few days at sea for a published offer, it keeps the time that it had, provided that the ship is at sea at its release. Otherwise it's withdrawn.

@@ -93,18 +93,21 @@ A time that the clock repeats means its first showing, and one that it skips mea
 
 If a `sea_only` offer with a `sailing` release is running or paused when that sailing is put off, it keeps its release time, and its expiration follows its rule, however long the delay. An offer that's already over stays over.
 
+An offer's *published length* is the real time that its rule meant when the manager published it, counting any that was in port or already past. If a change of itinerary or clock would make a rule with a `clock` expiration mean more than 12 hours longer than that, it means the published length instead, from its new start. So if sailing slips from 17:00 to 20:00, "two hours after sailing, until 22:00" runs from 22:00 to 01:00. The rules for released offers and sea time then apply to that time, so one that keeps an earlier release can run for longer. A draft has no published length.
+
 ## What's proved, and what isn't
 
 ### Proved of every route
 These are also checked on each change, before it's saved. Each says that no change breaks the rule.
 - A release that has happened is never moved, and an offer that's over never runs again.
 - No offer is left to run for a canceled port.
-- A saved edition is never changed or removed, and a published offer keeps its terms.
+- A saved edition is never changed or removed, and a published offer keeps its terms, and its published length once that's saved.
 - Only an officer changes a voyage, only staff and the manager write offers, and only the manager publishes or prints. Staff can't move or withdraw a published offer, and an officer can't withdraw one in the manager's name.
 
 ### Proved of the functions that the routes call
 **When an offer runs,** for every itinerary and clock:
 - A ship time means the first real instant at which the clock shows it or later. Each timing rule means the time that the table above gives, including the count of days at sea. Of a `clock` expiration, it's only proved that it comes after the release.
+- After a change, a rule with a `clock` expiration means its published length just when it would otherwise mean over 12 hours more. No change moves such an expiration further than that limit from its rule's start, except to end the offer at once. The length that's saved is the one that the rule meant before the first change.
 - An offer runs at every instant from its release to its expiration, and at no other. One for sea time runs at just those of them when the ship is at sea.
 - When it's published, an offer gets all that's left of its rule's time, or of that time at sea.
 - A change of itinerary or clock reschedules each of the voyage's published offers. None loses an instant that it had and that its rule still means, unless it's for sea time and the ship isn't at sea then. An unreleased one follows its rule, or keeps its release if the rule now means the past.

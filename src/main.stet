@@ -15,6 +15,8 @@
 // 6. Corrections: they're worked out at each reading, and listing_spec.stet says what they must be.
 // 7. Roles: `access.permit` and `State.rules`. privacy.stet proves that drafts stay hidden.
 // 8. No offer for sea time lost to a late sailing: the claims on `Schedule.revised`.
+// 9. No stretched `clock` expiration: the claims on `Timing.bounded_window` and `Offer.revised`.
+//    `State.rules` refuses a change to a published length.
 
 import cores
 import settings

@@ -3,7 +3,7 @@
 // Nothing happens at the moment of a release: an offer is released once its saved time has come. So
 // a restart can't lose a release or repeat one.
 import ./itinerary { Itinerary }
-import ./times { Instant, Span }
+import ./times { Instant, Seconds, Span }
 import ./timing { Reason, Timing }
 
 // A Span is from the release to the expiration. `stopped` is withdrawn after its release.
@@ -110,8 +110,14 @@ spec fn is_fair(reason: Reason, timing: Timing, itinerary: Itinerary) -> Bool {
   }
 }
 
-// The schedule of an offer that's published now.
-pub fn Schedule.new(timing: Timing, itinerary: Itinerary, now: Instant) -> Schedule {
+// The schedule of an offer that's published now, or that's timed afresh with its published
+// `length`.
+pub fn Schedule.new(
+  timing: Timing,
+  itinerary: Itinerary,
+  now: Instant,
+  length: Seconds? = none,
+) -> Schedule {
   claim if timing.is_tied_to_canceled_port(itinerary) { result is :withdrawn(:port_canceled) }
   claim match result {
     :set(window) => now <= window.from < window.until
@@ -120,17 +126,18 @@ pub fn Schedule.new(timing: Timing, itinerary: Itinerary, now: Instant) -> Sched
   }
 
   // It runs for all that's left of its rule's time, or of that time at sea, and at no other.
-  claim if timing.window(itinerary) returns wanted {
+  claim if timing.bounded_window(itinerary, length) returns wanted {
     result.runs_for_rest_of(wanted, timing, itinerary, now)
   }
 
-  claim if timing.window(itinerary) fails reason { result.withdrawal() == reason }
-  claim if timing.window(itinerary) returns wanted and result.withdrawal() is some(reason) {
+  claim if timing.bounded_window(itinerary, length) fails reason { result.withdrawal() == reason }
+  claim if timing.bounded_window(itinerary, length) returns wanted
+      and result.withdrawal() is some(reason) {
     is_all_in_port = timing.sea_only and not itinerary.has_sea_time(wanted)
     reason == if is_all_in_port and now < wanted.until { Reason.no_sea_time } else { :time_passed }
   }
 
-  window = timing.window(itinerary) catch reason { return :withdrawn(reason) }
+  window = timing.bounded_window(itinerary, length) catch reason { return :withdrawn(reason) }
 
   // This comes before any test for sea time, since `revised` doesn't follow a rule into the past.
   if window.until <= now { return :withdrawn(:time_passed) }
@@ -167,8 +174,14 @@ pub fn Schedule.withdrawn_by_manager(self, now: Instant) -> Schedule {
   :withdrawn(:by_manager)
 }
 
-// The schedule once the itinerary has become this one.
-pub fn Schedule.revised(self, timing: Timing, itinerary: Itinerary, now: Instant) -> Schedule {
+// The schedule once the itinerary has become this one. `length` is the offer's published length.
+pub fn Schedule.revised(
+  self,
+  timing: Timing,
+  itinerary: Itinerary,
+  now: Instant,
+  length: Seconds? = none,
+) -> Schedule {
   // There's never a second release, nor one in the past.
   claim if @is_over(now) { result == self }
   claim if @is_released(now) { result.window()?.from == @window()?.from }
@@ -188,7 +201,7 @@ pub fn Schedule.revised(self, timing: Timing, itinerary: Itinerary, now: Instant
   }
 
   // An offer loses no time that it had, if its rule still means that time and it may run then.
-  claim if timing.window(itinerary) returns wanted {
+  claim if timing.bounded_window(itinerary, length) returns wanted {
     every at: Instant {
       if now <= at and wanted.has(at) and @runs_at(at, timing, itinerary) {
         result.runs_at(at, timing, itinerary)
@@ -198,7 +211,9 @@ pub fn Schedule.revised(self, timing: Timing, itinerary: Itinerary, now: Instant
 
   // One that hasn't been released follows its rule. It's withdrawn if the rule's time is to come,
   // and all in port, and keeps its release if the rule's hours have all passed.
-  claim if not @is_released(now) and not @is_over(now) and timing.window(itinerary) returns wanted {
+  claim if not @is_released(now)
+      and not @is_over(now)
+      and timing.bounded_window(itinerary, length) returns wanted {
     if any at: Instant {
       now <= at and wanted.has(at) and timing.may_run_at(at, itinerary)
     } {
@@ -213,7 +228,9 @@ pub fn Schedule.revised(self, timing: Timing, itinerary: Itinerary, now: Instant
   }
 
   // One that has been released runs on until it expires.
-  claim if self is :set(had) and had.has(now) and timing.window(itinerary) returns wanted {
+  claim if self is :set(had)
+      and had.has(now)
+      and timing.bounded_window(itinerary, length) returns wanted {
     kept = keeping_release(had, timing, itinerary)
     waits = timing.sea_only and timing.release is :sailing(_) and had.from < wanted.from
     until = if wanted.overlaps(had) or waits { wanted.until } else { kept.until }
@@ -223,7 +240,7 @@ pub fn Schedule.revised(self, timing: Timing, itinerary: Itinerary, now: Instant
   // However late the ship sails, an offer for sea time that the sailing releases gets all the time
   // at sea that its rule still means.
   claim if timing.sea_only and timing.release is :sailing(_) and not @is_over(now) {
-    if timing.window(itinerary) returns wanted {
+    if timing.bounded_window(itinerary, length) returns wanted {
       every at: Instant {
         if now <= at and wanted.has(at) and itinerary.is_under_way(at) {
           result.runs_at(at, timing, itinerary)
@@ -250,12 +267,13 @@ pub fn Schedule.revised(self, timing: Timing, itinerary: Itinerary, now: Instant
   // Being in port only ends a released offer if it turns out to have no time at sea at all.
   claim if self is :set(had) and result is :stopped(_, :no_sea_time) {
     not itinerary.has_sea_time(keeping_release(had, timing, itinerary))
-      or (timing.window(itinerary) returns wanted
+      or (timing.bounded_window(itinerary, length) returns wanted
         and not itinerary.has_sea_time(Span { ..had, until: wanted.until }))
   }
 
   // Too few days at sea only lose an offer that was yet to be released, and not at sea.
-  claim if self is :set(had) and timing.window(itinerary) fails Reason.too_few_sea_days {
+  claim if self is :set(had)
+      and timing.bounded_window(itinerary, length) fails Reason.too_few_sea_days {
     if not @is_over(now) and (had.from <= now or itinerary.is_under_way(had.from)) {
       result.runs_for_rest_of(keeping_release(had, timing, itinerary), timing, itinerary, now)
     }
@@ -263,10 +281,10 @@ pub fn Schedule.revised(self, timing: Timing, itinerary: Itinerary, now: Instant
 
   if @is_over(now) { return self }
   if self is :set(window) and window.from <= now {
-    return continued(window, timing, itinerary, now)
+    return continued(window, timing, itinerary, now, length)
   }
 
-  fresh = Schedule(timing, itinerary, now)
+  fresh = Schedule(timing, itinerary, now, length)
   :set(window) = self else return if fresh is :withdrawn(:time_passed) { self } else { fresh }
 
   // A clock change can point a rule at the past if it's entered late, and can change the count of
@@ -297,10 +315,16 @@ fn keeping_release(had: Span, timing: Timing, itinerary: Itinerary) -> Span {
 // An offer that has been released keeps its release. Its expiration follows its rule, unless that
 // now means some other time altogether, as when the mornings at sea are counted again. But one for
 // sea time waits for the sailing that releases it, however long that's put off.
-fn continued(window: Span, timing: Timing, itinerary: Itinerary, now: Instant) -> Schedule {
+fn continued(
+  window: Span,
+  timing: Timing,
+  itinerary: Itinerary,
+  now: Instant,
+  length: Seconds?,
+) -> Schedule {
   so_far = Span { ..window, until: now }
   kept = keeping_release(window, timing, itinerary)
-  wanted = timing.window(itinerary) catch reason {
+  wanted = timing.bounded_window(itinerary, length) catch reason {
     if reason is :port_canceled { return :stopped(so_far, reason) }
     kept
   }

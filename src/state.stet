@@ -63,7 +63,8 @@ pub fn Offer.revised(self, former: Itinerary, itinerary: Itinerary, now: Instant
 
   was = @schedule else return self
   published_length = @published_length else @terms.timing.length_by_clock(former)
-  Offer { ..self, published_length, schedule: was.revised(@terms.timing, itinerary, now) }
+  schedule = was.revised(@terms.timing, itinerary, now, published_length)
+  Offer { ..self, schedule, published_length }
 }
 
 // A draft is shown with the times that it would get if it were published now.

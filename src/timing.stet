@@ -134,6 +134,27 @@ pub fn Timing.window(self, itinerary: Itinerary) -> Span {
   window
 }
 
+const max_growth = 12 * hour
+
+// What the rule means for an offer with that published length, if it has one. A change that moves
+// the start past a `clock` expiration would otherwise add most of a day.
+pub fn Timing.bounded_window(self, itinerary: Itinerary, published_length: Seconds?) -> Span {
+  claim if @window(itinerary) returns meant {
+    succeeds and result.from == meant.from and match (@expiration, published_length) {
+      (:clock(_), some(length)) if meant.until > meant.from + length + 12 * 3_600 =>
+        result.until == meant.from + length
+      else => result.until == meant.until
+    }
+  }
+
+  claim if @window(itinerary) fails reason { fails same and same == reason }
+
+  window = @window(itinerary)
+  length = published_length else return window
+  is_too_long = @expiration is :clock(_) and window.until - window.from - length > max_growth
+  if is_too_long { Span { ..window, until: window.from + length } } else { window }
+}
+
 // How many seconds a rule with a `clock` expiration means, and none for any other rule. If its port
 // is canceled, this goes by the times that the itinerary still lists for that call.
 pub fn Timing.length_by_clock(self, itinerary: Itinerary) -> Seconds? {
