@@ -80,3 +80,35 @@ test "an offer that's published as its port is skipped doesn't run" {
     expect statuses == [if shown.text_at("status") == "draft" { 409 } else { 200 }, 200]
   })
 }
+
+test "the last call can't be skipped, even when only two are left" {
+  with_ship(samples.readme_form(), ship => {
+    facial = ship.publish("Facial", samples.until_ten(120))
+    san_juan = `{"port":"San Juan"}`
+    wait_until("03T20:00")
+    for path in ["skip/preview", "skip"] {
+      refusal = ship.officer.post("{ship.voyage}/{path}", san_juan)
+      expect refusal.status() == 409 and refusal.text_at("error") == "last_call"
+      expect refusal.text_at("message").contains("replace")
+    }
+
+    expect ship.staff.get(ship.voyage).int_at("revision") == 1
+    expect ship.staff.get(facial).text_at("status") == "running"
+
+    expect ship.officer.post("{ship.voyage}/skip", nassau).status() == 200
+    refusal = ship.officer.post("{ship.voyage}/skip", san_juan)
+    expect refusal.status() == 409 and refusal.text_at("error") == "last_call"
+  })
+}
+
+test "a new itinerary can replace the last call, or cancel it and so end the voyage" {
+  with_ship(samples.readme_form(), ship => {
+    facial = ship.publish("Facial", samples.until_ten(120))
+    wait_until("03T20:00")
+    _ = ship.alter(form => form.calls[2].port = "St. Thomas")
+    expect ship.staff.get(facial).text_at("status") == "running"
+
+    _ = ship.alter(form => form.calls[2].canceled = true)
+    expect ship.staff.get(facial).text_at("reason") == "no_sea_time"
+  })
+}
