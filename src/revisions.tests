@@ -112,3 +112,24 @@ test "a new itinerary can replace the last call, or cancel it and so end the voy
     expect ship.staff.get(facial).text_at("reason") == "no_sea_time"
   })
 }
+
+test "a skip cancels just its call, and never ends the voyage sooner" {
+  var form = cruise_form()
+  form.calls.push(call("St. Thomas", "06T08:00", "06T17:00"))
+  for edit listed in form.calls { listed.canceled = each(false, true) }
+  made = form.calls.filter(listed => not listed.canceled)
+  if made.size < 2 { return }
+
+  voyage = Voyage { name: "Bahamas", itinerary: Itinerary(form) }
+  index = each(0..4)
+  skip = Alteration.skip(Skip { port: form.calls[index].port })
+  form.calls[index].canceled = true
+  left = form.calls.filter(listed => not listed.canceled)
+  if left.last()?.sails != made.last()?.sails {
+    expect skip.applied_to(voyage) fails error.Error { status: 409, .. }
+  } else if left.size < 2 {
+    expect skip.applied_to(voyage) fails error.Error { status: 400, .. }
+  } else {
+    expect skip.applied_to(voyage) == Itinerary(form)
+  }
+}
