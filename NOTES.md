@@ -5,7 +5,6 @@
 - **Should the manager approve what an itinerary change does to offers?** Here it takes effect at once, corrections included, so that no offer runs while approval is awaited.
 - **Should a restored port bring its offers back?** Here it does, if they were never released and their time hasn't passed.
 - **Is a date that the date line repeats one day or two?** Here it's one, of 48 hours, with one listing, and a time of day means its first showing. For a port on the second of the two, time the offer from the arrival. A skipped date doesn't count as a day at sea. So an offer from 22:00 to 01:00 on the first of the two runs for 27 hours, and another clock change during the second is refused: add its minutes to the date line's.
-- **Is the ship still at sea when its last call is canceled?** Here the voyage ends at the call before, so later offers for sea time are withdrawn, and for good if they were running. To divert, replace the call in one change. Skipping one of only two calls is refused.
 - **Can the machine's clock be set back?** Here it's trusted to keep UTC. If it's put back an hour, an offer that expired in that hour runs again. The service would have to save the latest time that it had seen to prevent that.
 - **Are 500 offers and 500 editions enough?** The spec gives no limit. Expired and withdrawn offers count, so a voyage of 120 days has about four a day.
 
@@ -32,7 +31,8 @@
 - An offer that has expired, was withdrawn after its release, or was withdrawn by the manager never runs again. Withdrawing it changes nothing.
 - An offer for sea time whose whole window is in port is withdrawn, even if a delayed sailing or a clock change is the cause. So is any offer that would expire at an arrival or a sailing before its release.
 - A call that's left out of an itinerary, or renamed, counts as canceled.
-- Time before the first call or after the last isn't sea time. Canceling the last call ends the voyage at the one before it.
+- Time before the first call or after the last isn't sea time. So a new itinerary that cancels the last call withdraws the offers for sea time on the last leg, and for good if they were running. Skipping or canceling the first call does the same on the first leg.
+- Skipping the first of only two calls gets a 400.
 - An offer is listed on each date that its hours touch. One that's withdrawn as it runs stays only on the dates that had already ended.
 - A date outside the voyage has no listing, unless it has an offer or an edition.
 - A correction stays after a reprint, since a passenger may still hold the old edition. It goes once that edition is right again.

@@ -59,7 +59,7 @@ Bodies and replies are JSON, and an error is `{"error": code, "message": …}`. 
 | `GET /voyages`, `GET …` | anyone | Lists voyages (pass `next` as `?from=` for more), or shows one with its `itinerary` and `revision` |
 | `POST /voyages` | officer | Adds a voyage |
 | `PUT …/itinerary` | officer | Replaces the `itinerary`, if `revision` is still the current one |
-| `POST …/skip` | officer | Cancels the call at `port` |
+| `POST …/skip` | officer | Cancels the call at `port`. The last one that isn't canceled gets a 409 `last_call`, so replace that in the itinerary |
 | `POST …/itinerary/preview`, `POST …/skip/preview` | crew | Gives the same reply as those two, and saves nothing: each offer's `before` and `after`, and the `corrections` |
 | `GET …/offers`, `GET …/offers/:id` | crew | Shows offers with their `status`, `releases`, `expires` and `hours`, or the `reason` that they don't run |
 | `POST …/offers`, `PUT`, `DELETE …/offers/:id` | staff, manager | Adds, rewrites or discards a draft |
@@ -131,7 +131,7 @@ The limits of 500 offers and 500 editions.
 
 ### Only tested
 - That each handler passes those functions the right voyage and time, saves or sends what they return, and accepts a valid request. Random voyages compare every date's offers and corrections with a plain model.
-- That skipping a port cancels that call, and leaves the rest of the itinerary as it was.
+- That skipping a port cancels that call, leaves the rest of the itinerary as it was, and is refused for the last call.
 - The exact time of a `clock` expiration, and that the clock is made rightly from the officer's changes, both against a plain model.
 - That the other public routes don't depend on a draft, and that publishing, printing or skipping a port carries nothing of one to passengers. The tests play a scene with the draft and without, and compare the replies.
 - How times and replies are read and written, the order of a listing, previews, that an edition is sent byte for byte, the crew's accounts, and what survives a crash.

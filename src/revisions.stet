@@ -77,6 +77,14 @@ fn Alteration.applied_to(self, voyage: Voyage) -> Itinerary {
       Itinerary(new.itinerary)
     }
     :skip(skip) => {
+      // The voyage would end at the call before, and offers for sea time with it.
+      if voyage.itinerary.calls.last()?.port == skip.port {
+        fail error.conflict(
+          "the last call can't be skipped, so replace it in the itinerary",
+          code: "last_call",
+        )
+      }
+
       var form = voyage.itinerary.form()
       edit call = form.calls.first_where(listed => listed.port == skip.port)
         else fail error.bad_request("the itinerary has no such port", code: "unknown_port")
