@@ -1,12 +1,7 @@
 # Notes
 
 ## Open questions
-- **What counts as a morning at sea?** Here the ship has to be at sea from 06:00 to 12:00 on its own clock, even if it docks that afternoon. So a clock change that puts an arrival before noon changes the count, and moves offers. The preview shows that.
-- **Should the manager approve what an itinerary change does to offers?** Here it takes effect at once, corrections included, so that no offer runs while approval is awaited.
-- **Should a restored port bring its offers back?** Here it does, if they were never released and their time hasn't passed.
-- **Is a date that the date line repeats one day or two?** Here it's one, of 48 hours, with one listing, and a time of day means its first showing. For a port on the second of the two, time the offer from the arrival. A skipped date doesn't count as a day at sea. So an offer from 22:00 to 01:00 on the first of the two runs for 27 hours, and another clock change during the second is refused: add its minutes to the date line's.
-- **Can the machine's clock be set back?** Here it's trusted to keep UTC. If it's put back an hour, an offer that expired in that hour runs again. The service would have to save the latest time that it had seen to prevent that.
-- **Are 500 offers and 500 editions enough?** The spec gives no limit. Expired and withdrawn offers count, so a voyage of 120 days has about four a day.
+None.
 
 ## Rules that must always hold
 1. An offer is never released twice, even if the clock repeats an hour or the itinerary changes.
@@ -20,6 +15,11 @@
 9. No change makes a rule with a `clock` expiration mean more than its published length and 12 hours.
 
 ## Other rules
+- A morning at sea is 06:00 to 12:00 on the ship's clock, wholly at sea, even if the ship docks that afternoon. So a clock change that puts an arrival before noon changes the count, and moves offers.
+- An itinerary change needs no approval. It takes effect at once, corrections included.
+- A restored port brings back its offers, if they were never released and their time hasn't passed.
+- A date that the date line repeats is one date, of 48 hours, with one listing. For a port on the second of its days, time the offer from the arrival. An offer that's published for 22:00 to 01:00 on the first runs for 27 hours, and another clock change during the second is refused: add its minutes to the date line's. A skipped date doesn't count as a day at sea.
+- The machine's UTC clock is trusted. If it's put back an hour, an offer that expired in that hour runs again.
 - An offer that's published after its release time starts at once. One that would never run can't be published.
 - A released offer keeps its release time. Its expiration follows a change of itinerary, unless its rule now means a time that doesn't overlap the old one. So one that isn't for sea time runs in port if its sailing is put off after its release.
 - A running or paused offer for sea time with a `sailing` release also follows its rule to any later time. It doesn't follow it to one that ended before its release, even when that sailing is put off.

@@ -72,7 +72,7 @@ Bodies and replies are JSON, and an error is `{"error": code, "message": …}`. 
 
 A correction says that an offer was `added`, `rescheduled` or `withdrawn`, gives its hours now, and names the editions that it `corrects`. A listing corrects the editions of its own and later dates, and earlier ones that are wrong about hours from its date on.
 
-A voyage may have 120 days, 120 calls, 120 clock changes, 500 offers and 500 editions, in the years 2000 to 2999. A name or title may have 200 bytes, and an offer's text 2,000.
+A voyage may have 120 days, 120 calls, 120 clock changes, 500 offers and 500 editions, in the years 2000 to 2999. Drafts, and offers that have expired or were withdrawn, count toward the 500. A name or title may have 200 bytes, and an offer's text 2,000.
 
 ## Timing
 
