@@ -29,8 +29,9 @@ fn Observer.publish_any(edit self) {
     morning_at_sea(1 + Sim.below(3)),
     between("03T01:15", "01:45"),
     from_clock("02T20:00", 30 * 60),
+    samples.until_ten(120),
   ]
-  var timing = Timing { ..choices[Sim.below(4)], sea_only: Sim.below(2) == 0 }
+  var timing = Timing { ..choices[Sim.below(5)], sea_only: Sim.below(2) == 0 }
   if Sim.below(4) == 0 { timing.expiration = :sailing(FromPort { port: "Nassau" }) }
   path = @ship.draft("Offer {@offers.size}", timing)
   reply = @ship.manager.post("{path}/publish", `{"version":1}`)
