@@ -101,7 +101,7 @@ An offer's *published length* is the real time that its rule meant when the mana
 These are also checked on each change, before it's saved. Each says that no change breaks the rule.
 - A release that has happened is never moved, and an offer that's over never runs again.
 - No offer is left to run for a canceled port.
-- A saved edition is never changed or removed, and a published offer keeps its terms, and its published length once that's saved.
+- A saved edition is never changed or removed, and a published offer keeps its terms. A published length that has been saved never changes.
 - Only an officer changes a voyage, only staff and the manager write offers, and only the manager publishes or prints. Staff can't move or withdraw a published offer, and an officer can't withdraw one in the manager's name.
 
 ### Proved of the functions that the routes call
@@ -132,6 +132,7 @@ The limits of 500 offers and 500 editions.
 ### Only tested
 - That each handler passes those functions the right voyage and time, saves or sends what they return, and accepts a valid request. Random voyages compare every date's offers and corrections with a plain model.
 - That skipping a port cancels that call, leaves the rest of the itinerary as it was, and is refused for the last call.
+- The published length of an offer whose port was already canceled before such lengths were kept.
 - The exact time of a `clock` expiration, and that the clock is made rightly from the officer's changes, both against a plain model.
 - That the other public routes don't depend on a draft, and that publishing, printing or skipping a port carries nothing of one to passengers. The tests play a scene with the draft and without, and compare the replies.
 - How times and replies are read and written, the order of a listing, previews, that an edition is sent byte for byte, the crew's accounts, and what survives a crash.

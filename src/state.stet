@@ -28,8 +28,8 @@ pub data Offer {
   terms: Terms,
   version: Int = 1,
   schedule: Schedule? = none,
-  // This is only for a `clock` expiration. Until the itinerary changes, it can be worked out
-  // from that, so it's the first change after publishing that saves it.
+  // This is only kept for a `clock` expiration. The first change of itinerary after publishing
+  // saves it, from the itinerary that it replaces.
   published_length: Seconds? = none,
 }
 
@@ -45,6 +45,11 @@ pub spec fn Offer.runs_for_canceled_port(self, itinerary: Itinerary, now: Instan
 pub fn Offer.revised(self, former: Itinerary, itinerary: Itinerary, now: Instant) -> Offer {
   claim not result.runs_for_canceled_port(itinerary, now)
   claim keeps_release(@schedule, result.schedule, now)
+  claim if @schedule is some(had) {
+    result.schedule == had.revised(@terms.timing, itinerary, now, result.published_length)
+  }
+
+  // The published length is the rule's whole time, even if some was in port or already past.
   claim if not @is_draft() and @published_length is none and @terms.timing.expiration is :clock(_) {
     if @terms.timing.window(former) returns meant {
       result.published_length is some(length) and length == meant.until - meant.from
