@@ -1,7 +1,7 @@
 # Notes
 
 ## Open questions
-None.
+- Should a clock change alone withdraw a series' offer as `not_at_sea`? If the clock is put back, so that a noon arrival is at 11:00, that morning's offer is withdrawn, since the ticket says that of any change. An ordinary `at_sea` offer is moved or keeps its time, and SPEC.md says that a repeated hour never loses an offer.
 
 ## Rules that must always hold
 1. An offer is never released twice, even if the clock repeats an hour or the itinerary changes.
@@ -10,9 +10,13 @@ None.
 4. An offer that's for sea time only never runs in port, and does run whenever it's due and the ship is at sea.
 5. A printed listing can always be fetched again, exactly as it was issued.
 6. If a printed listing is no longer right, passengers get a correction.
-7. Passengers see only what the manager has published, and no reply to them depends on a draft. Only staff and the manager write offers, only the manager withdraws one by hand, and only an officer changes the itinerary.
+7. Passengers see only what the manager has published, and no reply to them depends on a draft offer or series. Only staff and the manager write the terms of an offer or a series, only the manager withdraws one by hand, and only an officer changes the itinerary.
 8. Putting off a sailing never loses a running or paused offer for sea time that's released by it, so long as its rule still means some time at sea to come.
 9. No change makes a rule with a `clock` expiration mean more than its published length and 12 hours.
+10. A series never makes or releases two offers for one call or date, whatever the itinerary or the clock does.
+11. After publishing and after each change, a series that's published and not full has made an offer for every covered call or date that could have one.
+12. An officer's change makes offers only from a series that the manager published, with its terms.
+13. No series ever causes an officer's change to be refused.
 
 ## Other rules
 - A morning at sea is 06:00 to 12:00 on the ship's clock, wholly at sea, even if the ship docks that afternoon. So a clock change that puts an arrival before noon changes the count, and moves offers.
@@ -38,4 +42,9 @@ None.
 - A correction stays after a reprint, since a passenger may still hold the old edition. It goes once that edition is right again.
 - If a call that's entered late leaves an expired offer with no time at sea, its correction says that it was withdrawn.
 - A printed time is corrected if either its real time or its ship time changes.
+- If the clock is changed to skip the whole `part` of a date that already has a series' offer, none of that part is in port. So the offer isn't `not_at_sea`, and runs from the jump.
+- A series' offer stays if its call becomes the first or the last, and follows the rules for any offer.
+- A series makes no offer for a date outside the years 2000 to 2999, which no `ship_time` release can name.
+- A series' offer has `version` 1. In `…/offers`, a series' offers are together, in the order made.
+- The reply to a change lists the offers that it makes after those that it alters, and says nothing of a draft series.
 - A manager may remove any account but their own.
