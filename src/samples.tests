@@ -1,6 +1,7 @@
 // Values that several tests use. Every time is in March 2027, and is written from its day on.
 import time
 import ./itinerary { CallForm, Itinerary, ItineraryForm }
+import ./recurrence { EachAtSea, FromCall, Recurrence }
 import ./ship_clock { ClockChange, Jump }
 import ./state { Terms }
 import ./timing { AtSea, Fixed, FromPort, Length, NextTime, Release, Timing }
@@ -89,4 +90,30 @@ pub fn between(from: Str, until: Str) -> Timing {
 
 pub fn from_clock(from: Str, minutes: Int) -> Timing {
   lasting(minutes, :ship_time(Fixed { at: ship_time(from) }))
+}
+
+// For sea time, from 09:00 to 12:00 on each morning at sea.
+pub fn mornings() -> Recurrence {
+  Recurrence {
+    release: :each_at_sea(EachAtSea { part: :morning, at: clock_time("09:00") }),
+    expiration: :clock(NextTime { at: clock_time("12:00") }),
+    sea_only: true,
+  }
+}
+
+// For sea time, from two hours after each sailing until 22:00.
+pub fn sailaway() -> Recurrence {
+  Recurrence {
+    release: :each_sailing(FromCall { minutes: 120 }),
+    expiration: :clock(NextTime { at: clock_time("22:00") }),
+    sea_only: true,
+  }
+}
+
+// From an hour after each arrival until an hour before that call's sailing.
+pub fn port_special() -> Recurrence {
+  Recurrence {
+    release: :each_arrival(FromCall { minutes: 60 }),
+    expiration: :sailing(FromCall { minutes: -60 }),
+  }
 }

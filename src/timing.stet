@@ -2,6 +2,7 @@
 part timing_spec
 
 import json { Json }
+import time { Date }
 import ./itinerary { Itinerary, PortName }
 import ./ship_clock { ShipClock }
 import ./times { ClockTime, Instant, Seconds, ShipTime, Span, day, hour, minute }
@@ -228,6 +229,19 @@ fn DayPart.span_after(self, midnight: ShipTime, clock: ShipClock) -> Span {
   Span {
     from: clock.reaches(midnight.plus(@first_hour * hour)),
     until: clock.reaches(midnight.plus(@end_hour * hour)),
+  }
+}
+
+// The dates that an `at_sea` release counts, in order.
+pub fn DayPart.dates_at_sea(self, itinerary: Itinerary) -> List<Date> {
+  clock = itinerary.clock
+  voyage = itinerary.span()
+  var midnight = ShipTime.midnight(clock.reading(voyage.from).date()), dates = List<Date>()
+  loop {
+    span = @span_after(midnight, clock)
+    if span.from >= voyage.until { return dates }
+    if itinerary.is_at_sea_throughout(span) { dates.push(midnight.date()) }
+    midnight = midnight.plus(day)
   }
 }
 

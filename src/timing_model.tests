@@ -220,3 +220,10 @@ test "an offer runs when the model says after its voyage is replanned twice" (
     expect half_hours(hours) == logbook.open_times(from, until, sea_only)
   }
 }
+
+test "a series covers just the dates that the model spends at sea" (part: DayPart, _seed: u64) {
+  logbook = sail()
+  days = logbook.days_at_sea(part.first_hour * 2, part.end_hour * 2)
+  expect part.dates_at_sea(logbook.itinerary())
+    == days.map(day => reading(day * ticks_per_day).date())
+}
