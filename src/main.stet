@@ -1,7 +1,8 @@
 // A service that publishes a cruise salon's offers on ship time.
 //
 // The reckoning is pure, and each module builds on the last: times, ship_clock, itinerary, timing,
-// schedule, outlook and listing. state has the stored data, and the rest have the routes.
+// recurrence, schedule, outlook and listing. state has the stored data, and the rest have the
+// routes.
 //
 // What keeps each rule in NOTES.md, where those in `State.rules` are proved for every route:
 // 1. No second release: a Schedule has one window of real time, whose start `Schedule.revised`
@@ -33,6 +34,7 @@ import ./passengers
 import ./printing
 import ./privacy
 import ./revisions
+import ./series
 import ./state { database }
 import ./voyages
 
@@ -49,6 +51,7 @@ fn add_routes(edit router: http.Router<Text>) {
   crew.add_routes(edit router)
   voyages.add_routes(edit router)
   offers.add_routes(edit router)
+  series.add_routes(edit router)
   revisions.add_routes(edit router)
   passengers.add_routes(edit router)
   printing.add_routes(edit router)

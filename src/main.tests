@@ -3,9 +3,10 @@ import json
 import server/access_test { Customer }
 import server/request_search
 import server/scenarios { anonymous }
+import ./recurrence { EachAtSea, Recurrence }
 import ./samples { after_nassau, change, cruise_form, morning_at_sea }
 import ./scenes { Ship, add_voyage, hire, signed_in, with_server }
-import ./timing { AtSea, DayPart, FromPort, PortDay, Timing }
+import ./timing { AtSea, DayPart, FromPort, Length, PortDay, Timing }
 
 with scenarios
 
@@ -39,6 +40,22 @@ fn draft_each_kind(ship: Ship) {
   }
 }
 
+fn draft_each_kind_of_series(ship: Ship) {
+  var timings: List<Recurrence> = [samples.sailaway(), samples.port_special()]
+  for part in DayPart.all {
+    at = samples.clock_time("{part.first_hour.zero_pad(2)}:00")
+    timings.push(Recurrence {
+      release: :each_at_sea(EachAtSea { part, at }),
+      expiration: :after(Length { minutes: 60 }),
+    })
+  }
+
+  for kind in timings {
+    series = ship.draft_series("Trim", kind)
+    _ = ship.staff.put(series, json.encode(samples.series_terms("Cut", kind)))
+  }
+}
+
 // Hires a crew, and sends each request whose body couldn't be guessed.
 fn set_up_crew(name: Str) -> Customer {
   first_manager = signed_in("mia")
@@ -49,8 +66,10 @@ fn set_up_crew(name: Str) -> Customer {
   planned.clock_changes = [change("02T02:00", -60), change("03T02:00", 60)]
   ship = Ship { manager, officer, staff, voyage: add_voyage(officer, "Bahamas", planned) }
   draft_each_kind(ship)
+  draft_each_kind_of_series(ship)
 
-  // Only this draft has the name in it, since passengers may read the rest.
+  // Only these drafts have the name in them, since passengers may read the rest.
+  _ = ship.draft_series("{name}'s secret", samples.mornings())
   draft = ship.draft("{name}'s secret", morning_at_sea(1))
   _ = staff.put(draft, json.encode(samples.terms("{name}'s secret", morning_at_sea(2))))
   _ = ship.publish("After-sun", after_nassau())
@@ -71,6 +90,7 @@ fn set_up_crew(name: Str) -> Customer {
   for route in for_manager { refused.append([(staff, route), (officer, route)]) }
   for route in for_officer { refused.append([(staff, route), (manager, route)]) }
   refused.push((officer, "POST PUT DELETE /voyages/:voyage_id/offers/*"))
+  refused.push((officer, "POST PUT DELETE /voyages/:voyage_id/series/*"))
   Customer { people: [manager, officer, staff], refused }
 }
 

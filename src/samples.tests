@@ -3,7 +3,7 @@ import time
 import ./itinerary { CallForm, Itinerary, ItineraryForm }
 import ./recurrence { EachAtSea, FromCall, Recurrence }
 import ./ship_clock { ClockChange, Jump }
-import ./state { Terms }
+import ./state { SeriesTerms, Terms }
 import ./timing { AtSea, Fixed, FromPort, Length, NextTime, Release, Timing }
 import ./times { ClockTime, Instant, Offset, ShipTime, Span, Stamp }
 
@@ -116,4 +116,8 @@ pub fn port_special() -> Recurrence {
     release: :each_arrival(FromCall { minutes: 60 }),
     expiration: :sailing(FromCall { minutes: -60 }),
   }
+}
+
+pub fn series_terms(title: Str, timing: Recurrence) -> SeriesTerms {
+  SeriesTerms { title, text: "20% off", timing }
 }

@@ -4,6 +4,7 @@ import json
 import server/scenarios { Reply, TestClient, anonymous, as_user }
 import ./itinerary { ItineraryForm }
 import ./main
+import ./recurrence { Recurrence }
 import ./samples
 import ./timing { Timing }
 
@@ -55,6 +56,33 @@ pub fn Ship.publish(self, title: Str, timing: Timing) -> Text {
   offer = @draft(title, timing)
   expect @manager.post("{offer}/publish", `{"version":1}`).status() == 200
   offer
+}
+
+// Returns the new series' path.
+pub fn Ship.draft_series(self, title: Str, timing: Recurrence) -> Text {
+  reply = @staff.post("{@voyage}/series", json.encode(samples.series_terms(title, timing)))
+  "{@voyage}/series/{reply.text_at("id")}"
+}
+
+// A line for each of a series' offers, as in "Nassau scheduled 03T19:00 03T22:00" or
+// "2027-03-02 withdrawn by_manager".
+pub fn Ship.offers_of(self, series: Str) -> List<Text> {
+  shown = json.parse(@staff.get(series).body)
+  var lines = List<Text>()
+  for offer in shown.at("offers").items() {
+    var words = List<Text>()
+    for name in ["port", "date", "status", "reason"] {
+      if offer.at(name).opt_text() is some(word) { words.push(word) }
+    }
+
+    for name in ["releases", "expires"] {
+      if offer.at(name).opt_text() is some(stamp) { words.push(stamp[8..16]) }
+    }
+
+    lines.push(words.join(" "))
+  }
+
+  lines
 }
 
 // Lets time pass until a second after that, which is at -05:00.

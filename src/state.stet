@@ -7,8 +7,9 @@ import server/store
 import ./access
 import ./itinerary { Itinerary }
 import ./outlook { Outlook, Period }
+import ./recurrence { Occasion, Recurrence }
 import ./schedule { Schedule }
-import ./times { Instant, Seconds }
+import ./times { Instant, Seconds, hour }
 import ./timing { Timing }
 
 pub type VoyageName = Text where not it.is_blank() and it.size <= 200
@@ -79,6 +80,31 @@ pub fn Offer.outlook(self, itinerary: Itinerary, now: Instant) -> Outlook {
   Outlook { ..Outlook(Schedule(timing, itinerary, now), timing, itinerary, now), status: :draft }
 }
 
+// What staff write for a series.
+pub data SeriesTerms { title: Title, text: OfferText = "", timing: Recurrence }
+pub SeriesTerms is json.Json
+
+pub type SeriesStatus = draft | published | withdrawn
+
+pub data Series { terms: SeriesTerms, version: Int = 1, status: SeriesStatus = :draft }
+
+fn Series.terms_for(self, occasion: Occasion) -> Terms? {
+  Terms { title: @terms.title, text: @terms.text, timing: try @terms.timing.timing_for(occasion) }
+}
+
+const max_length_by_clock = 18 * hour
+
+// Its offer for that call or date, as if the manager published it now. Returns none if that would
+// never run, or its `clock` expiration would be too far off.
+pub fn Series.offer_for(self, occasion: Occasion, itinerary: Itinerary, now: Instant) -> Offer? {
+  terms = try @terms_for(occasion)
+  schedule = Schedule(terms.timing, itinerary, now)
+  if schedule is not :set(_) { return none }
+  published_length = terms.timing.length_by_clock(itinerary)
+  if published_length is some(length) and length > max_length_by_clock { return none }
+  Offer { terms, schedule, published_length }
+}
+
 // Each offer's hours, by its id. It's frozen so that corrections can use every edition's at once
 // without copying them.
 pub type Hours = Frozen<Map<Text, List<Period>>>
@@ -96,6 +122,7 @@ pub type State {
   pub offers: store.Table<(Text, Text), Offer> = store.Table(),  // by voyage and id
   // by voyage, date and number
   pub editions: store.Table<(Text, time.Date, Int), Edition> = store.Table(),
+  pub series: store.Table<(Text, Text), Series> = store.Table(),  // by voyage and id
 }
 
 pub State is store.Tables
@@ -153,7 +180,7 @@ pub State is saved_state.Stored {
 
   fn rules(before: State, after: State, edit tx: Tx) {
     // A new table won't compile until it's listed here.
-    State { voyages, offers, editions } = after
+    State { voyages, offers, editions, series } = after
     now = tx.now.seconds()
 
     as_issued = editions.all_old_rows(before.editions, _ => false)
@@ -218,6 +245,24 @@ pub State is saved_state.Stored {
 
     kept_has_ports = tx.keeps_rule("a canceled port's offers are withdrawn", has_ports)
     proved require kept_has_ports
+
+    series_by_drafter = series.all_changes(before.series, (_, was, changed) => {
+      changed?.terms == was?.terms or access.allows(tx.role, :draft)
+    })
+
+    kept_series_by_drafter =
+      tx.keeps_rule("only staff and the manager write series", series_by_drafter)
+    proved require kept_series_by_drafter
+
+    has_room_for_series = series.all_changes(
+      before.series,
+      ((voyage_id, _), _, _) => series.count_under(voyage_id) <= 20,
+    )
+    tx.guard_rule(
+      "a voyage's series are limited",
+      has_room_for_series,
+      message: "A voyage has at most 20 series.",
+    )
 
     has_room = offers.all_changes(
       before.offers,

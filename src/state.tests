@@ -133,3 +133,23 @@ test "a voyage has at most 500 editions" {
   expect broken_rule(:manager, state => reprint(edit state, 501))
     == "A voyage has at most 500 editions."
 }
+
+fn sailaways(status: SeriesStatus) -> Series {
+  Series { terms: samples.series_terms("Sailaway", samples.sailaway()), status }
+}
+
+fn add_series(edit state: State, count: Int) {
+  for i in 0..count { state.series.put(("new", "{i}"), sailaways(:draft)) }
+}
+
+test "only staff and the manager write series" {
+  role = each(Role.all)
+  broken = broken_rule(role, state => add_series(edit state, 1))
+  expect broken == if role is :officer { "only staff and the manager write series" } else { none }
+}
+
+test "a voyage has at most 20 series" {
+  expect broken_rule(:staff, state => add_series(edit state, 20)) is none
+  expect broken_rule(:staff, state => add_series(edit state, 21))
+    == "A voyage has at most 20 series."
+}

@@ -1,0 +1,122 @@
+// The crew's routes for series.
+import error
+import format
+import json { Json }
+import time { Date }
+import server/http { Created, Reply, Request, Response, Staff }
+import server/verbs { Verbs }
+import ./access
+import ./itinerary { Itinerary, PortName }
+import ./outlook { Outlook }
+import ./recurrence { Occasion }
+import ./state { Series, SeriesStatus, SeriesTerms, State, database }
+import ./times { Instant }
+
+pub fn add_routes(edit router: http.Router<Text>) {
+  router.read("GET /voyages/:voyage_id/series", list)
+  router.write("POST /voyages/:voyage_id/series", create)
+  router.read("GET /voyages/:voyage_id/series/:id", show)
+  router.write("PUT /voyages/:voyage_id/series/:id", rewrite)
+  router.write("DELETE /voyages/:voyage_id/series/:id", discard)
+}
+
+data SeriesView is Json {
+  id: Text,
+  version: Int,
+  terms: format.Flat<SeriesTerms>,
+  status: SeriesStatus,
+  offers: List<OfferSummary>,
+}
+
+data SeriesViews is Json { series: List<SeriesView> }
+
+// It has either a port or a date. A draft's offers have no ids.
+data OfferSummary {
+  id: Text?,
+  port: PortName? = none,
+  date: Date? = none,
+  outlook: format.Flat<Outlook>,
+}
+
+fn OfferSummary.new(take id: Text?, occasion: Occasion, take outlook: Outlook) -> OfferSummary {
+  match occasion {
+    :call(port) => OfferSummary { id, port, outlook: format.Flat(outlook) }
+    :at_sea(date, _) => OfferSummary { id, date, outlook: format.Flat(outlook) }
+  }
+}
+
+// The offers that publishing would make now.
+fn foreseen_offers(series: Series, itinerary: Itinerary, now: Instant) -> List<OfferSummary> {
+  series.terms.timing.occasions(itinerary).filter_map(occasion => {
+    offer = try series.offer_for(occasion, itinerary, now)
+    OfferSummary(none, occasion, Outlook { ..offer.outlook(itinerary, now), status: :draft })
+  })
+}
+
+fn view(state: State, voyage_id: Str, id: Str, now: Moment) -> SeriesView {
+  series = error.found(state.series.get((voyage_id, id)))
+  SeriesView {
+    id,
+    version: series.version,
+    terms: format.Flat(series.terms),
+    status: series.status,
+    offers: foreseen_offers(series, state.voyage(voyage_id).itinerary, now.seconds()),
+  }
+}
+
+fn list(_: Staff<Text>, request: Request, voyage_id: Str) -> SeriesViews {
+  now = Clock.now()
+  database.read(request, state => {
+    if not state.voyages.has(voyage_id) { fail error.not_found() }
+    keys = state.series.all().under(voyage_id).keys()
+    SeriesViews { series: keys.map(((_, id)) => view(state, voyage_id, id, now)) }
+  })
+}
+
+fn show(_: Staff<Text>, request: Request, voyage_id: Str, id: Str) -> SeriesView {
+  now = Clock.now()
+  database.read(request, state => view(state, voyage_id, id, now))
+}
+
+fn create(caller: Staff<Text>, request: Request, voyage_id: Str, terms: SeriesTerms) -> Response {
+  database.write(request, caller, (state, tx) => {
+    access.permit(tx.role, :draft)
+    if not state.voyages.has(voyage_id) { fail error.not_found() }
+    id = tx.new_id()
+    state.series.insert((voyage_id, id), Series { terms })
+    Created(view(state, voyage_id, id, tx.now)).respond()
+  })
+}
+
+fn find_draft(state: State, voyage_id: Str, id: Str) -> Series {
+  series = error.found(state.series.get((voyage_id, id)))
+  if series.status is not :draft {
+    fail error.conflict("the series is already published", code: "published")
+  }
+
+  series
+}
+
+fn rewrite(
+  caller: Staff<Text>,
+  request: Request,
+  voyage_id: Str,
+  id: Str,
+  terms: SeriesTerms,
+) -> Response {
+  database.write(request, caller, (state, tx) => {
+    access.permit(tx.role, :draft)
+    version = find_draft(state, voyage_id, id).version + 1
+    state.series.put((voyage_id, id), Series { terms, version })
+    http.json_of(200, view(state, voyage_id, id, tx.now))
+  })
+}
+
+fn discard(caller: Staff<Text>, request: Request, voyage_id: Str, id: Str) -> Response {
+  database.write(request, caller, (state, tx) => {
+    access.permit(tx.role, :draft)
+    _ = find_draft(state, voyage_id, id)
+    state.series.remove((voyage_id, id))
+    http.empty(204)
+  })
+}

@@ -1,0 +1,100 @@
+import server/scenarios { anonymous }
+import ./samples { call, mornings, port_special, readme_form, sailaway, series_terms }
+import ./scenes { Ship, wait_until, with_ship }
+import ./timing
+
+with scenarios
+
+fn post_series(ship: Ship, path: Str, release: Str, expiration: Str) -> scenarios.Reply {
+  timing = "\{\"release\":{release},\"expiration\":{expiration}}"
+  ship.staff.post("{ship.voyage}/{path}", "\{\"title\":\"Blow-dry\",\"timing\":{timing}}")
+}
+
+const each_arrival = `{"type":"each_arrival","minutes":60}`
+const each_sailing = `{"type":"each_sailing","minutes":120}`
+const each_morning = `{"type":"each_at_sea","part":"morning","at":"09:00"}`
+const an_hour = `{"type":"after","minutes":60}`
+const before_sailing = `{"type":"sailing","minutes":-60}`
+
+test "a series' timing is shown as it was written, with seconds as an offer's has" {
+  with_ship(readme_form(), ship => {
+    for (release, expiration) in [
+      (each_arrival, before_sailing),
+      (each_sailing, an_hour),
+      (each_morning, `{"type":"clock","at":"12:00"}`),
+    ] {
+      reply = post_series(ship, "series", release, expiration)
+      expect reply.status() == 201 and reply.text_at("status") == "draft"
+      expect reply.json_at("timing.release") == release.replace(":00", ":00:00")
+      expect reply.json_at("timing.expiration") == expiration.replace(":00", ":00:00")
+    }
+  })
+}
+
+test "a series and an offer each refuse the other's rules, and one that means nothing" {
+  with_ship(readme_form(), ship => {
+    sailing = `{"type":"sailing","port":"Nassau"}`
+    for (path, release, expiration) in [
+      ("offers", each_sailing, an_hour),
+      ("offers", sailing, before_sailing),
+      ("series", sailing, an_hour),
+      ("series", each_sailing, before_sailing),
+      ("series", each_morning, before_sailing),
+      ("series", each_arrival, sailing),
+      ("series", each_arrival, `{"type":"arrival","minutes":90}`),
+      ("series", `{"type":"each_sailing","port":"Nassau"}`, an_hour),
+      ("series", `{"type":"each_sailing","minutes":9223372036854775807}`, an_hour),
+      ("series", `{"type":"each_at_sea","part":"morning","at":"12:00"}`, an_hour),
+    ] {
+      expect post_series(ship, path, release, expiration).status() == 400
+    }
+  })
+}
+
+test "a draft shows the offers that publishing would make now, and makes none" {
+  with_ship(readme_form(), ship => {
+    drafts = [mornings(), sailaway(), port_special()].map(it => ship.draft_series("Secret", it))
+    expect drafts.map(draft => ship.offers_of(draft).join(", ")) == [
+      "2027-03-02 draft 02T09:00 02T12:00, 2027-03-04 draft 04T09:00 04T12:00",
+      "Miami draft 01T19:00 01T22:00, Nassau draft 03T19:00 03T22:00",
+      "Nassau draft 03T09:00 03T16:00, San Juan draft 05T09:00 05T12:00",
+    ]
+    expect not ship.staff.get(drafts[0]).json_at("offers").contains(`"id"`)
+    expect ship.staff.get("{ship.voyage}/offers").int_at("offers.size") == 0
+    for day in 1..=5 {
+      expect anonymous().get("{ship.voyage}/listings/2027-03-0{day}").int_at("offers.size") == 0
+    }
+
+    wait_until("03T20:00")
+    expect ship.offers_of(drafts[1]) == ["Nassau draft 03T20:00 03T22:00"]
+  })
+}
+
+test "a clock expiration may mean 18 hours and no more, but another kind may mean longer" {
+  (sails, is_made) = each(("03T02:00", true), ("03T01:59", false))
+  var form = samples.cruise_form(), series = Series { terms: series_terms("Sailaway", sailaway()) }
+  form.calls[1] = call("Nassau", "02T08:00", sails)
+
+  // Time that has already passed counts too.
+  now = samples.instant(each("01T00:00", "03T21:00"), "-05:00")
+  expect (series.offer_for(:call("Nassau"), Itinerary(form), now) is not none) == is_made
+
+  series.terms.timing.expiration = :after(timing.Length { minutes: 30 * 60 })
+  expect series.offer_for(:call("Nassau"), Itinerary(form), now) is not none
+}
+
+test "staff rewrite and discard a draft series, which passengers can't read" {
+  with_ship(readme_form(), ship => {
+    series = ship.draft_series("Mornings", mornings())
+    expect anonymous().get(series).status() == 401
+
+    rewritten = ship.staff.put(series, json.encode(series_terms("Sailaway", sailaway())))
+    expect rewritten.int_at("version") == 2 and rewritten.text_at("offers.0.port") == "Miami"
+    expect ship.officer.get("{ship.voyage}/series").json_at("series") == "[{rewritten.body}]"
+    expect ship.officer.get("/voyages/none/series").status() == 404
+
+    expect ship.officer.delete(series).status() == 403
+    expect ship.staff.delete(series).status() == 204
+    expect ship.staff.get(series).status() == 404
+  })
+}
