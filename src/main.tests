@@ -74,6 +74,7 @@ fn set_up_crew(name: Str) -> Customer {
   _ = staff.put(draft, json.encode(samples.terms("{name}'s secret", morning_at_sea(2))))
   _ = ship.publish("After-sun", after_nassau())
   _ = manager.post("{ship.publish("Facial", morning_at_sea(2))}/withdraw", "")
+  _ = ship.publish_series("Mornings", samples.mornings())
   _ = ship.print("03")
   for path in ["listings/2027-03-03", "editions/2027-03-03/1"] {
     _ = staff.get("{ship.voyage}/{path}")
@@ -98,6 +99,7 @@ const for_manager: List<Text> = [
   "/crew/*",
   "/voyages/:voyage_id/offers/:id/publish",
   "/voyages/:voyage_id/offers/:id/withdraw",
+  "/voyages/:voyage_id/series/:id/publish",
   "POST /voyages/:voyage_id/editions",
 ]
 

@@ -23,6 +23,7 @@ pub fn add_routes(edit router: http.Router<Text>) {
 
 data OfferView is Json {
   id: Text,
+  series: Text?,
   version: Int,
   terms: format.Flat<Terms>,
   outlook: format.Flat<Outlook>,
@@ -33,6 +34,7 @@ data OfferViews is Json { offers: List<OfferView> }
 fn view(id: Str, offer: Offer, itinerary: Itinerary, now: Instant) -> OfferView {
   OfferView {
     id,
+    series: offer.origin?.series_id,
     version: offer.version,
     terms: format.Flat(offer.terms),
     outlook: format.Flat(offer.outlook(itinerary, now)),
@@ -102,7 +104,13 @@ fn discard(caller: Staff<Text>, request: Request, voyage_id: Str, id: Str) -> Re
 }
 
 // The manager names the version that they read, so that a later rewrite isn't published unseen.
-data Approval is Json { version: Int }
+pub data Approval is Json { version: Int }
+
+pub fn Approval.check(self, current_version: Int) {
+  if @version != current_version {
+    fail error.conflict("the draft is now at version {current_version}", code: "stale")
+  }
+}
 
 fn publish(
   caller: Staff<Text>,
@@ -114,9 +122,7 @@ fn publish(
   database.write(request, caller, (state, tx) => {
     access.permit(tx.role, :publish)
     offer = find_draft(state, voyage_id, id)
-    if approval.version != offer.version {
-      fail error.conflict("the draft is now at version {offer.version}", code: "stale")
-    }
+    approval.check(offer.version)
 
     schedule = Schedule(offer.terms.timing, state.voyage(voyage_id).itinerary, tx.now.seconds())
     if schedule.withdrawal() is some(reason) {

@@ -64,6 +64,13 @@ pub fn Ship.draft_series(self, title: Str, timing: Recurrence) -> Text {
   "{@voyage}/series/{reply.text_at("id")}"
 }
 
+// Drafts a series, publishes it and returns its path.
+pub fn Ship.publish_series(self, title: Str, timing: Recurrence) -> Text {
+  series = @draft_series(title, timing)
+  expect @manager.post("{series}/publish", `{"version":1}`).status() == 200
+  series
+}
+
 // A line for each of a series' offers, as in "Nassau scheduled 03T19:00 03T22:00" or
 // "2027-03-02 withdrawn by_manager".
 pub fn Ship.offers_of(self, series: Str) -> List<Text> {

@@ -7,9 +7,10 @@ import server/http { Created, Reply, Request, Response, Staff }
 import server/verbs { Verbs }
 import ./access
 import ./itinerary { Itinerary, PortName }
+import ./offers { Approval }
 import ./outlook { Outlook }
 import ./recurrence { Occasion }
-import ./state { Series, SeriesStatus, SeriesTerms, State, database }
+import ./state { Offer, Series, SeriesStatus, SeriesTerms, State, database }
 import ./times { Instant }
 
 pub fn add_routes(edit router: http.Router<Text>) {
@@ -18,6 +19,7 @@ pub fn add_routes(edit router: http.Router<Text>) {
   router.read("GET /voyages/:voyage_id/series/:id", show)
   router.write("PUT /voyages/:voyage_id/series/:id", rewrite)
   router.write("DELETE /voyages/:voyage_id/series/:id", discard)
+  router.write("POST /voyages/:voyage_id/series/:id/publish", publish)
 }
 
 data SeriesView is Json {
@@ -25,6 +27,7 @@ data SeriesView is Json {
   version: Int,
   terms: format.Flat<SeriesTerms>,
   status: SeriesStatus,
+  full: Bool,
   offers: List<OfferSummary>,
 }
 
@@ -53,14 +56,29 @@ fn foreseen_offers(series: Series, itinerary: Itinerary, now: Instant) -> List<O
   })
 }
 
+fn summaries(made: [(Text, Offer)], itinerary: Itinerary, now: Instant) -> List<OfferSummary> {
+  made.map(((id, offer)) => {
+    origin = offer.origin else panic("a series' offer has an origin")
+    OfferSummary(id, origin.occasion, offer.outlook(itinerary, now))
+  })
+}
+
 fn view(state: State, voyage_id: Str, id: Str, now: Moment) -> SeriesView {
   series = error.found(state.series.get((voyage_id, id)))
+  itinerary = state.voyage(voyage_id).itinerary
+  offers = if series.status is :draft {
+    foreseen_offers(series, itinerary, now.seconds())
+  } else {
+    summaries(state.offers_made_by(voyage_id, id), itinerary, now.seconds())
+  }
+
   SeriesView {
     id,
     version: series.version,
     terms: format.Flat(series.terms),
     status: series.status,
-    offers: foreseen_offers(series, state.voyage(voyage_id).itinerary, now.seconds()),
+    full: state.is_full(voyage_id, id),
+    offers,
   }
 }
 
@@ -118,5 +136,23 @@ fn discard(caller: Staff<Text>, request: Request, voyage_id: Str, id: Str) -> Re
     _ = find_draft(state, voyage_id, id)
     state.series.remove((voyage_id, id))
     http.empty(204)
+  })
+}
+
+fn publish(
+  caller: Staff<Text>,
+  request: Request,
+  voyage_id: Str,
+  id: Str,
+  approval: Approval,
+) -> Response {
+  database.write(request, caller, (state, tx) => {
+    access.permit(tx.role, :publish)
+    series = find_draft(state, voyage_id, id)
+    approval.check(series.version)
+
+    state.series.put((voyage_id, id), Series { ..series, status: :published })
+    _ = state.make_offers(voyage_id, id, tx.now.seconds())
+    http.json_of(200, view(state, voyage_id, id, tx.now))
   })
 }

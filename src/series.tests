@@ -1,3 +1,4 @@
+import tasks
 import server/scenarios { anonymous }
 import ./samples { call, mornings, port_special, readme_form, sailaway, series_terms }
 import ./scenes { Ship, wait_until, with_ship }
@@ -96,5 +97,77 @@ test "staff rewrite and discard a draft series, which passengers can't read" {
     expect ship.officer.delete(series).status() == 403
     expect ship.staff.delete(series).status() == 204
     expect ship.staff.get(series).status() == 404
+  })
+}
+
+test "only the manager publishes a series, and only the version that they read" {
+  with_ship(readme_form(), ship => {
+    series = ship.draft_series("Mornings", mornings())
+    for other in [ship.staff, ship.officer] {
+      expect other.post("{series}/publish", `{"version":1}`).status() == 403
+    }
+
+    stale = ship.manager.post("{series}/publish", `{"version":2}`)
+    expect stale.status() == 409 and stale.text_at("error") == "stale"
+    reply = ship.manager.post("{series}/publish", `{"version":1}`)
+    expect reply.text_at("status") == "published" and reply.json_at("full") == "false"
+
+    for refusal in [
+      ship.manager.post("{series}/publish", `{"version":1}`),
+      ship.staff.put(series, json.encode(series_terms("Mornings", mornings()))),
+      ship.staff.delete(series),
+      ship.staff.delete("{ship.voyage}/offers/{reply.text_at("offers.0.id")}"),
+    ] {
+      expect refusal.status() == 409 and refusal.text_at("error") == "published"
+    }
+  })
+}
+
+test "publishing makes the offers that the draft showed, each with its own rule" {
+  with_ship(readme_form(), ship => {
+    for (title, recurrence) in [
+      ("Mornings", mornings()),
+      ("Sailaway", sailaway()),
+      ("Port special", port_special()),
+    ] {
+      series = ship.draft_series(title, recurrence)
+      foreseen = ship.offers_of(series)
+      reply = ship.manager.post("{series}/publish", `{"version":1}`)
+      expect ship.offers_of(series) == foreseen.map(line => line.replace("draft", "scheduled"))
+
+      offer = ship.staff.get("{ship.voyage}/offers/{reply.text_at("offers.1.id")}")
+      expect offer.text_at("series") == reply.text_at("id")
+      expect offer.text_at("title") == title and offer.text_at("text") == "20% off"
+    }
+
+    all = ship.staff.get("{ship.voyage}/offers")
+    expect all.int_at("offers.size") == 6
+    expect all.json_at("offers.1.timing.release") == `{"type":"ship_time","at":"2027-03-04T09:00"}`
+    expect all.json_at("offers.2.timing.release")
+      == `{"type":"sailing","port":"Miami","minutes":120}`
+    expect all.text_at("offers.5.timing.expiration.port") == "San Juan"
+    expect [3, 4].map(i => all.json_at("offers.{i}.timing.sea_only")) == ["true", "false"]
+
+    listing = anonymous().get("{ship.voyage}/listings/2027-03-03")
+    expect listing.int_at("offers.size") == 2
+    expect [0, 1].map(i => listing.text_at("offers.{i}.title")) == ["Port special", "Sailaway"]
+    expect not ship.staff.get(ship.publish("Facial", samples.after_nassau())).contains("series")
+  })
+}
+
+test "when a draft series is rewritten as it's published twice, only one of those happens" {
+  with_ship(readme_form(), ship => {
+    series = ship.draft_series("Mornings", mornings())
+    statuses = simulate(only: [], () => tasks.map_index(3, i => {
+      if i > 0 {
+        return ship.manager.post("{series}/publish", `{"version":1}`).status()
+      }
+
+      ship.staff.put(series, json.encode(series_terms("Sailaway", sailaway()))).status()
+    }))
+
+    expect statuses.sorted() == [200, 409, 409]
+    expect ship.staff.get("{ship.voyage}/offers").int_at("offers.size")
+      == if statuses[0] == 200 { 0 } else { 2 }
   })
 }

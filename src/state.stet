@@ -24,14 +24,18 @@ pub type OfferText = Text where it.size <= 2_000
 pub data Terms { title: Title, text: OfferText = "", timing: Timing }
 pub Terms is json.Json
 
+// The series that made an offer, and what for.
+pub data Origin { series_id: Text, occasion: Occasion }
+
 // `version` counts the drafts of its terms. It has a schedule once it's published.
 pub data Offer {
   terms: Terms,
   version: Int = 1,
   schedule: Schedule? = none,
-  // This is only kept for a `clock` expiration. The first change of itinerary after publishing
-  // saves it, from the itinerary that it replaces.
+  // This is only kept for a `clock` expiration. A series saves it as it makes the offer. Otherwise
+  // the first change of itinerary after publishing does, from the itinerary that it replaces.
   published_length: Seconds? = none,
+  origin: Origin? = none,
 }
 
 pub fn Offer.is_draft(self) -> Bool { @schedule is none }
@@ -92,6 +96,7 @@ fn Series.terms_for(self, occasion: Occasion) -> Terms? {
   Terms { title: @terms.title, text: @terms.text, timing: try @terms.timing.timing_for(occasion) }
 }
 
+const max_offers_per_series = 200
 const max_length_by_clock = 18 * hour
 
 // Its offer for that call or date, as if the manager published it now. Returns none if that would
@@ -117,9 +122,35 @@ pub data Edition {
   corrected: Hours,  // what its corrections say
 }
 
+// Each key begins with the voyage's id.
+pub data OfferIndexes {
+  ordinary: store.Index<Text>,
+  series: store.Index<(Text, Text)>,
+  origin: store.Index<OriginKey>,
+}
+
+pub OfferIndexes is store.Indexes<(Text, Text), Offer> {
+  fn add_keys(edit self, key: (Text, Text), offer: Offer) {
+    origin = offer.origin else return @ordinary.add(key.0)
+    @series.add((key.0, origin.series_id))
+    @origin.add(origin.key(key.0))
+  }
+}
+
+// A voyage, a series, and a port or a day's number. No port's name is empty.
+pub type OriginKey = (Text, Text, Text, Int)
+
+fn Origin.key(self, voyage_id: Str) -> OriginKey {
+  match @occasion {
+    :call(port) => (voyage_id, @series_id, port, 0)
+    :at_sea(date, _) => (voyage_id, @series_id, "", date.day_number())
+  }
+}
+
 pub type State {
   pub voyages: store.Table<Text, Voyage> = store.Table(),
-  pub offers: store.Table<(Text, Text), Offer> = store.Table(),  // by voyage and id
+  // by voyage and id
+  pub offers: store.Table<(Text, Text), Offer, store.InMemory, OfferIndexes> = store.Table(),
   // by voyage, date and number
   pub editions: store.Table<(Text, time.Date, Int), Edition> = store.Table(),
   pub series: store.Table<(Text, Text), Series> = store.Table(),  // by voyage and id
@@ -135,7 +166,7 @@ pub fn State.offer(self, voyage_id: Str, id: Str) -> Offer {
   error.found(@offers.get((voyage_id, id)))
 }
 
-// A voyage's offers with their ids, oldest first.
+// A voyage's offers with their ids, oldest first. A series' offers count as being as old as it is.
 pub fn State.offers_of(self, voyage_id: Str) -> List<(Text, Offer)> {
   claim every (id, offer) in result { identical(@offers.row((voyage_id, id)), some(offer)) }
   claim every j in 0..result.size {
@@ -175,6 +206,47 @@ pub fn State.published_offers(self, voyage_id: Str) -> List<(Text, Offer)> {
   offers
 }
 
+// A series' offers with their ids, in the order made.
+pub fn State.offers_made_by(self, voyage_id: Str, series_id: Str) -> List<(Text, Offer)> {
+  rows = @offers.all_with_key(it => it.series, (voyage_id, series_id)).to_list()
+  rows.map((((_, id), offer)) => (id, offer))
+}
+
+fn State.count_made_by(self, voyage_id: Str, series_id: Str) -> Int {
+  @offers.count_by(it => it.series, (voyage_id, series_id))
+}
+
+fn State.count_made_for(self, voyage_id: Str, origin: Origin) -> Int {
+  @offers.count_by(it => it.origin, origin.key(voyage_id))
+}
+
+pub fn State.is_full(self, voyage_id: Str, series_id: Str) -> Bool {
+  @count_made_by(voyage_id, series_id) >= max_offers_per_series
+}
+
+// If the series is published, makes its offer for each call or date that has never had one. Returns
+// their ids. Those are numbered and not random, so that a preview gives the same ones as its
+// change.
+pub fn State.make_offers(edit self, voyage_id: Str, series_id: Str, now: Instant) -> List<Text> {
+  series = error.found(@series.get((voyage_id, series_id)))
+  if series.status is not :published { return [] }
+
+  itinerary = @voyage(voyage_id).itinerary
+  var ids = List<Text>()
+  for occasion in series.terms.timing.occasions(itinerary) {
+    origin = Origin { series_id, occasion }
+    if @is_full(voyage_id, series_id) { break }
+    if @count_made_for(voyage_id, origin) > 0 { continue }
+
+    offer = series.offer_for(occasion, itinerary, now) else continue
+    id = "{series_id}-{(@count_made_by(voyage_id, series_id) + 1).zero_pad(3)}"
+    @offers.insert((voyage_id, id), Offer { ..offer, origin })
+    ids.push(id)
+  }
+
+  ids
+}
+
 pub State is saved_state.Stored {
   keeps_members = true
 
@@ -191,15 +263,20 @@ pub State is saved_state.Stored {
     kept_by_officer = tx.keeps_rule("only an officer changes a voyage", by_officer)
     proved require kept_by_officer
 
-    by_manager = offers.all_changes(before.offers, (_, was, offer) => {
-      was?.schedule is not none or offer?.schedule is none or access.allows(tx.role, :publish)
+    by_manager = offers.all_changes(before.offers, ((voyage_id, _), was, offer) => {
+      was?.schedule is not none
+        or offer?.schedule is none
+        or access.allows(tx.role, :publish)
+        or (was is none and before.comes_from_series(voyage_id, offer))
     }) and editions.all_changes(before.editions, (_, _, _) => access.allows(tx.role, :publish))
 
     kept_by_manager = tx.keeps_rule("only the manager publishes", by_manager)
     proved require kept_by_manager
 
-    by_drafter = offers.all_changes(before.offers, (_, was, offer) => {
-      offer?.terms == was?.terms or access.allows(tx.role, :draft)
+    by_drafter = offers.all_changes(before.offers, ((voyage_id, _), was, offer) => {
+      offer?.terms == was?.terms
+        or access.allows(tx.role, :draft)
+        or (was is none and before.comes_from_series(voyage_id, offer))
     })
 
     kept_by_drafter = tx.keeps_rule("only staff and the manager write offers", by_drafter)
@@ -254,6 +331,45 @@ pub State is saved_state.Stored {
       tx.keeps_rule("only staff and the manager write series", series_by_drafter)
     proved require kept_series_by_drafter
 
+    series_by_manager = series.all_changes(before.series, (_, was, changed) => {
+      (changed?.status else SeriesStatus.draft) == (was?.status else SeriesStatus.draft)
+        or access.allows(tx.role, :publish)
+    })
+
+    kept_series_by_manager =
+      tx.keeps_rule("only the manager publishes or withdraws a series", series_by_manager)
+    proved require kept_series_by_manager
+
+    series_as_published = series.all_changes(before.series, (_, was, changed) => {
+      match was?.status {
+        none | some(:draft) => true
+        some(:published) => changed?.terms == was?.terms and changed?.status is not some(:draft)
+        some(:withdrawn) => changed == was
+      }
+    })
+
+    kept_series_as_published =
+      tx.keeps_rule("a series is published once, and keeps its terms", series_as_published)
+    proved require kept_series_as_published
+
+    from_series = offers.all_changes(before.offers, ((voyage_id, _), was, offer) => {
+      if was?.schedule is not none { return offer?.origin == was?.origin }
+      offer?.origin is none
+        or offer?.origin == was?.origin
+        or after.comes_from_series(voyage_id, offer)
+    })
+
+    kept_from_series = tx.keeps_rule("an offer names just the series that made it", from_series)
+    proved require kept_from_series
+
+    made_once = offers.all_changes(before.offers, ((voyage_id, _), was, offer) => {
+      origin = offer?.origin else return true
+      was?.origin == origin or after.count_made_for(voyage_id, origin) == 1
+    })
+
+    kept_made_once = tx.keeps_rule("a series makes one offer for a call or date", made_once)
+    proved require kept_made_once
+
     has_room_for_series = series.all_changes(
       before.series,
       ((voyage_id, _), _, _) => series.count_under(voyage_id) <= 20,
@@ -266,7 +382,7 @@ pub State is saved_state.Stored {
 
     has_room = offers.all_changes(
       before.offers,
-      ((voyage_id, _), _, _) => offers.count_under(voyage_id) <= 500,
+      ((voyage_id, _), _, _) => offers.count_by(it => it.ordinary, voyage_id) <= 500,
     )
     tx.guard_rule(
       "a voyage's offers are limited",
@@ -284,6 +400,14 @@ pub State is saved_state.Stored {
       message: "A voyage has at most 500 editions.",
     )
   }
+}
+
+// Whether the offer names a published series, and has that series' terms for its call or date.
+fn State.comes_from_series(self, voyage_id: Str, offer: Offer?) -> Bool {
+  offer?.origin is some(origin)
+    and @series.get((voyage_id, origin.series_id)) is some(series)
+    and series.status is :published
+    and series.terms_for(origin.occasion) == offer?.terms
 }
 
 // An officer's change can withdraw an offer, but not in the manager's name.

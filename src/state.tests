@@ -13,6 +13,7 @@ fn published(from: Instant, until: Instant) -> Offer {
 
 const running: (Text, Text) = ("old", "running")
 const expired: (Text, Text) = ("old", "expired")
+const made_for_miami: (Text, Text) = ("old", "made")
 const printed: (Text, time.Date, Int) = ("old", time.Date { year: 2027, month: 3, day: 3 }, 1)
 
 fn edition(document: Str) -> Edition {
@@ -26,6 +27,8 @@ fn broken_rule(role: Role, make_edit: fn(edit State)) -> Text? {
   before.offers.put(running, published(-10, 10))
   before.offers.put(expired, published(-10, 0))
   before.editions.put(printed, edition("first"))
+  for status in SeriesStatus.all { before.series.put(("old", status.name), sailaways(status)) }
+  before.offers.put(made_for_miami, made_by("published", "Miami"))
   var after = copy before, tx = saved_state.fake_tx("someone", Moment.epoch(), role.rank)
   make_edit(edit after)
   saved_state.run_rules(before, after, edit tx)
@@ -152,4 +155,57 @@ test "a voyage has at most 20 series" {
   expect broken_rule(:staff, state => add_series(edit state, 20)) is none
   expect broken_rule(:staff, state => add_series(edit state, 21))
     == "A voyage has at most 20 series."
+}
+
+fn made_by(series_id: Str, port: Str) -> Offer {
+  origin = Origin { series_id, occasion: :call(port) }
+  offer = sailaways(:published).offer_for(origin.occasion, cruise(), 0) else panic("it would run")
+  Offer { ..offer, origin }
+}
+
+test "only the manager publishes or withdraws a series" {
+  (role, rule) = (each(Role.all), "only the manager publishes or withdraws a series")
+  (id, status) = each(("draft", SeriesStatus.published), ("published", SeriesStatus.withdrawn))
+  expect broken_rule(role, state => state.series.put(("old", id), sailaways(status)))
+    == if role is :manager { none } else { rule }
+}
+
+test "a series is published once, and keeps its terms" {
+  rule = "a series is published once, and keeps its terms"
+  var renamed = sailaways(:published)
+  renamed.terms.title = "Massage"
+  for (id, series) in [
+    ("published", renamed),
+    ("published", sailaways(:draft)),
+    ("withdrawn", sailaways(:published)),
+  ] {
+    expect broken_rule(:manager, state => state.series.put(("old", id), series)) == rule
+    expect broken_rule(:manager, state => state.series.remove(("old", id))) == rule
+  }
+}
+
+test "an officer's change makes offers only from a published series, with its terms" {
+  (rule, new) = ("only the manager publishes", made_by("published", "Nassau"))
+  expect broken_rule(:officer, state => state.offers.put(("old", "new"), new)) is none
+
+  var reworded = copy new
+  reworded.terms.text = "Free"
+  for offer in ["draft", "withdrawn", "missing"].map(id => made_by(id, "Nassau")) + [reworded] {
+    expect broken_rule(:officer, state => state.offers.put(("old", "new"), offer)) == rule
+  }
+}
+
+test "an offer names just the series that made it" {
+  rule = "an offer names just the series that made it"
+  early = made_by("draft", "Nassau")
+  expect broken_rule(:manager, state => state.offers.put(("old", "new"), early)) == rule
+
+  disowned = Offer { ..made_by("published", "Miami"), origin: none }
+  expect broken_rule(:manager, state => state.offers.put(made_for_miami, disowned)) == rule
+}
+
+test "a series makes one offer for a call or date" {
+  again = made_by("published", "Miami")
+  expect broken_rule(:officer, state => state.offers.put(("old", "new"), again))
+    == "a series makes one offer for a call or date"
 }
