@@ -94,13 +94,32 @@ fn Alteration.applied_to(self, voyage: Voyage) -> Itinerary {
   }
 }
 
-data Effect { id: Text, title: Text, before: Outlook, after: Outlook }
+// An offer that the change makes has no `before`.
+data Effect { id: Text, title: Text, before: Outlook?, after: Outlook }
 
 // The offers that change, and all the corrections that today's listing then has.
 data Effects is Json { offers: List<Effect>, corrections: List<Correction> }
 
-// Changes the itinerary and its offers' schedules together.
 fn revise(edit state: State, voyage_id: Str, alteration: Alteration, now: Instant) -> Effects {
+  var offers = reschedule(edit state, voyage_id, alteration, now)
+  itinerary = state.voyage(voyage_id).itinerary
+  for id in state.make_all_offers(voyage_id, now) {
+    offer = state.offer(voyage_id, id)
+    after = offer.outlook(itinerary, now)
+    offers.push(Effect { id, title: offer.terms.title, before: none, after })
+  }
+
+  today = itinerary.clock.date_of(now)
+  Effects { offers, corrections: listing.corrections_on(state, voyage_id, today, now) }
+}
+
+// Changes the itinerary and its offers' schedules together.
+fn reschedule(
+  edit state: State,
+  voyage_id: Str,
+  alteration: Alteration,
+  now: Instant,
+) -> List<Effect> {
   // Each of the voyage's offers follows the itinerary that's saved.
   claim if succeeds {
     (old state).voyages.row(voyage_id)?.itinerary is some(former)
@@ -144,6 +163,5 @@ fn revise(edit state: State, voyage_id: Str, alteration: Alteration, now: Instan
     }
   }
 
-  today = itinerary.clock.date_of(now)
-  Effects { offers, corrections: listing.corrections_on(state, voyage_id, today, now) }
+  offers
 }

@@ -247,6 +247,16 @@ pub fn State.make_offers(edit self, voyage_id: Str, series_id: Str, now: Instant
   ids
 }
 
+// Does that for each of the voyage's series.
+pub fn State.make_all_offers(edit self, voyage_id: Str, now: Instant) -> List<Text> {
+  var ids = List<Text>()
+  for (_, series_id) in @series.all().under(voyage_id).keys() {
+    ids.append(@make_offers(voyage_id, series_id, now))
+  }
+
+  ids
+}
+
 pub State is saved_state.Stored {
   keeps_members = true
 

@@ -1,0 +1,171 @@
+// What changes of itinerary do to published series.
+import json
+import tasks
+import server/scenarios { Reply, anonymous }
+import ./itinerary { CallForm, ItineraryForm }
+import ./samples { instant, readme_form }
+import ./scenes { Ship, wait_until, with_ship }
+import ./times { day }
+
+with scenarios
+
+// The paths of three published series.
+data Standing { mornings: Text, sailaway: Text, port_special: Text }
+
+fn with_series(scene: fn(Ship, Standing)) {
+  with_ship(readme_form(), ship => {
+    mornings = ship.publish_series("Mornings", samples.mornings())
+    sailaway = ship.publish_series("Sailaway", samples.sailaway())
+    port_special = ship.publish_series("Port special", samples.port_special())
+    scene(ship, Standing { mornings, sailaway, port_special })
+  })
+}
+
+const nassau = `{"port":"Nassau"}`
+
+fn skip_nassau(ship: Ship) -> Reply {
+  reply = ship.officer.post("{ship.voyage}/skip", nassau)
+  expect reply.status() == 200
+  reply
+}
+
+// That field of each item in one of the reply's lists.
+fn column(reply: Reply, list: Str, field: Str) -> List<Text> {
+  List.filled_by(reply.int_at("{list}.size"), i => reply.text_at("{list}.{i}.{field}"))
+}
+
+fn live(ship: Ship, day_of_month: Int) -> Reply {
+  anonymous().get("{ship.voyage}/listings/2027-03-0{day_of_month}")
+}
+
+test "a skipped port gets a morning's offer, as previewed, and the next morning keeps its own" {
+  with_series((ship, standing) => {
+    _ = ship.draft_series("Secret", samples.mornings())
+    _ = ship.print("03")
+    printed = ship.print("04")
+    foreseen = ship.staff.post("{ship.voyage}/skip/preview", nassau)
+    expect ship.offers_of(standing.mornings).size == 2
+
+    reply = skip_nassau(ship)
+    expect reply.body == foreseen.body
+    expect column(reply, "offers", "title") == ["Sailaway", "Port special", "Mornings"]
+    for i in 0..2 {
+      expect reply.text_at("offers.{i}.after.reason") == "port_canceled"
+    }
+
+    expect not reply.json_at("offers.2").contains("before")
+    expect reply.text_at("offers.2.after.releases") == "2027-03-03T09:00:00-05:00"
+    expect reply.text_at("offers.2.after.expires") == "2027-03-03T12:00:00-05:00"
+
+    expect column(live(ship, 3), "offers", "id") == [reply.text_at("offers.2.id")]
+    expect column(live(ship, 3), "corrections", "change") == ["added", "withdrawn", "withdrawn"]
+    expect reply.json_at("corrections") == live(ship, 3).json_at("corrections")
+    expect live(ship, 4).json_at("offers") == printed.json_at("offers")
+    expect live(ship, 4).int_at("corrections.size") == 0
+  })
+}
+
+test "an offer that's made after its release time starts at once" {
+  with_series((ship, standing) => {
+    wait_until("03T10:00")
+    _ = skip_nassau(ship)
+    expect ship.offers_of(standing.port_special)[0]
+      == "Nassau withdrawn port_canceled 03T09:00 03T10:00"
+    expect ship.offers_of(standing.mornings)[2] == "2027-03-03 running 03T10:00 03T12:00"
+  })
+}
+
+test "no offer is made whose time has passed" {
+  with_series((ship, standing) => {
+    wait_until("03T12:30")
+    _ = skip_nassau(ship)
+    expect column(ship.staff.get(standing.mornings), "offers", "date")
+      == ["2027-03-02", "2027-03-04"]
+  })
+}
+
+test "a series that makes nothing yet can be published, and makes an offer later" {
+  with_ship(readme_form(), ship => {
+    wait_until("04T12:00")
+    mornings = ship.publish_series("Mornings", samples.mornings())
+    expect ship.offers_of(mornings).is_empty()
+    _ = ship.alter(form => form.calls[2].arrives.at = instant("05T12:00", "-04:00"))
+    expect ship.offers_of(mornings) == ["2027-03-05 scheduled 05T09:00 05T12:00"]
+  })
+}
+
+test "an offer that would be too long is made once it isn't, and takes its published length then" {
+  with_series((ship, standing) => {
+    // That's from 11:00 to 23:00 on the ship's clock.
+    _ = ship.alter(form => form.calls.insert(2, samples.call("Grand Turk", "04T10:00", "04T22:00")))
+    expect ship.offers_of(standing.port_special)[2] == "Grand Turk scheduled 04T12:00 04T22:00"
+    expect ship.offers_of(standing.sailaway).size == 2
+
+    _ = ship.alter(form => form.calls[2].sails.at = instant("04T18:00", "-04:00"))
+    expect ship.offers_of(standing.port_special)[2..] == ["Grand Turk scheduled 04T12:00 04T17:00"]
+    expect ship.offers_of(standing.sailaway)[2..] == ["Grand Turk scheduled 04T20:00 04T22:00"]
+
+    _ = ship.alter(form => form.calls[2].sails.at = instant("04T23:00", "-04:00"))
+    expect ship.offers_of(standing.sailaway)[2..] == ["Grand Turk scheduled 05T01:00 05T03:00"]
+  })
+}
+
+test "a call whose offers have expired gets no more when its sailing is put off" {
+  with_series((ship, standing) => {
+    wait_until("03T22:30")
+    _ = ship.alter(form => form.calls[1].sails.at = instant("04T17:00", "-04:00"))
+    expect ship.offers_of(standing.sailaway)[1] == "Nassau expired 03T19:00 03T22:00"
+    expect ship.offers_of(standing.port_special)[0] == "Nassau expired 03T09:00 03T16:00"
+    expect ship.staff.get("{ship.voyage}/offers").int_at("offers.size") == 6
+  })
+}
+
+test "a series that's published as a port is skipped twice makes one offer for each morning" {
+  with_ship(readme_form(), ship => {
+    mornings = ship.draft_series("Mornings", samples.mornings())
+    statuses = simulate(only: [], () => tasks.map_index(3, i => {
+      if i > 0 { return skip_nassau(ship).status() }
+      ship.manager.post("{mornings}/publish", `{"version":1}`).status()
+    }))
+
+    expect statuses == [200, 200, 200]
+    expect column(ship.staff.get(mornings), "offers", "date").sorted()
+      == ["2027-03-02", "2027-03-03", "2027-03-04"]
+  })
+}
+
+fn daily_call(index: Int) -> CallForm {
+  var call = samples.call("Port {index + 1}", "02T08:00", "02T17:00")
+  call.arrives.at += index * day
+  call.sails.at += index * day
+  call
+}
+
+test "a series stops at 200 offers, which don't count toward the 500, and a voyage at 20 series" {
+  set_time_limit(120s)
+  with_ship(ItineraryForm { ..readme_form(), calls: List.filled_by(120, daily_call) }, ship => {
+    for _ in 0..499 { _ = ship.draft("Facial", samples.after_nassau()) }
+    series = ship.publish_series("Port special", samples.port_special())
+    expect ship.offers_of(series).size == 119 and ship.staff.get(series).json_at("full") == "false"
+    facial = json.encode(samples.terms("Facial", samples.after_nassau()))
+    for status in [201, 409] {
+      expect ship.staff.post("{ship.voyage}/offers", facial).status() == status
+    }
+
+    _ = ship.alter(form => {
+      for edit call in form.calls { call.port = "New {call.port}" }
+    })
+
+    shown = ship.staff.get(series)
+    expect shown.json_at("full") == "true"
+    expect ship.offers_of(series)[..119]
+      == List.filled_by(119, i => "Port {i + 2} withdrawn port_canceled")
+    expect column(shown, "offers", "port")[119..] == List.filled_by(81, i => "New Port {i + 2}")
+
+    another = json.encode(samples.series_terms("Mornings", samples.mornings()))
+    for count in 2..=21 {
+      expect ship.staff.post("{ship.voyage}/series", another).status()
+        == if count <= 20 { 201 } else { 409 }
+    }
+  })
+}
