@@ -106,7 +106,7 @@ spec fn is_fair(reason: Reason, timing: Timing, itinerary: Itinerary) -> Bool {
     :too_few_sea_days => timing.release is :at_sea(_)
     :expires_before_release => timing.expiration is :arrival(_) | :sailing(_)
     :no_sea_time => timing.sea_only
-    :time_passed | :by_manager => false
+    :time_passed | :by_manager | :not_at_sea => false
   }
 }
 

@@ -1,7 +1,7 @@
 // What changes of itinerary do to published series.
 import json
 import tasks
-import server/scenarios { Reply, anonymous }
+import server/scenarios { Reply, anonymous, kill, start }
 import ./itinerary { CallForm, ItineraryForm }
 import ./samples { instant, readme_form }
 import ./scenes { Ship, wait_until, with_ship }
@@ -65,6 +65,67 @@ test "a skipped port gets a morning's offer, as previewed, and the next morning 
   })
 }
 
+test "a morning's offer goes and comes back with its id as its port is restored and skipped" {
+  with_series((ship, standing) => {
+    printed = ship.print("03")
+    _ = ship.print("04")
+    made = skip_nassau(ship).text_at("offers.2.id")
+    kill()
+    start([])
+
+    _ = ship.alter(form => form.calls[1].canceled = false)
+    expect ship.offers_of(standing.mornings)[2] == "2027-03-03 withdrawn not_at_sea"
+    expect live(ship, 3).json_at("offers") == printed.json_at("offers")
+    for date in 1..=5 { expect live(ship, date).int_at("corrections.size") == 0 }
+
+    _ = skip_nassau(ship)
+    expect column(live(ship, 3), "offers", "id") == [made]
+    expect column(ship.staff.get(standing.mornings), "offers", "date")
+      == ["2027-03-02", "2027-03-04", "2027-03-03"]
+  })
+}
+
+test "a morning's offer is withdrawn for its first or last minute in port, but not for the next" {
+  with_series((ship, standing) => {
+    for (arrives, sails, expected) in [
+      ("02T01:00", "02T06:01", "withdrawn not_at_sea"),
+      ("02T01:00", "02T06:00", "scheduled 02T09:00 02T12:00"),
+      ("02T11:59", "02T17:00", "withdrawn not_at_sea"),
+      ("02T12:00", "02T17:00", "scheduled 02T09:00 02T12:00"),
+    ] {
+      _ = ship.alter(form => form.calls[1] = samples.call("Nassau", arrives, sails))
+      expect ship.offers_of(standing.mornings)[0] == "2027-03-02 {expected}"
+    }
+  })
+}
+
+test "a morning that's cut from the voyage loses its offer, which doesn't come back too late" {
+  with_series((ship, standing) => {
+    _ = ship.alter(form => form.calls[2].canceled = true)
+    expect ship.offers_of(standing.mornings)[1..] == ["2027-03-04 withdrawn not_at_sea"]
+
+    wait_until("04T11:00")
+    _ = ship.alter(form => form.calls[2].canceled = false)
+    expect ship.offers_of(standing.mornings)[1..] == ["2027-03-04 withdrawn not_at_sea"]
+  })
+}
+
+test "a morning's offer that has been released goes on until an early arrival" {
+  with_series((ship, standing) => {
+    wait_until("02T09:00")
+    _ = ship.alter(form => form.calls[1].arrives.at = instant("02T11:00", "-05:00"))
+    expect ship.offers_of(standing.mornings)[0] == "2027-03-02 running 02T09:00 02T12:00"
+    expect live(ship, 2).text_at("offers.0.hours.0.until") == "2027-03-02T11:00:00-05:00"
+  })
+}
+
+test "a morning's offer isn't lost when the clock is changed to skip that morning" {
+  with_series((ship, standing) => {
+    _ = ship.alter(form => form.clock_changes = [samples.change("02T05:00", 8 * 60)])
+    expect ship.offers_of(standing.mornings)[0] == "2027-03-02 scheduled 02T13:00 02T16:00"
+  })
+}
+
 test "an offer that's made after its release time starts at once" {
   with_series((ship, standing) => {
     wait_until("03T10:00")
@@ -100,6 +161,7 @@ test "an offer that would be too long is made once it isn't, and takes its publi
     _ = ship.alter(form => form.calls.insert(2, samples.call("Grand Turk", "04T10:00", "04T22:00")))
     expect ship.offers_of(standing.port_special)[2] == "Grand Turk scheduled 04T12:00 04T22:00"
     expect ship.offers_of(standing.sailaway).size == 2
+    expect ship.offers_of(standing.mornings)[1] == "2027-03-04 withdrawn not_at_sea"
 
     _ = ship.alter(form => form.calls[2].sails.at = instant("04T18:00", "-04:00"))
     expect ship.offers_of(standing.port_special)[2..] == ["Grand Turk scheduled 04T12:00 04T17:00"]
@@ -117,6 +179,7 @@ test "a call whose offers have expired gets no more when its sailing is put off"
     expect ship.offers_of(standing.sailaway)[1] == "Nassau expired 03T19:00 03T22:00"
     expect ship.offers_of(standing.port_special)[0] == "Nassau expired 03T09:00 03T16:00"
     expect ship.staff.get("{ship.voyage}/offers").int_at("offers.size") == 6
+    expect ship.offers_of(standing.mornings)[1] == "2027-03-04 withdrawn not_at_sea"
   })
 }
 

@@ -46,12 +46,21 @@ pub spec fn Offer.runs_for_canceled_port(self, itinerary: Itinerary, now: Instan
     and @terms.timing.is_tied_to_canceled_port(itinerary)
 }
 
+// Whether a series made it for a part of a date that's no longer wholly at sea.
+fn Offer.has_lost_its_date(self, itinerary: Itinerary) -> Bool {
+  @origin?.occasion is some(:at_sea(date, part)) and part.is_interrupted(date, itinerary)
+}
+
 // The offer once `itinerary` has replaced `former`.
 pub fn Offer.revised(self, former: Itinerary, itinerary: Itinerary, now: Instant) -> Offer {
   claim not result.runs_for_canceled_port(itinerary, now)
   claim keeps_release(@schedule, result.schedule, now)
   claim if @schedule is some(had) {
-    result.schedule == had.revised(@terms.timing, itinerary, now, result.published_length)
+    if @has_lost_its_date(itinerary) and not had.is_released(now) and not had.is_over(now) {
+      result.schedule is some(:withdrawn(:not_at_sea))
+    } else {
+      result.schedule == had.revised(@terms.timing, itinerary, now, result.published_length)
+    }
   }
 
   // The published length is the rule's whole time, even if some was in port or already past.
@@ -73,7 +82,13 @@ pub fn Offer.revised(self, former: Itinerary, itinerary: Itinerary, now: Instant
 
   was = @schedule else return self
   published_length = @published_length else @terms.timing.length_by_clock(former)
-  schedule = was.revised(@terms.timing, itinerary, now, published_length)
+  awaits_release = not was.is_released(now) and not was.is_over(now)
+  schedule: Schedule = if awaits_release and @has_lost_its_date(itinerary) {
+    :withdrawn(:not_at_sea)
+  } else {
+    was.revised(@terms.timing, itinerary, now, published_length)
+  }
+
   Offer { ..self, schedule, published_length }
 }
 

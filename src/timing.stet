@@ -59,6 +59,7 @@ pub type Reason =
   | no_sea_time
   | time_passed
   | by_manager
+  | not_at_sea
 
 // The ports that an offer with this timing is tied to.
 pub fn Timing.ports(self) -> List<Text> {
@@ -243,6 +244,13 @@ pub fn DayPart.dates_at_sea(self, itinerary: Itinerary) -> List<Date> {
     if itinerary.is_at_sea_throughout(span) { dates.push(midnight.date()) }
     midnight = midnight.plus(day)
   }
+}
+
+// Whether any of this part of that date is in port or outside the voyage. None of it is if the
+// clock skips it whole.
+pub fn DayPart.is_interrupted(self, date: Date, itinerary: Itinerary) -> Bool {
+  span = @span_after(ShipTime.midnight(date), itinerary.clock)
+  not span.is_empty() and not itinerary.is_at_sea_throughout(span)
 }
 
 fn AtSea.ship_time(self, itinerary: Itinerary) -> ShipTime? {
