@@ -75,6 +75,7 @@ fn set_up_crew(name: Str) -> Customer {
   _ = ship.publish("After-sun", after_nassau())
   _ = manager.post("{ship.publish("Facial", morning_at_sea(2))}/withdraw", "")
   _ = ship.publish_series("Mornings", samples.mornings())
+  _ = manager.post("{ship.publish_series("Sailaway", samples.sailaway())}/withdraw", "")
   _ = ship.print("03")
   for path in ["listings/2027-03-03", "editions/2027-03-03/1"] {
     _ = staff.get("{ship.voyage}/{path}")
@@ -100,6 +101,7 @@ const for_manager: List<Text> = [
   "/voyages/:voyage_id/offers/:id/publish",
   "/voyages/:voyage_id/offers/:id/withdraw",
   "/voyages/:voyage_id/series/:id/publish",
+  "/voyages/:voyage_id/series/:id/withdraw",
   "POST /voyages/:voyage_id/editions",
 ]
 

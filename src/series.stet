@@ -20,6 +20,7 @@ pub fn add_routes(edit router: http.Router<Text>) {
   router.write("PUT /voyages/:voyage_id/series/:id", rewrite)
   router.write("DELETE /voyages/:voyage_id/series/:id", discard)
   router.write("POST /voyages/:voyage_id/series/:id/publish", publish)
+  router.write("POST /voyages/:voyage_id/series/:id/withdraw", withdraw)
 }
 
 data SeriesView is Json {
@@ -153,6 +154,25 @@ fn publish(
 
     state.series.put((voyage_id, id), Series { ..series, status: :published })
     _ = state.make_offers(voyage_id, id, tx.now.seconds())
+    http.json_of(200, view(state, voyage_id, id, tx.now))
+  })
+}
+
+fn withdraw(caller: Staff<Text>, request: Request, voyage_id: Str, id: Str) -> Response {
+  database.write(request, caller, (state, tx) => {
+    access.permit(tx.role, :publish)
+    series = error.found(state.series.get((voyage_id, id)))
+    if series.status is :draft {
+      fail error.conflict("the series is only a draft", code: "draft")
+    }
+
+    state.series.put((voyage_id, id), Series { ..series, status: :withdrawn })
+    for (offer_id, offer) in state.offers_made_by(voyage_id, id) {
+      published = offer.schedule else panic("a series' offer is published")
+      schedule = published.withdrawn_by_manager(tx.now.seconds())
+      state.offers.put((voyage_id, offer_id), Offer { ..offer, schedule })
+    }
+
     http.json_of(200, view(state, voyage_id, id, tx.now))
   })
 }

@@ -171,3 +171,28 @@ test "when a draft series is rewritten as it's published twice, only one of thos
       == if statuses[0] == 200 { 0 } else { 2 }
   })
 }
+
+test "withdrawing a series ends each of its offers that isn't over, and no other" {
+  with_ship(readme_form(), ship => {
+    draft = ship.draft_series("Secret", mornings())
+    refusal = ship.manager.post("{draft}/withdraw", "")
+    expect refusal.status() == 409 and refusal.text_at("error") == "draft"
+
+    _ = ship.alter(form => form.calls[1].canceled = true)
+    series = ship.publish_series("Mornings", mornings())
+    twin = ship.publish_series("Mornings", mornings())
+    wait_until("03T10:00")
+    expect ship.staff.post("{series}/withdraw", "").status() == 403
+    reply = ship.manager.post("{series}/withdraw", "")
+    expect ship.offers_of(series) == [
+      "2027-03-02 expired 02T09:00 02T12:00",
+      "2027-03-03 withdrawn by_manager 03T09:00 03T10:00",
+      "2027-03-04 withdrawn by_manager",
+    ]
+    expect not ship.staff.get(twin).contains("withdrawn")
+
+    wait_until("03T11:00")
+    expect ship.manager.post("{series}/withdraw", "").body == reply.body
+    expect ship.manager.post("{series}/publish", `{"version":1}`).text_at("error") == "published"
+  })
+}

@@ -126,6 +126,24 @@ test "a morning's offer isn't lost when the clock is changed to skip that mornin
   })
 }
 
+test "what the manager withdraws is never replaced, and a withdrawn series makes no more" {
+  with_series((ship, standing) => {
+    first = ship.staff.get(standing.mornings).text_at("offers.0.id")
+    expect ship.manager.post("{ship.voyage}/offers/{first}/withdraw", "").status() == 200
+    expect ship.alter(_ => {}).int_at("offers.size") == 0
+    expect [2, 4].map(date => live(ship, date).int_at("offers.size")) == [0, 1]
+
+    expected: List<Text> = ["2027-03-02 withdrawn by_manager", "2027-03-04 withdrawn by_manager"]
+    expect ship.manager.post("{standing.mornings}/withdraw", "").text_at("status") == "withdrawn"
+    _ = skip_nassau(ship)
+    expect ship.offers_of(standing.mornings) == expected
+
+    // The manager's reason stands, even for a morning that's now in port.
+    _ = ship.alter(form => form.calls[1] = samples.call("Nassau", "02T08:00", "02T17:00"))
+    expect ship.offers_of(standing.mornings) == expected
+  })
+}
+
 test "an offer that's made after its release time starts at once" {
   with_series((ship, standing) => {
     wait_until("03T10:00")
