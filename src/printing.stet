@@ -7,11 +7,15 @@ import server/http { Anyone, Request, Response, Staff }
 import server/verbs { Verbs }
 import ./access
 import ./listing { EditionId, Entry, Listing }
+import ./revisions
 import ./state { Edition, Hours, State, database }
 import ./times { Instant, Stamp }
 
 pub fn add_routes(edit router: http.Router<Text>) {
-  router.write("POST /voyages/:voyage_id/editions", print)
+  router.with(revisions.whole_voyage, group => {
+    group.write("POST /voyages/:voyage_id/editions", print)
+  })
+
   router.read("GET /voyages/:voyage_id/editions", list)
   router.read("GET /voyages/:voyage_id/editions/:date/:number", fetch)
 }

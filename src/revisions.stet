@@ -10,11 +10,17 @@ import ./outlook { Outlook }
 import ./state { Offer, State, Voyage, database }
 import ./times { Instant }
 
+// For a route that may correct every offer in every edition. With 20 full series, that can pass the
+// usual limits, and no series may cause an officer's change to be refused.
+pub const whole_voyage = http.Options { cpu: 20s, memory: 1 << 30 }
+
 pub fn add_routes(edit router: http.Router<Text>) {
-  router.write("PUT /voyages/:voyage_id/itinerary", replace_itinerary)
-  router.read("POST /voyages/:voyage_id/itinerary/preview", preview_replacement)
-  router.write("POST /voyages/:voyage_id/skip", skip_port)
-  router.read("POST /voyages/:voyage_id/skip/preview", preview_skip)
+  router.with(whole_voyage, group => {
+    group.write("PUT /voyages/:voyage_id/itinerary", replace_itinerary)
+    group.read("POST /voyages/:voyage_id/itinerary/preview", preview_replacement)
+    group.write("POST /voyages/:voyage_id/skip", skip_port)
+    group.read("POST /voyages/:voyage_id/skip/preview", preview_skip)
+  })
 }
 
 // `revision` is the one that the officer began from, so that an old copy can't bring back a port

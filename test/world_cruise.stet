@@ -1,5 +1,6 @@
 // Runs the built server through the longest voyage, with as many calls, clock changes, offers and
 // editions as it may have, and then kills it to see that what was printed is really on the disk.
+// Then it adds as many series as it may have, and fills them in one change.
 import exec
 import json { Json }
 import settings
@@ -10,6 +11,7 @@ import web
 const days = 120
 const offers = 500
 const editions = 500
+const series = 20
 const password = "a long password"
 
 data Session is Json { token: Text }
@@ -44,23 +46,23 @@ fn date(day: Int) -> time.Date {
   time.Date { year: 2900, month: 1, day: 1 }.plus_days(day) else panic("that's within the calendar")
 }
 
-fn world_cruise() -> json.WholeText {
-  changes = List.filled_by(days, day => ClockChange {
+// Each call's name is `prefix` and a number.
+fn world_cruise(prefix: Str) -> Itinerary {
+  clock_changes = List.filled_by(days, day => ClockChange {
     at: "{date(day)}T02:00",
     minutes: if day % 2 == 0 { 60 } else { -60 },
   })
 
   calls = List.filled_by(days, day => Call {
-    port: "Port {day}",
+    port: "{prefix} {day}",
     arrives: "{date(day)}T13:00:00Z",
     sails: "{date(day)}T20:00:00Z",
   })
 
-  itinerary =
-    json.object().put("utc_offset", "+00:00").put("clock_changes", changes).put("calls", calls)
-  json.object().put("name", "World cruise").object("itinerary", itinerary).finish()
+  Itinerary { utc_offset: "+00:00", clock_changes, calls }
 }
 
+data Itinerary is Json { utc_offset: Text, clock_changes: List<ClockChange>, calls: List<Call> }
 data ClockChange is Json { at: Text, minutes: Int }
 data Call is Json { port: Text, arrives: Text, sails: Text }
 
@@ -78,13 +80,43 @@ fn longest_offer(day: Int) -> json.WholeText {
     .finish()
 }
 
+// Each of its offers runs at sea from a sailing to the end of the voyage.
+fn longest_series() -> json.WholeText {
+  timing = json
+    .object()
+    .object("release", json.object().put("type", "each_sailing"))
+    .object("expiration", json.object().put("type", "after").put("minutes", days * 24 * 60))
+    .put("sea_only", true)
+  json.object()
+    .put("title", "t".repeat(200))
+    .put("text", "x".repeat(2000))
+    .object("timing", timing)
+    .finish()
+}
+
+fn fill_series(manager: web.Client, officer: web.Client, id: Str) {
+  for _ in 0..series {
+    draft = manager.post_json<Saved>("/voyages/{id}/series", longest_series())
+    _ = manager.post("/voyages/{id}/series/{draft.id}/publish", :json(`{"version":1}`))
+  }
+
+  max_body = 256 << 20
+  renamed = json.object().put("revision", 2).put("itinerary", world_cruise("Harbor")).finish()
+  change = web.Request { method: "PUT", body: :json(renamed), max_body, timeout: 30s }
+  _ = officer.request("/voyages/{id}/itinerary", change)
+
+  all = json.parse(officer.request("/voyages/{id}/offers", web.Request { max_body }).body)
+  if all.at("offers").items().count() != offers + series * 200 { panic("a series isn't full") }
+}
+
 fn main() {
   var server = start()
   manager = log_in("mia")
   account = json.object().put("name", "otto").put("password", password).put("role", "officer")
   _ = manager.post("/crew", :json(account.finish()))
   officer = log_in("otto")
-  id = officer.post_json<Saved>("/voyages", world_cruise()).id
+  voyage = json.object().put("name", "World cruise").put("itinerary", world_cruise("Port"))
+  id = officer.post_json<Saved>("/voyages", voyage.finish()).id
 
   for i in 0..offers {
     offer = manager.post_json<Saved>("/voyages/{id}/offers", longest_offer(i % 100))
@@ -110,6 +142,8 @@ fn main() {
   if listing.at("corrections").items().count() != offers / 100 {
     panic("the corrections are wrong")
   }
+
+  fill_series(manager, officer, id)
 
   // On Windows, :term is a kill.
   stopped = exec.stop(server, :term, 10s)
