@@ -24,8 +24,21 @@ pub data EachAtSea { part: DayPart, at: ClockTime }
 // What one of a series' offers is for.
 pub type Occasion = call(port: PortName) | at_sea(date: Date, part: DayPart)
 
+pub spec fn Recurrence.covers(self, occasion: Occasion, itinerary: Itinerary) -> Bool {
+  calls = itinerary.calls
+  match (@release, occasion) {
+    (:each_sailing(_), :call(port)) => any i in 0..calls.size - 1 { calls[i].port == port }
+    (:each_arrival(_), :call(port)) => any i in 1..calls.size { calls[i].port == port }
+    (:each_at_sea(rule), :at_sea(date, part)) =>
+      part == rule.part and part.is_spent_at_sea(date.day_number(), itinerary)
+    else => false
+  }
+}
+
 // The calls or dates that it covers, in voyage order.
 pub fn Recurrence.occasions(self, itinerary: Itinerary) -> List<Occasion> {
+  claim every occasion: Occasion { result.has(occasion) == @covers(occasion, itinerary) }
+
   calls = itinerary.calls
   match @release {
     :each_sailing(_) => calls[..calls.size - 1].map(call => Occasion.call(call.port))

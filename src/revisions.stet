@@ -107,10 +107,50 @@ data Effect { id: Text, title: Text, before: Outlook?, after: Outlook }
 data Effects is Json { offers: List<Effect>, corrections: List<Correction> }
 
 fn revise(edit state: State, voyage_id: Str, alteration: Alteration, now: Instant) -> Effects {
+  // Each of the voyage's offers follows the itinerary that's saved, and each series has made all
+  // that it can.
+  claim if succeeds {
+    (old state).voyages.row(voyage_id)?.itinerary is some(former)
+      and state.voyages.row(voyage_id)?.itinerary is some(saved)
+      and every id: Text {
+        if (old state).offers.row((voyage_id, id)) is some(was) {
+          state.offers.row((voyage_id, id)) == was.revised(former, saved, now)
+        }
+      }
+  }
+
+  claim if succeeds {
+    every series_id: Text { state.is_up_to_date(voyage_id, series_id, now) }
+  }
+
+  // No offer's terms change, nor another voyage's offer at all. A new one is a published series'.
+  claim if succeeds {
+    every key: (Text, Text) {
+      if (old state).offers.row(key) is some(was) {
+        state.offers.row(key) is some(offer)
+          and identical(offer.terms, was.terms)
+          and identical(offer.origin, was.origin)
+          and (key.0 == voyage_id or identical(offer, was))
+      } else if state.offers.row(key) is some(offer) {
+        key.0 == voyage_id and state.may_make(voyage_id, offer, now)
+      }
+    }
+  }
+
+  claim if succeeds {
+    state.voyages.row(voyage_id) is some(saved) and every id: Text {
+      if state.offers.row((voyage_id, id)) is some(offer) {
+        not offer.runs_for_canceled_port(saved.itinerary, now)
+      }
+    }
+  }
+
+  claim state.voyages.differs_only_at((old state).voyages, voyage_id)
+  claim identical(state.series, (old state).series)
+
   var offers = reschedule(edit state, voyage_id, alteration, now)
   itinerary = state.voyage(voyage_id).itinerary
-  for id in state.make_all_offers(voyage_id, now) {
-    offer = state.offer(voyage_id, id)
+  for (id, offer) in state.make_all_offers(voyage_id, now) {
     after = offer.outlook(itinerary, now)
     offers.push(Effect { id, title: offer.terms.title, before: none, after })
   }
@@ -145,6 +185,9 @@ fn reschedule(
   }
 
   claim state.voyages.differs_only_at((old state).voyages, voyage_id)
+  claim every key: (Text, Text) {
+    key.0 == voyage_id or identical(state.offers.row(key), (old state).offers.row(key))
+  }
 
   voyage = state.voyage(voyage_id)
   itinerary = alteration.applied_to(voyage)

@@ -130,6 +130,7 @@ pub fn Schedule.new(
     result.runs_for_rest_of(wanted, timing, itinerary, now)
   }
 
+  claim if result is :set(window) { result.runs_at(window.from, timing, itinerary) }
   claim if timing.bounded_window(itinerary, length) fails reason { result.withdrawal() == reason }
   claim if timing.bounded_window(itinerary, length) returns wanted
       and result.withdrawal() is some(reason) {

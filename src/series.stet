@@ -10,7 +10,7 @@ import ./itinerary { Itinerary, PortName }
 import ./offers { Approval }
 import ./outlook { Outlook }
 import ./recurrence { Occasion }
-import ./state { Offer, Series, SeriesStatus, SeriesTerms, State, database }
+import ./state { Offer, Series, SeriesStatus, SeriesTerms, State, database, max_offers_per_series }
 import ./times { Instant }
 
 pub fn add_routes(edit router: http.Router<Text>) {
@@ -78,7 +78,7 @@ fn view(state: State, voyage_id: Str, id: Str, now: Moment) -> SeriesView {
     version: series.version,
     terms: format.Flat(series.terms),
     status: series.status,
-    full: state.is_full(voyage_id, id),
+    full: offers.size >= max_offers_per_series,
     offers,
   }
 }
@@ -167,12 +167,7 @@ fn withdraw(caller: Staff<Text>, request: Request, voyage_id: Str, id: Str) -> R
     }
 
     state.series.put((voyage_id, id), Series { ..series, status: :withdrawn })
-    for (offer_id, offer) in state.offers_made_by(voyage_id, id) {
-      published = offer.schedule else panic("a series' offer is published")
-      schedule = published.withdrawn_by_manager(tx.now.seconds())
-      state.offers.put((voyage_id, offer_id), Offer { ..offer, schedule })
-    }
-
+    state.withdraw_offers(voyage_id, id, tx.now.seconds())
     http.json_of(200, view(state, voyage_id, id, tx.now))
   })
 }

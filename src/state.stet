@@ -1,4 +1,6 @@
 // The stored data, and the rules that every change to it has to follow.
+part series_offers
+
 import error
 import json
 import time
@@ -55,6 +57,8 @@ fn Offer.has_lost_its_date(self, itinerary: Itinerary) -> Bool {
 pub fn Offer.revised(self, former: Itinerary, itinerary: Itinerary, now: Instant) -> Offer {
   claim not result.runs_for_canceled_port(itinerary, now)
   claim keeps_release(@schedule, result.schedule, now)
+  claim identical(result.terms, @terms) and identical(result.origin, @origin)
+  claim result.schedule == @schedule or result.schedule?.withdrawal() is not some(:by_manager)
   claim if @schedule is some(had) {
     if @has_lost_its_date(itinerary) and not had.is_released(now) and not had.is_over(now) {
       result.schedule is some(:withdrawn(:not_at_sea))
@@ -107,24 +111,6 @@ pub type SeriesStatus = draft | published | withdrawn
 
 pub data Series { terms: SeriesTerms, version: Int = 1, status: SeriesStatus = :draft }
 
-fn Series.terms_for(self, occasion: Occasion) -> Terms? {
-  Terms { title: @terms.title, text: @terms.text, timing: try @terms.timing.timing_for(occasion) }
-}
-
-const max_offers_per_series = 200
-const max_length_by_clock = 18 * hour
-
-// Its offer for that call or date, as if the manager published it now. Returns none if that would
-// never run, or its `clock` expiration would be too far off.
-pub fn Series.offer_for(self, occasion: Occasion, itinerary: Itinerary, now: Instant) -> Offer? {
-  terms = try @terms_for(occasion)
-  schedule = Schedule(terms.timing, itinerary, now)
-  if schedule is not :set(_) { return none }
-  published_length = terms.timing.length_by_clock(itinerary)
-  if published_length is some(length) and length > max_length_by_clock { return none }
-  Offer { terms, schedule, published_length }
-}
-
 // Each offer's hours, by its id. It's frozen so that corrections can use every edition's at once
 // without copying them.
 pub type Hours = Frozen<Map<Text, List<Period>>>
@@ -138,16 +124,11 @@ pub data Edition {
 }
 
 // Each key begins with the voyage's id.
-pub data OfferIndexes {
-  ordinary: store.Index<Text>,
-  series: store.Index<(Text, Text)>,
-  origin: store.Index<OriginKey>,
-}
+pub data OfferIndexes { ordinary: store.Index<Text>, origin: store.Index<OriginKey> }
 
 pub OfferIndexes is store.Indexes<(Text, Text), Offer> {
   fn add_keys(edit self, key: (Text, Text), offer: Offer) {
     origin = offer.origin else return @ordinary.add(key.0)
-    @series.add((key.0, origin.series_id))
     @origin.add(origin.key(key.0))
   }
 }
@@ -219,57 +200,6 @@ pub fn State.published_offers(self, voyage_id: Str) -> List<(Text, Offer)> {
   var offers = @offers_of(voyage_id)
   offers.retain(((_, offer)) => not offer.is_draft())
   offers
-}
-
-// A series' offers with their ids, in the order made.
-pub fn State.offers_made_by(self, voyage_id: Str, series_id: Str) -> List<(Text, Offer)> {
-  rows = @offers.all_with_key(it => it.series, (voyage_id, series_id)).to_list()
-  rows.map((((_, id), offer)) => (id, offer))
-}
-
-fn State.count_made_by(self, voyage_id: Str, series_id: Str) -> Int {
-  @offers.count_by(it => it.series, (voyage_id, series_id))
-}
-
-fn State.count_made_for(self, voyage_id: Str, origin: Origin) -> Int {
-  @offers.count_by(it => it.origin, origin.key(voyage_id))
-}
-
-pub fn State.is_full(self, voyage_id: Str, series_id: Str) -> Bool {
-  @count_made_by(voyage_id, series_id) >= max_offers_per_series
-}
-
-// If the series is published, makes its offer for each call or date that has never had one. Returns
-// their ids. Those are numbered and not random, so that a preview gives the same ones as its
-// change.
-pub fn State.make_offers(edit self, voyage_id: Str, series_id: Str, now: Instant) -> List<Text> {
-  series = error.found(@series.get((voyage_id, series_id)))
-  if series.status is not :published { return [] }
-
-  itinerary = @voyage(voyage_id).itinerary
-  var ids = List<Text>()
-  for occasion in series.terms.timing.occasions(itinerary) {
-    origin = Origin { series_id, occasion }
-    if @is_full(voyage_id, series_id) { break }
-    if @count_made_for(voyage_id, origin) > 0 { continue }
-
-    offer = series.offer_for(occasion, itinerary, now) else continue
-    id = "{series_id}-{(@count_made_by(voyage_id, series_id) + 1).zero_pad(3)}"
-    @offers.insert((voyage_id, id), Offer { ..offer, origin })
-    ids.push(id)
-  }
-
-  ids
-}
-
-// Does that for each of the voyage's series.
-pub fn State.make_all_offers(edit self, voyage_id: Str, now: Instant) -> List<Text> {
-  var ids = List<Text>()
-  for (_, series_id) in @series.all().under(voyage_id).keys() {
-    ids.append(@make_offers(voyage_id, series_id, now))
-  }
-
-  ids
 }
 
 pub State is saved_state.Stored {
@@ -378,22 +308,20 @@ pub State is saved_state.Stored {
     proved require kept_series_as_published
 
     from_series = offers.all_changes(before.offers, ((voyage_id, _), was, offer) => {
-      if was?.schedule is not none { return offer?.origin == was?.origin }
-      offer?.origin is none
-        or offer?.origin == was?.origin
-        or after.comes_from_series(voyage_id, offer)
+      offer?.origin == was?.origin
+        or (was?.schedule is none and offer?.origin is none)
+        or (was is none and after.comes_from_series(voyage_id, offer))
     })
 
     kept_from_series = tx.keeps_rule("an offer names just the series that made it", from_series)
     proved require kept_from_series
 
-    made_once = offers.all_changes(before.offers, ((voyage_id, _), was, offer) => {
+    made_once = offers.all_changes(before.offers, ((voyage_id, _), _, offer) => {
       origin = offer?.origin else return true
-      was?.origin == origin or after.count_made_for(voyage_id, origin) == 1
+      offers.count_by(it => it.origin, origin.key(voyage_id)) == 1
     })
 
-    kept_made_once = tx.keeps_rule("a series makes one offer for a call or date", made_once)
-    proved require kept_made_once
+    tx.guard_rule("a series makes one offer for a call or date", made_once)
 
     has_room_for_series = series.all_changes(
       before.series,

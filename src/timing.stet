@@ -235,11 +235,30 @@ fn DayPart.span_after(self, midnight: ShipTime, clock: ShipClock) -> Span {
 
 // The dates that an `at_sea` release counts, in order.
 pub fn DayPart.dates_at_sea(self, itinerary: Itinerary) -> List<Date> {
+  claim every date in result { @is_spent_at_sea(date.day_number(), itinerary) }
+  claim every number: Int {
+    if @is_spent_at_sea(number, itinerary) {
+      any date in result { date.day_number() == number }
+    }
+  }
+
   clock = itinerary.clock
   voyage = itinerary.span()
   var midnight = ShipTime.midnight(clock.reading(voyage.from).date()), dates = List<Date>()
   loop {
+    spec today = midnight.seconds.floor_div(day)
+
+    invariant midnight.seconds == today * day
+    invariant every date in dates { @is_spent_at_sea(date.day_number(), itinerary) }
+    invariant every number: Int {
+      if number < today and @is_spent_at_sea(number, itinerary) {
+        any date in dates { date.day_number() == number }
+      }
+    }
+
     span = @span_after(midnight, clock)
+    prove every at: Instant { span.has(at) == @has(at, today, clock) }
+    prove span.is_empty() or @has(span.from, today, clock)
     if span.from >= voyage.until { return dates }
     if itinerary.is_at_sea_throughout(span) { dates.push(midnight.date()) }
     midnight = midnight.plus(day)
@@ -249,6 +268,10 @@ pub fn DayPart.dates_at_sea(self, itinerary: Itinerary) -> List<Date> {
 // Whether any of this part of that date is in port or outside the voyage. None of it is if the
 // clock skips it whole.
 pub fn DayPart.is_interrupted(self, date: Date, itinerary: Itinerary) -> Bool {
+  claim result == any at: Instant {
+    @has(at, date.day_number(), itinerary.clock) and not itinerary.is_under_way(at)
+  }
+
   span = @span_after(ShipTime.midnight(date), itinerary.clock)
   not span.is_empty() and not itinerary.is_at_sea_throughout(span)
 }

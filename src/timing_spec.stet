@@ -8,7 +8,7 @@ spec fn DayPart.has(self, at: Int, date: Int, clock: ShipClock) -> Bool {
     and not clock.has_come_to(date * day + @end_hour * hour, at)
 }
 
-spec fn DayPart.is_spent_at_sea(self, date: Int, itinerary: Itinerary) -> Bool {
+pub spec fn DayPart.is_spent_at_sea(self, date: Int, itinerary: Itinerary) -> Bool {
   (any at: Instant { @has(at, date, itinerary.clock) }) and every at: Instant {
     if @has(at, date, itinerary.clock) { itinerary.is_under_way(at) }
   }
