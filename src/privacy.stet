@@ -3,7 +3,7 @@ import error
 import time { Date }
 import ./listing { Listing }
 import ./passengers { Running }
-import ./state { Offer, State }
+import ./state { Offer, Series, State }
 import ./times { Instant }
 
 // The public routes that read offers. An edition is printed from a date's listing.
@@ -37,6 +37,28 @@ pub fn draft_changes_no_answer(
 
   original = copy state
   if draft is some(offer) { state.offers.put(key, offer) } else { state.offers.remove(key) }
+
+  (known, still_known) = (original.published_offers(voyage_id), state.published_offers(voyage_id))
+  proof only_one_list_is_published(state, voyage_id, known, still_known)
+
+  before = answer(original, voyage_id, question, now)
+  after = answer(state, voyage_id, question, now)
+  proof_only(identical(before, after))
+}
+
+// Nor does any change to a series' own row, which is all that there is of a draft series.
+pub fn series_changes_no_answer(
+  edit state: State,
+  key: (Text, Text),
+  draft: Series?,
+  voyage_id: Str,
+  question: Question,
+  now: Instant,
+) -> ProofOnly<Bool> fails nothing {
+  claim result
+
+  original = copy state
+  if draft is some(series) { state.series.put(key, series) } else { state.series.remove(key) }
 
   (known, still_known) = (original.published_offers(voyage_id), state.published_offers(voyage_id))
   proof only_one_list_is_published(state, voyage_id, known, still_known)

@@ -58,3 +58,20 @@ test "passengers can't tell what an offer said before it was published" {
     expect anonymous().get("{ship.voyage}/editions/2027-03-03/1").status() == 200
   })
 }
+
+test "passengers can't tell that there's a draft series" {
+  set_time_limit(5m)
+  two_worlds.run(with_server, worlds => {
+    ship = board(cruise_form())
+    secret = json.encode(samples.series_terms("Secret", samples.mornings()))
+    _ = worlds.secretly(owner: ship.staff, outsiders: [anonymous()], () => {
+      ship.staff.post("{ship.voyage}/series", secret)
+    })
+
+    // If the series were published, this would make an offer for the 3rd.
+    _ = ship.officer.post("{ship.voyage}/skip", `{"port":"Nassau"}`)
+    _ = ship.print("03")
+    read_listings(ship)
+    expect anonymous().get("{ship.voyage}/editions/2027-03-03/1").status() == 200
+  })
+}
