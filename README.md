@@ -60,11 +60,12 @@ Bodies and replies are JSON, and an error is `{"error": code, "message": …}`. 
 | `POST /voyages` | officer | Adds a voyage |
 | `PUT …/itinerary` | officer | Replaces the `itinerary`, if `revision` is still the current one |
 | `POST …/skip` | officer | Cancels the call at `port`. The last one that isn't canceled gets a 409 `last_call`, so replace that in the itinerary |
-| `POST …/itinerary/preview`, `POST …/skip/preview` | crew | Gives the same reply as those two, and saves nothing: each offer's `before` and `after`, and the `corrections` |
+| `POST …/itinerary/preview`, `POST …/skip/preview` | crew | Gives the same reply as those two, and saves nothing: each offer's `before` and `after`, and the `corrections`. An offer that a series makes has no `before` |
 | `GET …/offers`, `GET …/offers/:id` | crew | Shows offers with their `status`, `releases`, `expires` and `hours`, or the `reason` that they don't run |
 | `POST …/offers`, `PUT`, `DELETE …/offers/:id` | staff, manager | Adds, rewrites or discards a draft |
 | `POST …/offers/:id/publish` | manager | Publishes the draft, if `version` is still the current one. It can't be rewritten afterward |
 | `POST …/offers/:id/withdraw` | manager | Withdraws a published offer for good |
+| `…/series`, and the paths under it | as for offers | Lists, shows, drafts, rewrites, discards, publishes or withdraws a [series](#series) |
 | `GET …/now` | anyone | Shows the ship's time and the offers that are running |
 | `GET …/listings/today`, `GET …/listings/:date` | anyone | Shows a date's offers as they stand, with corrections |
 | `POST …/editions` | manager | Prints the listing for `date`, as its next edition |
@@ -72,7 +73,7 @@ Bodies and replies are JSON, and an error is `{"error": code, "message": …}`. 
 
 A correction says that an offer was `added`, `rescheduled` or `withdrawn`, gives its hours now, and names the editions that it `corrects`. A listing corrects the editions of its own and later dates, and earlier ones that are wrong about hours from its date on.
 
-A voyage may have 120 days, 120 calls, 120 clock changes, 500 offers and 500 editions, in the years 2000 to 2999. Drafts, and offers that have expired or were withdrawn, count toward the 500. A name or title may have 200 bytes, and an offer's text 2,000.
+A voyage may have 120 days, 120 calls, 120 clock changes, 500 offers, 20 series and 500 editions, in the years 2000 to 2999. Offers and series of any status count, but a series' offers don't count toward the 500. A name or title may have 200 bytes, and an offer's text 2,000.
 
 ## Timing
 
@@ -95,6 +96,32 @@ If a `sea_only` offer with a `sailing` release is running or paused when that sa
 
 An offer's *published length* is the real time that its rule meant when the manager published it, counting any that was in port or already past. If a change of itinerary or clock would make a rule with a `clock` expiration mean more than 12 hours longer than that, it means the published length instead, from its new start. So if sailing slips from 17:00 to 20:00, "two hours after sailing, until 22:00" runs from 22:00 to 01:00. The rules for released offers and sea time then apply to that time, so one that keeps an earlier release can run for longer. A draft has no published length.
 
+## Series
+
+A series repeats an offer at every sailing, arrival or day at sea, and is published once. On the cruise above, where Nassau has been skipped, this makes offers for 2, 3 and 4 March:
+
+```sh
+series=$(post $staff $voyage/series '{"title": "Morning blow-dry", "text": "$30", "timing": {
+  "release": {"type": "each_at_sea", "part": "morning", "at": "09:00"},
+  "expiration": {"type": "clock", "at": "12:00"},
+  "sea_only": true}}' | jq -r .id)
+post $manager $voyage/series/$series/publish '{"version": 1}'
+```
+
+| `release` | Fields | Covers | Each offer's release |
+|-|-|-|-|
+| `each_sailing` | `minutes` | Each call but the last | `sailing` |
+| `each_arrival` | `minutes` | Each call but the first | `arrival` |
+| `each_at_sea` | `part`, `at` | Each date that `at_sea` would count | `ship_time` |
+
+Canceled calls don't count. The `expiration` is `after` or `clock`. With `each_arrival` it may also be a `sailing` without a `port`, which means the same call's.
+
+At publishing, and in every change of itinerary, a series makes an offer for each covered call or date that has never had one. It's as if the manager published that offer then. None is made that would never run, or whose `clock` expiration means over 18 hours, though a later change may make it. A renamed call is a new call. A series that has made 200 offers is `full`, and makes no more.
+
+Each is in `…/offers` with its own `id` and its `series`, and is changed, listed and corrected like any other. But an unreleased offer for a date is withdrawn as `not_at_sea` if a change puts any of its `part` in port or outside the voyage. So restoring Nassau withdraws the morning of 3 March, and skipping it again in time brings the same offer back. An offer that the manager withdraws is never replaced. Withdrawing the series withdraws all of its offers that aren't over, and it makes no more.
+
+A series is shown with its `id`, `version`, terms, `status` (`draft`, `published` or `withdrawn`), `full` and `offers`. Those are in the order made, each with its `id`, its `port` or `date`, and its status and times. A draft shows those that publishing would make now, without ids.
+
 ## What's proved, and what isn't
 
 ### Proved of every route
@@ -102,7 +129,8 @@ These are also checked on each change, before it's saved. Each says that no chan
 - A release that has happened is never moved, and an offer that's over never runs again.
 - No offer is left to run for a canceled port.
 - A saved edition is never changed or removed, and a published offer keeps its terms. A published length that has been saved never changes.
-- Only an officer changes a voyage, only staff and the manager write offers, and only the manager publishes or prints. Staff can't move or withdraw a published offer, and an officer can't withdraw one in the manager's name.
+- Only an officer changes a voyage, only staff and the manager write the terms of offers and series, and only the manager publishes, prints or withdraws a series. The one exception is that an officer's change may add an offer from a series that's already published, with its terms. Staff can't move or withdraw a published offer, and an officer can't withdraw one in the manager's name.
+- A published series keeps its terms, a withdrawn one stays withdrawn, and a published offer keeps its series and its call or date.
 
 ### Proved of the functions that the routes call
 **When an offer runs,** for every itinerary and clock:
@@ -110,27 +138,36 @@ These are also checked on each change, before it's saved. Each says that no chan
 - After a change, a rule with a `clock` expiration means its published length just when it would otherwise mean over 12 hours more. No change moves such an expiration further than that limit from its rule's start, except to end the offer at once. The length that's saved is the one that the rule meant before the first change.
 - An offer runs at every instant from its release to its expiration, and at no other. One for sea time runs at just those of them when the ship is at sea.
 - When it's published, an offer gets all that's left of its rule's time, or of that time at sea.
-- A change of itinerary or clock reschedules each of the voyage's published offers. None loses an instant that it had and that its rule still means, unless it's for sea time and the ship isn't at sea then. An unreleased one follows its rule, or keeps its release if the rule now means the past.
+- A change of itinerary or clock reschedules each of the voyage's published offers. None loses an instant that it had and that its rule still means, unless it's for sea time and the ship isn't at sea then. An unreleased one follows its rule, or keeps its release if the rule now means the past. The exception is a series' unreleased offer for a date: if any of its part is in port or outside the voyage, it's withdrawn as `not_at_sea`, unless the manager had withdrawn it.
+- Apart from that, a port only pauses an offer for sea time, unless it leaves it no time at sea at all.
 - After any change, an offer for sea time with a `sailing` release runs for all the time at sea that its rule still means, unless it was already over.
-- A port only pauses an offer for sea time, unless it leaves it no time at sea at all.
 - An offer that expires at an arrival or a sailing is never left to run past it. Once it's released, it runs until then whenever it may, unless it's withdrawn by the manager, for a canceled port or for having no time at sea.
 - An offer that's tied to a canceled port gets no time to run. If it's published and not yet over, it's withdrawn, and stops at once.
+
+**What a series makes,** for every itinerary and clock:
+- It never makes an offer for a call or date that already has one of its offers, whatever that one's status.
+- After publishing and after each change, a published series with fewer than 200 offers has one for every covered call or date whose offer would run and isn't over the 18 hours.
+- It makes offers only while it's published, only for calls and dates that it covers, and with the times that publishing them then would give.
+- Withdrawing it withdraws each of its offers that isn't over, and changes no other.
 
 **What passengers are told,** for any saved offers and editions:
 - The offers that are shown as running are just the published ones that are running. A listing has just the published offers that have hours on its date, less those that were withdrawn before the date ended. A date that has an offer or an edition, or is in the voyage, isn't refused.
 - A listing has one correction for each offer that an edition is wrong about, by the rule under Routes, and no others. The correction gives the offer's hours and the right kind of change, and names just the wrong editions. An edition is saved with the hours of the listing that it was printed from.
-- Adding, rewriting or discarding a draft changes nothing in any listing, in its corrections, in what's running, or in a refusal of one of those. It's also proved that no route is public but those marked "anyone" above, and `GET /healthz`.
+- Adding, rewriting or discarding a draft offer or series changes nothing in any listing, in its corrections, in what's running, or in a refusal of one of those. It's also proved that no route is public but those marked "anyone" above, and `GET /healthz`.
 
 ### Where the proofs stop
 They cover the calls that return, so they don't rule out a panic or a request that runs out of time. They take the store's word for what its tables do, and the sign-in's for a caller's role. All of it takes the itinerary's word for where the ship is, and trusts the machine's UTC clock: if that's set back, an offer that had expired can run again.
 
-Nothing hides how long a reply takes, which grows with the number of drafts. An id shows when it was made, so a published offer's shows when it was first drafted.
+Nothing hides how long a reply takes, which grows with the number of drafts. An id shows when it was made, so a published offer's shows when it, or its series, was first drafted.
+
+The store refuses to save an edition of over 64 MiB. That takes thousands of offers that each run at sea for months.
 
 ### Checked at run time
-The limits of 500 offers and 500 editions.
+The limits of 500 offers, 20 series and 500 editions, and that no route at all gives a series a second offer for a call or date.
 
 ### Only tested
 - That each handler passes those functions the right voyage and time, saves or sends what they return, and accepts a valid request. Random voyages compare every date's offers and corrections with a plain model.
+- How a series' terms become each offer's, which the proofs above take as given. Also the order of its offers, that it stops at 200, and that no series gets an officer's change refused, which is tried with 20 full series on the longest voyage.
 - That skipping a port cancels that call, leaves the rest of the itinerary as it was, and is refused for the last call.
 - The published length of an offer whose port was already canceled before such lengths were kept.
 - The exact time of a `clock` expiration, and that the clock is made rightly from the officer's changes, both against a plain model.

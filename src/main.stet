@@ -4,7 +4,7 @@
 // recurrence, schedule, outlook and listing. state has the stored data, and the rest have the
 // routes.
 //
-// What keeps each rule in NOTES.md, where those in `State.rules` are proved for every route:
+// What keeps each rule in NOTES.md. Apart from its guards, `State.rules` is proved for every route.
 // 1. No second release: a Schedule has one window of real time, whose start `Schedule.revised`
 //    keeps once it has come. `State.rules` refuses a change that moves it.
 // 2. No offer lost to the clock: the claims on `Timing.window`, `Schedule.new` and
@@ -18,6 +18,12 @@
 // 8. No offer for sea time lost to a late sailing: the claims on `Schedule.revised`.
 // 9. No stretched `clock` expiration: the claims on `Timing.bounded_window` and `Offer.revised`.
 //    `State.rules` refuses a change to a published length.
+// 10. One offer for a call or date: the claims on `State.make_offers`, and a guard in
+//    `State.rules`.
+// 11. A series makes all that it can: the claims on `State.make_offers` and `revise`.
+// 12. Only a published series makes offers: `State.rules`.
+// 13. No change refused for a series: `State.make_offers` skips what it can't make, and
+//    `revisions.whole_voyage` allows for the largest, which test/world_cruise.stet tries.
 
 import cores
 import settings
