@@ -78,5 +78,6 @@ proof fn only_one_list_is_published(
 
   claim identical(a, b)
 
+  // Both have the same offers, in the order of their ids.
   same_members_sorted(a, b, (first, second) => first.0 < second.0)
 }

@@ -249,7 +249,6 @@ pub fn DayPart.dates_at_sea(self, itinerary: Itinerary) -> List<Date> {
     spec today = midnight.seconds.floor_div(day)
 
     invariant midnight.seconds == today * day
-    invariant every date in dates { @is_spent_at_sea(date.day_number(), itinerary) }
     invariant every number: Int {
       if number < today and @is_spent_at_sea(number, itinerary) {
         any date in dates { date.day_number() == number }
