@@ -1,8 +1,5 @@
 # Notes
 
-## Open questions
-- Should a clock change alone withdraw a series' offer as `not_at_sea`? If the clock is put back, so that a noon arrival is at 11:00, that morning's offer is withdrawn, since the ticket says that of any change. An ordinary `at_sea` offer is moved or keeps its time, and SPEC.md says that a repeated hour never loses an offer.
-
 ## Rules that must always hold
 1. An offer is never released twice, even if the clock repeats an hour or the itinerary changes.
 2. An offer is never lost because the clock skipped its hour.
@@ -17,6 +14,8 @@
 11. After publishing and after each change, a series that's published and not full has made an offer for every covered call or date that could have one.
 12. An officer's change makes offers only from a series that the manager published, with its terms.
 13. No series ever causes an officer's change to be refused.
+14. Only the manager changes the words of a published offer or series, and nobody changes its timing.
+15. Rewording never changes whether or when any offer runs, and never makes one.
 
 ## Other rules
 - A morning at sea is 06:00 to 12:00 on the ship's clock, wholly at sea, even if the ship docks that afternoon. So a clock change that puts an arrival before noon changes the count, and moves offers.
@@ -42,9 +41,12 @@
 - A correction stays after a reprint, since a passenger may still hold the old edition. It goes once that edition is right again.
 - If a call that's entered late leaves an expired offer with no time at sea, its correction says that it was withdrawn.
 - A printed time is corrected if either its real time or its ship time changes.
+- A printed title or text is corrected if the offer's is now different, by rule 6. That includes one in a printed correction, unless it said that the offer was withdrawn.
+- A rewording to the same words still raises the `version`.
+- If a clock change puts an arrival at 11:00, that's no longer a morning at sea, so a series' unreleased offer for it is withdrawn as `not_at_sea`. The port takes it away, and not the repeated hour.
 - If the clock is changed to skip the whole `part` of a date that already has a series' offer, none of that part is in port. So the offer isn't `not_at_sea`, and runs from the jump.
 - A series' offer stays if its call becomes the first or the last, and follows the rules for any offer.
 - A series makes no offer for a date outside the years 2000 to 2999, which no `ship_time` release can name.
-- A series' offer has `version` 1. In `…/offers`, a series' offers are together, in the order made.
+- A series' offer starts at `version` 1, whatever the series' own. In `…/offers`, a series' offers are together, in the order made.
 - The reply to a change lists the offers that it makes after those that it alters, and says nothing of a draft series.
 - A manager may remove any account but their own.
