@@ -126,6 +126,21 @@ test "a morning's offer isn't lost when the clock is changed to skip that mornin
   })
 }
 
+test "a morning's offer is withdrawn while a clock change puts its arrival before noon" {
+  with_ship(readme_form(), ship => {
+    _ = ship.alter(form => form.calls[2].arrives.at = instant("05T12:00", "-04:00"))
+    mornings = ship.publish_series("Mornings", samples.mornings())
+    made = ship.staff.get(mornings)
+    expect column(made, "offers", "date") == ["2027-03-02", "2027-03-04", "2027-03-05"]
+
+    _ = ship.alter(form => form.clock_changes.push(samples.change("05T02:00", -60)))
+    expect ship.offers_of(mornings)[2..] == ["2027-03-05 withdrawn not_at_sea"]
+
+    _ = ship.alter(form => form.clock_changes.truncate(1))
+    expect ship.staff.get(mornings).body == made.body
+  })
+}
+
 test "what the manager withdraws is never replaced, and a withdrawn series makes no more" {
   with_series((ship, standing) => {
     first = ship.staff.get(standing.mornings).text_at("offers.0.id")
