@@ -63,7 +63,8 @@ Bodies and replies are JSON, and an error is `{"error": code, "message": …}`. 
 | `POST …/itinerary/preview`, `POST …/skip/preview` | crew | Gives the same reply as those two, and saves nothing: each offer's `before` and `after`, and the `corrections`. An offer that a series makes has no `before` |
 | `GET …/offers`, `GET …/offers/:id` | crew | Shows offers with their `status`, `releases`, `expires` and `hours`, or the `reason` that they don't run |
 | `POST …/offers`, `PUT`, `DELETE …/offers/:id` | staff, manager | Adds, rewrites or discards a draft |
-| `POST …/offers/:id/publish` | manager | Publishes the draft, if `version` is still the current one. It can't be rewritten afterward |
+| `POST …/offers/:id/publish` | manager | Publishes the draft, if `version` is still the current one. Its timing can't be changed afterward |
+| `POST …/offers/:id/reword` | manager | [Rewords](#rewording) a published offer with a new `title` and `text`, if `version` is still the current one |
 | `POST …/offers/:id/withdraw` | manager | Withdraws a published offer for good |
 | `…/series`, and the paths under it | as for offers | Lists, shows, drafts, rewrites, discards, publishes or withdraws a [series](#series) |
 | `GET …/now` | anyone | Shows the ship's time and the offers that are running |
@@ -121,6 +122,19 @@ At publishing, and in every change of itinerary, a series makes an offer for eac
 Each is in `…/offers` with its own `id` and its `series`, and is changed, listed and corrected like any other. But an unreleased offer for a date is withdrawn as `not_at_sea` if a change puts any of its `part` in port or outside the voyage. So restoring Nassau withdraws the morning of 3 March, and skipping it again in time brings the same offer back. An offer that the manager withdraws is never replaced. Withdrawing the series withdraws all of its offers that aren't over, and it makes no more.
 
 A series is shown with its `id`, `version`, terms, `status` (`draft`, `published` or `withdrawn`), `full` and `offers`. Those are in the order made, each with its `id`, its `port` or `date`, and its status and times. A draft shows those that publishing would make now, without ids.
+
+## Rewording
+
+The manager can fix a published offer's words in place:
+
+```sh
+post $manager $voyage/offers/$offer/reword '{"version": 1, "title": "Aloe facial", "text": "25% off"}'
+```
+
+All three fields are required, and no other is allowed. The offer keeps its id and its times, and its `version` goes up by one. It gets a 409 for the first of these that applies:
+- `draft`, if it isn't published yet.
+- `over`, if it has expired, or was withdrawn by the manager or after its release. Any other withdrawn offer can be reworded, since it may come back.
+- `stale`, if `version` isn't the current one.
 
 ## What's proved, and what isn't
 

@@ -72,7 +72,7 @@ fn set_up_crew(name: Str) -> Customer {
   _ = ship.draft_series("{name}'s secret", samples.mornings())
   draft = ship.draft("{name}'s secret", morning_at_sea(1))
   _ = staff.put(draft, json.encode(samples.terms("{name}'s secret", morning_at_sea(2))))
-  _ = ship.publish("After-sun", after_nassau())
+  _ = ship.reword(ship.publish("After-sun", after_nassau()), 1, "Aloe facial", "25% off")
   _ = manager.post("{ship.publish("Facial", morning_at_sea(2))}/withdraw", "")
   _ = ship.publish_series("Mornings", samples.mornings())
   _ = manager.post("{ship.publish_series("Sailaway", samples.sailaway())}/withdraw", "")
@@ -99,6 +99,7 @@ fn set_up_crew(name: Str) -> Customer {
 const for_manager: List<Text> = [
   "/crew/*",
   "/voyages/:voyage_id/offers/:id/publish",
+  "/voyages/:voyage_id/offers/:id/reword",
   "/voyages/:voyage_id/offers/:id/withdraw",
   "/voyages/:voyage_id/series/:id/publish",
   "/voyages/:voyage_id/series/:id/withdraw",

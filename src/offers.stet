@@ -8,7 +8,7 @@ import ./access
 import ./itinerary { Itinerary }
 import ./outlook { Outlook }
 import ./schedule { Schedule }
-import ./state { Offer, State, Terms, database }
+import ./state { Offer, OfferText, State, Terms, Title, Words, database }
 import ./times { Instant }
 
 pub fn add_routes(edit router: http.Router<Text>) {
@@ -18,6 +18,7 @@ pub fn add_routes(edit router: http.Router<Text>) {
   router.write("PUT /voyages/:voyage_id/offers/:id", rewrite)
   router.write("DELETE /voyages/:voyage_id/offers/:id", discard)
   router.write("POST /voyages/:voyage_id/offers/:id/publish", publish)
+  router.write("POST /voyages/:voyage_id/offers/:id/reword", reword)
   router.write("POST /voyages/:voyage_id/offers/:id/withdraw", withdraw)
 }
 
@@ -134,12 +135,46 @@ fn publish(
   })
 }
 
+// `version` is the one that the manager read, so that a later rewording isn't undone unseen.
+pub data Rewording is Json { version: Int, title: Title, text: OfferText }
+
+// Returns the new words, unless they were written for another version.
+pub fn Rewording.words_for(self, current_version: Int) -> Words {
+  if @version != current_version {
+    fail error.conflict("the words are now at version {current_version}", code: "stale")
+  }
+
+  Words { title: @title, text: @text }
+}
+
+fn reword(
+  caller: Staff<Text>,
+  request: Request,
+  voyage_id: Str,
+  id: Str,
+  rewording: Rewording,
+) -> Response {
+  database.write(request, caller, (state, tx) => {
+    access.permit(tx.role, :publish)
+    offer = state.offer(voyage_id, id)
+    if published_schedule(offer).is_over(tx.now.seconds()) {
+      fail error.conflict("the offer is over", code: "over")
+    }
+
+    state.offers.put((voyage_id, id), offer.reworded(rewording.words_for(offer.version)))
+    http.json_of(200, saved_view(state, voyage_id, id, tx.now))
+  })
+}
+
+fn published_schedule(offer: Offer) -> Schedule {
+  offer.schedule else fail error.conflict("the offer is only a draft", code: "draft")
+}
+
 fn withdraw(caller: Staff<Text>, request: Request, voyage_id: Str, id: Str) -> Response {
   database.write(request, caller, (state, tx) => {
     access.permit(tx.role, :publish)
     offer = state.offer(voyage_id, id)
-    published = offer.schedule else fail error.conflict("the offer is only a draft", code: "draft")
-    schedule = published.withdrawn_by_manager(tx.now.seconds())
+    schedule = published_schedule(offer).withdrawn_by_manager(tx.now.seconds())
     state.offers.put((voyage_id, id), Offer { ..offer, schedule })
     http.json_of(200, saved_view(state, voyage_id, id, tx.now))
   })

@@ -71,6 +71,12 @@ pub fn Ship.publish_series(self, title: Str, timing: Recurrence) -> Text {
   series
 }
 
+// Has the manager reword the offer or series at that path.
+pub fn Ship.reword(self, path: Str, version: Int, title: Str, text: Str) -> Reply {
+  body = json.object().put("version", version).put("title", title).put("text", text)
+  @manager.post("{path}/reword", body.finish())
+}
+
 // A line for each of a series' offers, as in "Nassau scheduled 03T19:00 03T22:00" or
 // "2027-03-02 withdrawn by_manager".
 pub fn Ship.offers_of(self, series: Str) -> List<Text> {

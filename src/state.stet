@@ -26,10 +26,13 @@ pub type OfferText = Text where it.size <= 2_000
 pub data Terms { title: Title, text: OfferText = "", timing: Timing }
 pub Terms is json.Json
 
+// The part of the terms that the manager may change after publishing.
+pub data Words { title: Title, text: OfferText }
+
 // The series that made an offer, and what for.
 pub data Origin { series_id: Text, occasion: Occasion }
 
-// `version` counts the drafts of its terms. It has a schedule once it's published.
+// `version` counts the drafts and rewordings of its terms. It has a schedule once it's published.
 pub data Offer {
   terms: Terms,
   version: Int = 1,
@@ -94,6 +97,11 @@ pub fn Offer.revised(self, former: Itinerary, itinerary: Itinerary, now: Instant
   }
 
   Offer { ..self, schedule, published_length }
+}
+
+pub fn Offer.reworded(self, words: Words) -> Offer {
+  terms = Terms { ..@terms, title: words.title, text: words.text }
+  Offer { ..self, terms, version: @version + 1 }
 }
 
 // A draft is shown with the times that it would get if it were published now.
@@ -245,11 +253,21 @@ pub State is saved_state.Stored {
     proved require kept_by_scheduler
 
     as_published = offers.all_changes(before.offers, (_, was, offer) => {
-      was?.schedule is none or (offer?.schedule is not none and offer?.terms == was?.terms)
+      was?.schedule is none
+        or (offer?.schedule is not none and offer?.terms.timing == was?.terms.timing)
     })
 
-    kept_as_published = tx.keeps_rule("a published offer keeps its terms", as_published)
+    kept_as_published = tx.keeps_rule("a published offer keeps its timing", as_published)
     proved require kept_as_published
+
+    reworded_by_manager = offers.all_changes(before.offers, (_, was, offer) => {
+      schedule = was?.schedule else return true
+      offer?.terms == was?.terms or (access.allows(tx.role, :publish) and not schedule.is_over(now))
+    })
+
+    kept_reworded_by_manager =
+      tx.keeps_rule("only the manager rewords an offer, until it's over", reworded_by_manager)
+    proved require kept_reworded_by_manager
 
     as_long = offers.all_changes(before.offers, (_, was, offer) => {
       was?.schedule is none
@@ -315,6 +333,21 @@ pub State is saved_state.Stored {
 
     kept_from_series = tx.keeps_rule("an offer names just the series that made it", from_series)
     proved require kept_from_series
+
+    rewords_nothing = offers.all_changes(before.offers, (_, was, offer) => {
+      was?.schedule is none or offer?.terms == was?.terms
+    })
+
+    moves_nothing = voyages.all_changes(before.voyages, (_, was, voyage) => voyage == was)
+      and offers.all_changes(before.offers, (_, was, offer) => {
+        was is not none
+          and offer?.schedule == was?.schedule
+          and offer?.published_length == was?.published_length
+      })
+
+    kept_only_words =
+      tx.keeps_rule("a rewording moves no offer, and makes none", rewords_nothing or moves_nothing)
+    proved require kept_only_words
 
     made_once = offers.all_changes(before.offers, ((voyage_id, _), _, offer) => {
       origin = offer?.origin else return true

@@ -76,13 +76,39 @@ test "staff can't move a published offer, and an officer can't withdraw it as th
     == if role is :manager { none } else { rule }
 }
 
-test "a published offer keeps its terms" {
-  rule = "a published offer keeps its terms"
+test "a published offer keeps its timing" {
+  rule = "a published offer keeps its timing"
   expect broken_rule(:manager, state => state.offers.remove(running)) == rule
 
-  var renamed = published(-10, 10)
-  renamed.terms.title = "Massage"
-  expect broken_rule(:manager, state => state.offers.put(running, renamed)) == rule
+  var retimed = published(-10, 10)
+  retimed.terms.timing.sea_only = true
+  expect broken_rule(:manager, state => state.offers.put(running, retimed)) == rule
+}
+
+const new_words = Words { title: "Massage", text: "Free" }
+
+fn reword(edit state: State, key: (Text, Text)) {
+  expect state.offers.update(key, offer => offer = offer.reworded(new_words))
+}
+
+test "only the manager rewords an offer, until it's over" {
+  rule = "only the manager rewords an offer, until it's over"
+  expect broken_rule(:manager, state => reword(edit state, running)) is none
+  expect broken_rule(:manager, state => reword(edit state, expired)) == rule
+  expect broken_rule(:staff, state => reword(edit state, running)) == rule
+  expect broken_rule(:officer, state => reword(edit state, running))
+    == "only staff and the manager write offers"
+}
+
+test "a rewording moves no offer, and makes none" {
+  (id, offer) = each(("running", published(-10, 20)), ("new", published(10, 20)))
+  reworded = each(running, made_for_miami)
+  broken = broken_rule(:manager, state => {
+    state.offers.put(("old", id), offer)
+    reword(edit state, reworded)
+  })
+
+  expect broken == "a rewording moves no offer, and makes none"
 }
 
 test "an offer keeps its published length" {

@@ -1,0 +1,130 @@
+// The manager's changes to the words of published offers and series.
+import json
+import tasks
+import server/scenarios { Reply, anonymous, kill, start }
+import ./samples { readme_form, until_ten }
+import ./scenes { Ship, wait_until, with_ship }
+
+with scenarios
+
+// The scene is given the path of README.md's facial, which is published.
+fn with_facial(scene: fn(Ship, Str)) {
+  with_ship(readme_form(), ship => scene(ship, ship.publish("After-sun facial", until_ten(120))))
+}
+
+const aloe = `{"version":1,"title":"Aloe facial","text":"25% off"}`
+
+// As in "v2 Aloe facial: 25% off", or "409 stale" for a refusal.
+fn says(reply: Reply) -> Text {
+  if reply.status() != 200 { return "{reply.status()} {reply.text_at("error")}" }
+  "v{reply.int_at("version")} {reply.text_at("title")}: {reply.text_at("text")}"
+}
+
+// As in "scheduled 03T19:00 03T22:00".
+fn runs(reply: Reply) -> Text {
+  "{reply.text_at("status")} {reply.text_at("releases")[8..16]} {reply.text_at("expires")[8..16]}"
+}
+
+// The words of each offer that a passenger finds at that path.
+fn on_offer(ship: Ship, path: Str) -> List<Text> {
+  shown = json.parse(anonymous().get("{ship.voyage}/{path}").body)
+  shown.at("offers").items().map(offer => "{offer.at("title").text()}: {offer.at("text").text()}")
+}
+
+fn skip_nassau(ship: Ship) {
+  expect ship.officer.post("{ship.voyage}/skip", `{"port":"Nassau"}`).status() == 200
+}
+
+test "a reworded offer keeps its id and its time, and its words outlast a restart" {
+  with_facial((ship, facial) => {
+    reply = ship.manager.post("{facial}/reword", aloe)
+    expect says(reply) == "v2 Aloe facial: 25% off" and facial.ends_with(reply.text_at("id"))
+    expect runs(reply) == "scheduled 03T19:00 03T22:00"
+    expect on_offer(ship, "listings/2027-03-03") == ["Aloe facial: 25% off"]
+
+    kill()
+    start([])
+    expect on_offer(ship, "listings/2027-03-03") == ["Aloe facial: 25% off"]
+    expect says(ship.manager.post("{facial}/reword", aloe)) == "409 stale"
+    expect ship.staff.get(facial).body == reply.body
+    expect says(ship.reword(facial, 2, "Aloe facial", "25% off")) == "v3 Aloe facial: 25% off"
+  })
+}
+
+test "only the manager rewords, and only a published offer's title and text" {
+  with_facial((ship, facial) => {
+    expect [ship.staff, ship.officer, anonymous()].map(
+      it => it.post("{facial}/reword", aloe).status()
+    ) == [403, 403, 401]
+
+    rewritten = json.encode(samples.terms("Aloe facial", until_ten(120)))
+    bodies: List<Text> = [
+      aloe.replace("Aloe facial", " "),
+      aloe.replace("Aloe facial", "t".repeat(201)),
+      aloe.replace("25% off", "x".repeat(2_001)),
+      aloe.replace(`"version":1,`, ""),
+      aloe.replace(`"title":"Aloe facial",`, ""),
+      aloe.replace(`,"text":"25% off"`, ""),
+      rewritten.replace(`"title"`, `"version":1,"title"`),
+    ]
+    for body in bodies {
+      expect ship.manager.post("{facial}/reword", body).status() == 400
+    }
+
+    draft = ship.draft("Secret", until_ten(120))
+    for version in 1..=2 {
+      expect says(ship.reword(draft, version, "Aloe", "")) == "409 draft"
+    }
+
+    expect ship.manager.post("{ship.voyage}/offers/none/reword", aloe).status() == 404
+
+    expect says(ship.manager.put(facial, rewritten)) == "409 published"
+    expect says(ship.staff.get(facial)) == "v1 After-sun facial: 20% off"
+  })
+}
+
+test "an offer can be reworded as it runs, but not once it has expired" {
+  with_facial((ship, facial) => {
+    wait_until("03T20:00")
+    expect runs(ship.manager.post("{facial}/reword", aloe)) == "running 03T19:00 03T22:00"
+    expect on_offer(ship, "now") == ["Aloe facial: 25% off"]
+
+    wait_until("03T22:00")
+    for version in 1..=2 {
+      expect says(ship.reword(facial, version, "Late", "")) == "409 over"
+    }
+  })
+}
+
+test "an offer that's reworded while its port is canceled comes back with the new words" {
+  with_facial((ship, facial) => {
+    skip_nassau(ship)
+    reply = ship.manager.post("{facial}/reword", aloe)
+    expect reply.text_at("status") == "withdrawn" and reply.text_at("reason") == "port_canceled"
+
+    _ = ship.alter(form => form.calls[1].canceled = false)
+    expect runs(ship.staff.get(facial)) == "scheduled 03T19:00 03T22:00"
+    expect says(ship.staff.get(facial)) == "v2 Aloe facial: 25% off"
+
+    _ = ship.manager.post("{facial}/withdraw", "")
+    expect says(ship.reword(facial, 2, "Late", "")) == "409 over"
+  })
+}
+
+test "an offer whose port was canceled after its release can't be reworded" {
+  with_facial((ship, facial) => {
+    wait_until("03T20:00")
+    skip_nassau(ship)
+    expect says(ship.manager.post("{facial}/reword", aloe)) == "409 over"
+  })
+}
+
+test "of two rewordings at once, one is saved and the other is stale" {
+  with_facial((ship, facial) => {
+    replies = simulate(only: [], () => {
+      tasks.map_index(2, i => says(ship.reword(facial, 1, "Facial", "{i}0% off")))
+    })
+
+    expect replies.sorted() == ["409 stale", says(ship.staff.get(facial))]
+  })
+}
