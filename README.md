@@ -67,6 +67,7 @@ Bodies and replies are JSON, and an error is `{"error": code, "message": …}`. 
 | `POST …/offers/:id/reword` | manager | [Rewords](#rewording) a published offer with a new `title` and `text`, if `version` is still the current one |
 | `POST …/offers/:id/withdraw` | manager | Withdraws a published offer for good |
 | `…/series`, and the paths under it | as for offers | Lists, shows, drafts, rewrites, discards, publishes or withdraws a [series](#series) |
+| `POST …/series/:id/reword` | manager | Rewords a published series, and each of its offers that isn't over |
 | `GET …/now` | anyone | Shows the ship's time and the offers that are running |
 | `GET …/listings/today`, `GET …/listings/:date` | anyone | Shows a date's offers as they stand, with corrections |
 | `POST …/editions` | manager | Prints the listing for `date`, as its next edition |
@@ -135,6 +136,8 @@ All three fields are required, and no other is allowed. The offer keeps its id a
 - `draft`, if it isn't published yet.
 - `over`, if it has expired, or was withdrawn by the manager or after its release. Any other withdrawn offer can be reworded, since it may come back.
 - `stale`, if `version` isn't the current one.
+
+Rewording one of a series' offers changes only that one. `POST …/series/:id/reword` takes the same fields, and a withdrawn series is `over`. It also rewords each of the series' offers that isn't over, even one that was reworded by itself. Offers that the series makes later have the new words, and start at version 1.
 
 ## What's proved, and what isn't
 

@@ -74,7 +74,7 @@ fn set_up_crew(name: Str) -> Customer {
   _ = staff.put(draft, json.encode(samples.terms("{name}'s secret", morning_at_sea(2))))
   _ = ship.reword(ship.publish("After-sun", after_nassau()), 1, "Aloe facial", "25% off")
   _ = manager.post("{ship.publish("Facial", morning_at_sea(2))}/withdraw", "")
-  _ = ship.publish_series("Mornings", samples.mornings())
+  _ = ship.reword(ship.publish_series("Mornings", samples.mornings()), 1, "Blow-dry", "$35")
   _ = manager.post("{ship.publish_series("Sailaway", samples.sailaway())}/withdraw", "")
   _ = ship.print("03")
   for path in ["listings/2027-03-03", "editions/2027-03-03/1"] {
@@ -102,6 +102,7 @@ const for_manager: List<Text> = [
   "/voyages/:voyage_id/offers/:id/reword",
   "/voyages/:voyage_id/offers/:id/withdraw",
   "/voyages/:voyage_id/series/:id/publish",
+  "/voyages/:voyage_id/series/:id/reword",
   "/voyages/:voyage_id/series/:id/withdraw",
   "POST /voyages/:voyage_id/editions",
 ]

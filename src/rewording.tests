@@ -4,6 +4,7 @@ import tasks
 import server/scenarios { Reply, anonymous, kill, start }
 import ./samples { readme_form, until_ten }
 import ./scenes { Ship, wait_until, with_ship }
+import ./state { SeriesTerms }
 
 with scenarios
 
@@ -126,5 +127,90 @@ test "of two rewordings at once, one is saved and the other is stale" {
     })
 
     expect replies.sorted() == ["409 stale", says(ship.staff.get(facial))]
+  })
+}
+
+// Drafts README.md's series, and returns its path.
+fn draft_blow_dry(ship: Ship) -> Text {
+  terms = SeriesTerms { title: "Blow-dry", text: "$30", timing: samples.mornings() }
+  reply = ship.staff.post("{ship.voyage}/series", json.encode(terms))
+  "{ship.voyage}/series/{reply.text_at("id")}"
+}
+
+// The path of each of a series' offers, in the order made.
+fn offer_paths(ship: Ship, series: Str) -> List<Text> {
+  shown = json.parse(ship.staff.get(series).body)
+  shown.at("offers").items().map(offer => "{ship.voyage}/offers/{offer.at("id").text()}")
+}
+
+fn offers_say(ship: Ship, series: Str) -> List<Text> {
+  offer_paths(ship, series).map(path => says(ship.staff.get(path)))
+}
+
+test "a series' new words go to each of its offers that isn't over, and to those it makes later" {
+  with_facial((ship, facial) => {
+    twin = ship.publish_series("Twin", samples.mornings())
+    series = draft_blow_dry(ship)
+    _ = ship.manager.post("{series}/publish", `{"version":1}`)
+    _ = ship.reword(offer_paths(ship, series)[1], 1, "Quick dry", "$25")
+    expect says(ship.staff.get(series)) == "v1 Blow-dry: $30"
+    expect offers_say(ship, series) == ["v1 Blow-dry: $30", "v2 Quick dry: $25"]
+
+    wait_until("02T13:00")
+    timed = ship.offers_of(series)
+    reply = ship.reword(series, 1, "Blow-out", "$35")
+    expect says(reply) == "v2 Blow-out: $35" and reply.body == ship.staff.get(series).body
+    expect offers_say(ship, series) == ["v1 Blow-dry: $30", "v3 Blow-out: $35"]
+    expect ship.offers_of(series) == timed
+    expect offers_say(ship, twin) == ["v1 Twin: 20% off", "v1 Twin: 20% off"]
+    expect says(ship.staff.get(facial)) == "v1 After-sun facial: 20% off"
+
+    skip_nassau(ship)
+    expect offers_say(ship, series)[2..] == ["v1 Blow-out: $35"]
+    expect on_offer(ship, "listings/2027-03-03") == ["Twin: 20% off", "Blow-out: $35"]
+  })
+}
+
+test "a series' new words go to an offer that's withdrawn for now, but not by the manager" {
+  with_ship(readme_form(), ship => {
+    series = ship.publish_series("Sailaway", samples.sailaway())
+    _ = ship.manager.post("{offer_paths(ship, series)[0]}/withdraw", "")
+    skip_nassau(ship)
+    _ = ship.reword(series, 1, "Sailaway", "25% off")
+    expect offers_say(ship, series) == ["v1 Sailaway: 20% off", "v2 Sailaway: 25% off"]
+    expect ship.offers_of(series)
+      == ["Miami withdrawn by_manager", "Nassau withdrawn port_canceled"]
+  })
+}
+
+test "only the manager rewords a series, and only while it's published" {
+  with_ship(readme_form(), ship => {
+    series = draft_blow_dry(ship)
+    for version in 1..=2 {
+      expect says(ship.reword(series, version, "Early", "")) == "409 draft"
+    }
+
+    _ = ship.manager.post("{series}/publish", `{"version":1}`)
+    expect ship.staff.post("{series}/reword", aloe).status() == 403
+    expect says(ship.reword(series, 2, "Blow-dry", "$35")) == "409 stale"
+    expect ship.manager.post("{ship.voyage}/series/none/reword", aloe).status() == 404
+
+    _ = ship.manager.post("{series}/withdraw", "")
+    for version in 1..=2 {
+      expect says(ship.reword(series, version, "Late", "")) == "409 over"
+    }
+  })
+}
+
+test "when a series is reworded as a port is skipped, the new offer gets the new words" {
+  with_ship(readme_form(), ship => {
+    series = ship.publish_series("Blow-dry", samples.mornings())
+    _ = simulate(only: [], () => tasks.map_index(2, i => {
+      if i == 0 { skip_nassau(ship) } else { _ = ship.reword(series, 1, "Blow-dry", "$35") }
+    }))
+
+    for day in 2..=4 {
+      expect on_offer(ship, "listings/2027-03-0{day}") == ["Blow-dry: $35"]
+    }
   })
 }

@@ -7,7 +7,7 @@ import server/http { Created, Reply, Request, Response, Staff }
 import server/verbs { Verbs }
 import ./access
 import ./itinerary { Itinerary, PortName }
-import ./offers { Approval }
+import ./offers { Approval, Rewording }
 import ./outlook { Outlook }
 import ./recurrence { Occasion }
 import ./state { Offer, Series, SeriesStatus, SeriesTerms, State, database, max_offers_per_series }
@@ -20,6 +20,7 @@ pub fn add_routes(edit router: http.Router<Text>) {
   router.write("PUT /voyages/:voyage_id/series/:id", rewrite)
   router.write("DELETE /voyages/:voyage_id/series/:id", discard)
   router.write("POST /voyages/:voyage_id/series/:id/publish", publish)
+  router.write("POST /voyages/:voyage_id/series/:id/reword", reword)
   router.write("POST /voyages/:voyage_id/series/:id/withdraw", withdraw)
 }
 
@@ -158,14 +159,39 @@ fn publish(
   })
 }
 
+// It may since have been withdrawn.
+fn find_published(state: State, voyage_id: Str, id: Str) -> Series {
+  series = error.found(state.series.get((voyage_id, id)))
+  if series.status is :draft {
+    fail error.conflict("the series is only a draft", code: "draft")
+  }
+
+  series
+}
+
+fn reword(
+  caller: Staff<Text>,
+  request: Request,
+  voyage_id: Str,
+  id: Str,
+  rewording: Rewording,
+) -> Response {
+  database.write(request, caller, (state, tx) => {
+    access.permit(tx.role, :publish)
+    series = find_published(state, voyage_id, id)
+    if series.status is :withdrawn { fail error.conflict("the series is withdrawn", code: "over") }
+    words = rewording.words_for(series.version)
+
+    state.series.put((voyage_id, id), series.reworded(words))
+    state.reword_offers(voyage_id, id, words, tx.now.seconds())
+    http.json_of(200, view(state, voyage_id, id, tx.now))
+  })
+}
+
 fn withdraw(caller: Staff<Text>, request: Request, voyage_id: Str, id: Str) -> Response {
   database.write(request, caller, (state, tx) => {
     access.permit(tx.role, :publish)
-    series = error.found(state.series.get((voyage_id, id)))
-    if series.status is :draft {
-      fail error.conflict("the series is only a draft", code: "draft")
-    }
-
+    series = find_published(state, voyage_id, id)
     state.series.put((voyage_id, id), Series { ..series, status: :withdrawn })
     state.withdraw_offers(voyage_id, id, tx.now.seconds())
     http.json_of(200, view(state, voyage_id, id, tx.now))

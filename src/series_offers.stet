@@ -183,6 +183,14 @@ pub fn State.make_all_offers(edit self, voyage_id: Str, now: Instant) -> List<(T
   made
 }
 
+// Rewords each of a series' offers that isn't over.
+pub fn State.reword_offers(edit self, voyage_id: Str, series_id: Str, words: Words, now: Instant) {
+  for (id, offer) in @offers_made_by(voyage_id, series_id) {
+    published = offer.schedule else panic("a series' offer is published")
+    if not published.is_over(now) { @offers.put((voyage_id, id), offer.reworded(words)) }
+  }
+}
+
 // Withdraws each of a series' offers, in the manager's name.
 pub fn State.withdraw_offers(edit self, voyage_id: Str, series_id: Str, now: Instant) {
   claim every key: (Text, Text) {

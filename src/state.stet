@@ -119,6 +119,11 @@ pub type SeriesStatus = draft | published | withdrawn
 
 pub data Series { terms: SeriesTerms, version: Int = 1, status: SeriesStatus = :draft }
 
+pub fn Series.reworded(self, words: Words) -> Series {
+  terms = SeriesTerms { ..@terms, title: words.title, text: words.text }
+  Series { ..self, terms, version: @version + 1 }
+}
+
 // Each offer's hours, by its id. It's frozen so that corrections can use every edition's at once
 // without copying them.
 pub type Hours = Frozen<Map<Text, List<Period>>>
@@ -316,14 +321,25 @@ pub State is saved_state.Stored {
     series_as_published = series.all_changes(before.series, (_, was, changed) => {
       match was?.status {
         none | some(:draft) => true
-        some(:published) => changed?.terms == was?.terms and changed?.status is not some(:draft)
+        some(:published) =>
+          changed?.terms.timing == was?.terms.timing and changed?.status is not some(:draft)
         some(:withdrawn) => changed == was
       }
     })
 
     kept_series_as_published =
-      tx.keeps_rule("a series is published once, and keeps its terms", series_as_published)
+      tx.keeps_rule("a series is published once, and keeps its timing", series_as_published)
     proved require kept_series_as_published
+
+    rewords_no_series = series.all_changes(before.series, (_, was, changed) => {
+      was?.status is none | some(:draft) or changed?.terms == was?.terms
+    })
+
+    kept_series_reworded_by_manager = tx.keeps_rule(
+      "only the manager rewords a series",
+      rewords_no_series or access.allows(tx.role, :publish),
+    )
+    proved require kept_series_reworded_by_manager
 
     from_series = offers.all_changes(before.offers, ((voyage_id, _), was, offer) => {
       offer?.origin == was?.origin
@@ -334,7 +350,7 @@ pub State is saved_state.Stored {
     kept_from_series = tx.keeps_rule("an offer names just the series that made it", from_series)
     proved require kept_from_series
 
-    rewords_nothing = offers.all_changes(before.offers, (_, was, offer) => {
+    rewords_nothing = rewords_no_series and offers.all_changes(before.offers, (_, was, offer) => {
       was?.schedule is none or offer?.terms == was?.terms
     })
 

@@ -100,12 +100,16 @@ test "only the manager rewords an offer, until it's over" {
     == "only staff and the manager write offers"
 }
 
+fn reword_series(edit state: State) {
+  state.series.put(("old", "published"), sailaways(:published).reworded(new_words))
+}
+
 test "a rewording moves no offer, and makes none" {
   (id, offer) = each(("running", published(-10, 20)), ("new", published(10, 20)))
-  reworded = each(running, made_for_miami)
+  reworded = each(some(running), some(made_for_miami), none)
   broken = broken_rule(:manager, state => {
     state.offers.put(("old", id), offer)
-    reword(edit state, reworded)
+    if reworded is some(key) { reword(edit state, key) } else { reword_series(edit state) }
   })
 
   expect broken == "a rewording moves no offer, and makes none"
@@ -196,18 +200,25 @@ test "only the manager publishes or withdraws a series" {
     == if role is :manager { none } else { rule }
 }
 
-test "a series is published once, and keeps its terms" {
-  rule = "a series is published once, and keeps its terms"
-  var renamed = sailaways(:published)
-  renamed.terms.title = "Massage"
+test "a series is published once, and keeps its timing" {
+  rule = "a series is published once, and keeps its timing"
+  var retimed = sailaways(:published)
+  retimed.terms.timing.sea_only = false
   for (id, series) in [
-    ("published", renamed),
+    ("published", retimed),
     ("published", sailaways(:draft)),
     ("withdrawn", sailaways(:published)),
+    ("withdrawn", sailaways(:withdrawn).reworded(new_words)),
   ] {
     expect broken_rule(:manager, state => state.series.put(("old", id), series)) == rule
     expect broken_rule(:manager, state => state.series.remove(("old", id))) == rule
   }
+}
+
+test "only the manager rewords a series" {
+  expect broken_rule(:manager, reword_series) is none
+  expect broken_rule(:staff, reword_series) == "only the manager rewords a series"
+  expect broken_rule(:officer, reword_series) == "only staff and the manager write series"
 }
 
 test "an officer's change makes offers only from a published series, with its terms" {
