@@ -73,7 +73,7 @@ Bodies and replies are JSON, and an error is `{"error": code, "message": …}`. 
 | `POST …/editions` | manager | Prints the listing for `date`, as its next edition |
 | `GET …/editions`, `GET …/editions/:date/:number` | anyone | Lists the editions, or returns one as it was issued |
 
-A correction says that an offer was `added`, `rescheduled` or `withdrawn`, gives its hours now, and names the editions that it `corrects`. A listing corrects the editions of its own and later dates, and earlier ones that are wrong about hours from its date on.
+A correction says that an offer was `added`, `rescheduled`, `reworded` or `withdrawn`, gives its words and hours now, and names the editions that it `corrects`. It's `reworded` if only the title or text is wrong, and the other kinds may bring new words too. A listing corrects the editions of its own and later dates, and earlier ones that are wrong about hours from its date on, or have the wrong words for such hours.
 
 A voyage may have 120 days, 120 calls, 120 clock changes, 500 offers, 20 series and 500 editions, in the years 2000 to 2999. Offers and series of any status count, but a series' offers don't count toward the 500. A name or title may have 200 bytes, and an offer's text 2,000.
 
@@ -138,6 +138,8 @@ All three fields are required, and no other is allowed. The offer keeps its id a
 - `stale`, if `version` isn't the current one.
 
 Rewording one of a series' offers changes only that one. `POST …/series/:id/reword` takes the same fields, and a withdrawn series is `over`. It also rewords each of the series' offers that isn't over, even one that was reworded by itself. Offers that the series makes later have the new words, and start at version 1.
+
+An edition that was printed with other words stays as it was issued, and gets a correction.
 
 ## What's proved, and what isn't
 

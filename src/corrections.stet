@@ -2,7 +2,7 @@
 // edition says with what's true now, so no change has to remember to issue one.
 part of listing
 
-pub type Change = added | rescheduled | withdrawn
+pub type Change = added | rescheduled | reworded | withdrawn
 
 // The entry has all of the offer's hours, whatever their dates.
 pub data Correction is Json {
@@ -13,7 +13,7 @@ pub data Correction is Json {
 }
 
 // What an edition says, and the real time that its date now lasts.
-data Sheet { id: EditionId, span: Span, listed: Hours, corrected: Hours }
+data Sheet { id: EditionId, span: Span, listed: Hours, corrected: Hours, reworded: Wordings }
 
 fn sheets_of(
   editions: store.Table<(Text, Date, Int), Edition>,
@@ -24,6 +24,7 @@ fn sheets_of(
     editions.row((voyage_id, sheet.id.date, sheet.id.edition)) is some(edition)
       and identical(sheet.listed, edition.listed)
       and identical(sheet.corrected, edition.corrected)
+      and identical(sheet.reworded, edition.reworded)
       and sheet.span == clock.span_of(sheet.id.date)
   }
 
@@ -36,10 +37,10 @@ fn sheets_of(
 
   editions.all().under(voyage_id).keys().map(key => {
     (_, printed_for, number) = key
-    (listed, corrected) = editions.read(key, edition => (edition.listed, edition.corrected))
+    (listed, corrected, reworded) = editions.read(key, it => (it.listed, it.corrected, it.reworded))
       else panic("the key was just listed")
     id = EditionId { date: printed_for, edition: number }
-    Sheet { id, span: clock.span_of(printed_for), listed, corrected }
+    Sheet { id, span: clock.span_of(printed_for), listed, corrected, reworded }
   })
 }
 
@@ -87,15 +88,18 @@ fn Published.correction(self, sheets: [Sheet], since: Instant) -> Correction? {
     }
   }
 
-  var corrects = List<EditionId>(), was_announced = false
+  var corrects = List<EditionId>(), is_mistimed = false, was_announced = false
   for done, sheet in sheets {
     spec wrong = sheets[..done].filter(it => not it.is_right_about(self, since))
 
     invariant corrects == wrong.map(it => it.id)
-    invariant was_announced == any it in wrong { it.tells_of(@id) }
+    invariant is_mistimed == any it in wrong { not it.has_right_hours(self, since) }
+    invariant was_announced == any it in wrong { it.tells_of_wrong_hours(self, since) }
 
-    if not sheet.is_wrong_about(self, since) { continue }
+    mistake = sheet.mistake_about(self, since) else continue
     corrects.push(sheet.id)
+    if mistake is :words { continue }
+    is_mistimed = true
     if sheet.announces(@id) { was_announced = true }
   }
 
@@ -105,8 +109,10 @@ fn Published.correction(self, sheets: [Sheet], since: Instant) -> Correction? {
     :withdrawn
   } else if was_announced {
     :rescheduled
-  } else {
+  } else if is_mistimed {
     :added
+  } else {
+    :reworded
   }
 
   // An offer that has expired keeps its schedule, but a call that's entered late can take all of
@@ -119,14 +125,40 @@ fn Published.all_hours(self) -> [Period] {
   if @outlook.status is :withdrawn { [] } else { @outlook.hours }
 }
 
+// `words` means that the hours are right.
+type Mistake = hours | words
+
 // An edition's own corrections can go out of date too, as when a canceled port is restored.
-fn Sheet.is_wrong_about(self, offer: Published, since: Instant) -> Bool {
-  claim result == not @is_right_about(offer, since)
-  claim if @misleads(offer, since) { result }
+fn Sheet.mistake_about(self, offer: Published, since: Instant) -> Mistake? {
+  claim (result is none) == @is_right_about(offer, since)
+  claim (result is some(:hours)) == not @has_right_hours(offer, since)
+  claim if @misleads(offer, since) { result is not none }
 
   cutoff: Instant? = if @span.from < since { since } else { none }
-  differ(@listed.get(offer.id) else [], offer.hours_on(@span), cutoff)
-    or (@corrected.get(offer.id) is some(said) and differ(said, offer.all_hours(), cutoff))
+  listed: [Period] = @listed.get(offer.id) else []
+  if differ(listed, offer.hours_on(@span), cutoff) { return :hours }
+
+  corrected = @corrected.get(offer.id)
+  if corrected is some(said) and differ(said, offer.all_hours(), cutoff) { return :hours }
+
+  is_promised = has_time_left(listed, cutoff) or has_time_left(corrected else [], cutoff)
+  if is_promised and @misquotes(offer) { :words } else { none }
+}
+
+fn Sheet.misquotes(self, offer: Published) -> Bool {
+  claim result == (@words_for(offer) != offer.terms.words())
+
+  if @reworded.get(offer.id) is some(said) { return not offer.says(said) }
+  offer.published_words is some(first) and not offer.says(first)
+}
+
+fn Published.says(self, words: Words) -> Bool {
+  @terms.title == words.title and @terms.text == words.text
+}
+
+fn has_time_left(printed: [Period], cutoff: Instant?) -> Bool {
+  since = cutoff else return not printed.is_empty()
+  printed.any(period => period.until.at > since)
 }
 
 fn Sheet.announces(self, id: Str) -> Bool {

@@ -10,18 +10,19 @@ import server/store
 import ./itinerary { Itinerary }
 import ./outlook { Outlook, Period }
 import ./ship_clock { ShipClock }
-import ./state { Edition, Hours, Offer, State, Terms, Voyage }
+import ./state { Edition, Hours, Offer, State, Terms, Voyage, Wordings, Words }
 import ./times { Instant, Span }
 import ./timing { Reason }
 
 // An offer that the manager has published. Passengers are shown nothing else.
-data Published { id: Text, terms: Terms, outlook: Outlook }
+data Published { id: Text, terms: Terms, published_words: Words?, outlook: Outlook }
 
 fn published(state: State, voyage_id: Str, itinerary: Itinerary, now: Instant) -> List<Published> {
   claim every shown in result {
     state.offers.row((voyage_id, shown.id)) is some(offer)
       and offer.schedule is some(schedule)
       and shown.terms == offer.terms
+      and shown.published_words == offer.published_words
       and shown.outlook == Outlook(schedule, offer.terms.timing, itinerary, now)
   }
 
@@ -36,7 +37,8 @@ fn published(state: State, voyage_id: Str, itinerary: Itinerary, now: Instant) -
 
 fn with_outlooks(offers: [(Text, Offer)], itinerary: Itinerary, now: Instant) -> List<Published> {
   offers.map(((id, offer)) => {
-    Published { id, terms: offer.terms, outlook: offer.outlook(itinerary, now) }
+    outlook = offer.outlook(itinerary, now)
+    Published { id, terms: offer.terms, published_words: offer.published_words, outlook }
   })
 }
 

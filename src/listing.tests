@@ -1,4 +1,4 @@
-import server/scenarios { Reply, anonymous }
+import server/scenarios { Reply, anonymous, kill, start }
 import ./samples { after_nassau, change, cruise_form, from_clock, morning_at_sea }
 import ./scenes { Ship, wait_until, with_ship }
 
@@ -99,5 +99,74 @@ test "an expired offer that turns out to have been all in port is corrected as w
     _ = ship.alter(form => form.calls[0] = samples.call("Miami", "01T07:00", "01T18:30"))
     expect notices(live(ship, "01")) == ["Duty free withdrawn 1/1"]
     expect live(ship, "01").text_at("corrections.0.reason") == "no_sea_time"
+  })
+}
+
+test "a printed title or text is corrected once it's reworded, and the edition stays as issued" {
+  (title, text) = each(("Aloe", "20% off"), ("After-sun", "25% off"))
+  with_ship(cruise_form(), ship => {
+    offer = ship.publish("After-sun", after_nassau())
+    _ = ship.print("02")
+    printed = ship.print("03")
+    _ = ship.reword(offer, 1, "After-sun", "20% off")
+    expect notices(live(ship, "03")).is_empty()
+
+    _ = ship.reword(offer, 2, title, text)
+    for date in ["02", "03"] { expect notices(live(ship, date)) == ["{title} reworded 3/1"] }
+    expect notices(live(ship, "04")).is_empty()
+    expect live(ship, "03").text_at("corrections.0.text") == text
+    expect live(ship, "03").json_at("corrections.0.hours") == printed.json_at("offers.0.hours")
+    expect anonymous().get("{ship.voyage}/editions/2027-03-03/1").body == printed.body
+  })
+}
+
+test "just the editions that have other words are corrected, even if that's in a correction" {
+  with_ship(cruise_form(), ship => {
+    offer = ship.publish("After-sun", after_nassau())
+    _ = ship.print("03")
+    _ = ship.reword(offer, 1, "Aloe", "25% off")
+    for date in ["02", "03"] { expect notices(ship.print(date)) == ["Aloe reworded 3/1"] }
+
+    kill()
+    start([])
+    expect notices(live(ship, "03")) == ["Aloe reworded 3/1"]
+    _ = ship.reword(offer, 2, "Aloe", "30% off")
+    expect notices(live(ship, "03")) == ["Aloe reworded 2/1 3/1 3/2"]
+    _ = ship.reword(offer, 3, "After-sun", "20% off")
+    expect notices(live(ship, "03")) == ["After-sun reworded 2/1 3/2"]
+  })
+}
+
+test "an offer whose words and hours are both wrong gets one correction, named for its hours" {
+  with_ship(cruise_form(), ship => {
+    offer = ship.publish("After-sun", after_nassau())
+    _ = ship.print("03")
+    late = ship.publish("Trim", from_clock("03T10:00", 60))
+    _ = ship.print("03")
+    _ = ship.reword(offer, 1, "Aloe", "25% off")
+    _ = ship.reword(late, 1, "Cut", "25% off")
+    _ = ship.alter(form => form.calls[1].sails.at += 3_600)
+    expect notices(live(ship, "03")) == ["Aloe rescheduled 3/1 3/2", "Cut added 3/1 3/2"]
+  })
+}
+
+test "a printed withdrawal is still right when its offer is reworded" {
+  with_ship(cruise_form(), ship => {
+    offer = ship.publish("After-sun", after_nassau())
+    _ = ship.print("03")
+    _ = ship.alter(form => form.calls[1].canceled = true)
+    _ = ship.print("03")
+    _ = ship.reword(offer, 1, "Aloe", "25% off")
+    expect notices(live(ship, "03")) == ["Aloe withdrawn 3/1"]
+  })
+}
+
+test "rewording a series corrects each of its printed offers that isn't over" {
+  with_ship(cruise_form(), ship => {
+    series = ship.publish_series("Blow-dry", samples.mornings())
+    for date in ["02", "04"] { _ = ship.print(date) }
+    wait_until("02T13:00")
+    _ = ship.reword(series, 1, "Blow-dry", "$35")
+    expect notices(live(ship, "02")) == ["Blow-dry reworded 4/1"]
   })
 }

@@ -31,6 +31,10 @@ spec fn Sheet.agrees(self, said: [Period], truth: [Period], since: Instant) -> B
 }
 
 spec fn Sheet.is_right_about(self, offer: Published, since: Instant) -> Bool {
+  @has_right_hours(offer, since) and @has_right_words(offer, since)
+}
+
+spec fn Sheet.has_right_hours(self, offer: Published, since: Instant) -> Bool {
   @agrees(@listed.get(offer.id) else [], offer.due_on(@span), since)
     and if @corrected.get(offer.id) is some(said) {
       @agrees(said, offer.standing_hours(), since)
@@ -39,17 +43,33 @@ spec fn Sheet.is_right_about(self, offer: Published, since: Instant) -> Bool {
     }
 }
 
-spec fn Sheet.tells_of(self, id: Str) -> Bool {
-  @listed.has(id) or (@corrected.get(id) else []).size > 0
+// The words that it has for the offer, if it mentions it. `printing.issue` claims that they're the
+// ones that were printed.
+spec fn Sheet.words_for(self, offer: Published) -> Words {
+  @reworded.get(offer.id) else offer.published_words else offer.terms.words()
+}
+
+// The words only matter if it gives the offer some hours that do.
+spec fn Sheet.has_right_words(self, offer: Published, since: Instant) -> Bool {
+  promised = (@listed.get(offer.id) else []) + (@corrected.get(offer.id) else [])
+  @words_for(offer) == offer.terms.words()
+    or every period in promised { @span.from < since and period.until.at <= since }
+}
+
+spec fn Sheet.tells_of_wrong_hours(self, offer: Published, since: Instant) -> Bool {
+  (@listed.has(offer.id) or (@corrected.get(offer.id) else []).size > 0)
+    and not @has_right_hours(offer, since)
 }
 
 // The harm that corrections prevent: whoever holds the edition turns up for hours that the offer
-// doesn't have, or misses some that it has on that date.
+// doesn't have, or expecting another title or price, or misses some hours that it has on that date.
 spec fn Sheet.misleads(self, offer: Published, since: Instant) -> Bool {
   listed = @listed.get(offer.id) else []
   promised = listed + (@corrected.get(offer.id) else [])
+  said = @words_for(offer)
+  is_as_said = said.title == offer.terms.title and said.text == offer.terms.text
   (any period in promised {
-    period.until.at > since and not offer.outlook.hours.has(period)
+    period.until.at > since and not (offer.outlook.hours.has(period) and is_as_said)
   })
     or any period in offer.standing_hours() {
       period.until.at > since and touches(period, @span) and not listed.has(period)
@@ -62,10 +82,12 @@ spec fn Correction.is_right(self, offer: Published, sheets: [Sheet], since: Inst
   wrong = sheets.filter(sheet => not sheet.is_right_about(offer, since))
   has_right_change = if offer.standing_hours().is_empty() {
     @change is :withdrawn and @reason == (offer.outlook.reason else Reason.no_sea_time)
-  } else if any sheet in wrong { sheet.tells_of(offer.id) } {
+  } else if any sheet in wrong { sheet.tells_of_wrong_hours(offer, since) } {
     @change is :rescheduled and @reason is none
-  } else {
+  } else if any sheet in wrong { not sheet.has_right_hours(offer, since) } {
     @change is :added and @reason is none
+  } else {
+    @change is :reworded and @reason is none
   }
 
   has_right_change

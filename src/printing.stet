@@ -8,7 +8,7 @@ import server/verbs { Verbs }
 import ./access
 import ./listing { EditionId, Entry, Listing }
 import ./revisions
-import ./state { Edition, Hours, State, database }
+import ./state { Edition, Hours, State, Wordings, database }
 import ./times { Instant, Stamp }
 
 pub fn add_routes(edit router: http.Router<Text>) {
@@ -47,6 +47,16 @@ fn hours_of(entries: [Entry]) -> Hours {
   Frozen.of(Map.of(entries, entry => (entry.id, entry.hours)))
 }
 
+// The words of each reworded offer that an edition lists or corrects.
+fn rewordings(state: State, voyage_id: Str, listed: Hours, corrected: Hours) -> Wordings {
+  var offers = state.published_offers(voyage_id)
+  offers.retain(((id, offer)) => {
+    offer.published_words is not none and (listed.has(id) or corrected.has(id))
+  })
+
+  Frozen.of(Map.of(offers, ((id, offer)) => (id, offer.terms.words())))
+}
+
 // Saves the date's next edition, and returns its document.
 fn issue(edit state: State, voyage_id: Str, date: Date, now: Instant) -> Text {
   // Corrections are worked out from the saved hours, so those have to be the ones that are printed.
@@ -64,7 +74,9 @@ fn issue(edit state: State, voyage_id: Str, date: Date, now: Instant) -> Text {
   document = json.encode(Document { edition: number, issued, listing: format.Flat(listing) })
   listed = hours_of(listing.offers)
   corrected = hours_of(listing.corrections.map(it => it.entry.value))
-  state.editions.insert((voyage_id, date, number), Edition { document, listed, corrected })
+  reworded = rewordings(state, voyage_id, listed, corrected)
+  edition = Edition { document, listed, corrected, reworded }
+  state.editions.insert((voyage_id, date, number), edition)
   document
 }
 

@@ -29,6 +29,8 @@ pub Terms is json.Json
 // The part of the terms that the manager may change after publishing.
 pub data Words { title: Title, text: OfferText }
 
+pub fn Terms.words(self) -> Words { Words { title: @title, text: @text } }
+
 // The series that made an offer, and what for.
 pub data Origin { series_id: Text, occasion: Occasion }
 
@@ -41,6 +43,8 @@ pub data Offer {
   // the first change of itinerary after publishing does, from the itinerary that it replaces.
   published_length: Seconds? = none,
   origin: Origin? = none,
+  // Its first rewording saves the words that it replaces, which earlier editions were printed with.
+  published_words: Words? = none,
 }
 
 pub fn Offer.is_draft(self) -> Bool { @schedule is none }
@@ -99,9 +103,12 @@ pub fn Offer.revised(self, former: Itinerary, itinerary: Itinerary, now: Instant
   Offer { ..self, schedule, published_length }
 }
 
+// The words that it was published with.
+pub fn Offer.first_words(self) -> Words { @published_words else @terms.words() }
+
 pub fn Offer.reworded(self, words: Words) -> Offer {
   terms = Terms { ..@terms, title: words.title, text: words.text }
-  Offer { ..self, terms, version: @version + 1 }
+  Offer { ..self, terms, version: @version + 1, published_words: @first_words() }
 }
 
 // A draft is shown with the times that it would get if it were published now.
@@ -128,12 +135,17 @@ pub fn Series.reworded(self, words: Words) -> Series {
 // without copying them.
 pub type Hours = Frozen<Map<Text, List<Period>>>
 
+// The same for their words.
+pub type Wordings = Frozen<Map<Text, Words>>
+
 // A printed listing. The document is kept as text, so that not even a later version of this program
 // can show it differently.
 pub data Edition {
   document: Text,
   listed: Hours,     // what it lists for its date
   corrected: Hours,  // what its corrections say
+  // Its words for the offers that had been reworded. It gives any other offer's first words.
+  reworded: Wordings = Frozen.of(Map()),
 }
 
 // Each key begins with the voyage's id.
@@ -273,6 +285,13 @@ pub State is saved_state.Stored {
     kept_reworded_by_manager =
       tx.keeps_rule("only the manager rewords an offer, until it's over", reworded_by_manager)
     proved require kept_reworded_by_manager
+
+    as_first_worded = offers.all_changes(before.offers, (_, was, offer) => {
+      was?.schedule is none or offer?.first_words() == was?.first_words()
+    })
+
+    kept_as_first_worded = tx.keeps_rule("an offer's first words stay on record", as_first_worded)
+    proved require kept_as_first_worded
 
     as_long = offers.all_changes(before.offers, (_, was, offer) => {
       was?.schedule is none

@@ -100,6 +100,12 @@ test "only the manager rewords an offer, until it's over" {
     == "only staff and the manager write offers"
 }
 
+test "an offer's first words stay on record" {
+  forgetful = Offer { ..published(-10, 10).reworded(new_words), published_words: none }
+  expect broken_rule(:manager, state => state.offers.put(running, forgetful))
+    == "an offer's first words stay on record"
+}
+
 fn reword_series(edit state: State) {
   state.series.put(("old", "published"), sailaways(:published).reworded(new_words))
 }
