@@ -5,7 +5,7 @@ import json { Json }
 import sim
 import server/scenarios { Reply, anonymous, wait }
 import ./itinerary { CallForm, ItineraryForm }
-import ./listing { Change, EditionId, Listing }
+import ./listing { Change, EditionId, Entry, Listing }
 import ./outlook { Outlook, Period }
 import ./samples { after_nassau, between, change, cruise_form, from_clock, morning_at_sea }
 import ./scenes { Ship, with_ship }
@@ -59,6 +59,22 @@ fn alter_anyhow(edit form: ItineraryForm) {
       form.calls[1].sails.at = form.calls[1].arrives.at + (1 + Sim.below(12)) * hour
     }
   }
+}
+
+// There are few choices, so that an offer often goes back to words that it has had.
+fn Observer.reword_any(self) {
+  index = Sim.below(5)
+  offer = @offers.get(index) else return
+  before = @ship.staff.get(offer.path)
+  title = if Sim.below(3) == 0 { "Special {index}" } else { "Offer {index}" }
+  reply = @ship.reword(offer.path, before.int_at("version"), title, "{2 + Sim.below(2)}0% off")
+
+  shown = decode<Outlook>(before.body)
+  is_over = shown.status is :expired
+    or shown.reason == :by_manager
+    or (shown.status is :withdrawn and shown.releases is not none)
+  expect reply.status() == if is_over { 409 } else { 200 }
+  expect decode<Outlook>(@ship.staff.get(offer.path).body) == shown
 }
 
 fn Observer.act(edit self) {
@@ -122,19 +138,19 @@ fn Observer.check_printouts(self) {
         offer.path.ends_with(correction.entry.value.id) and correction.corrects.has(printout.id)
       })
 
-      has_changed = offer.hours_in(printed) != offer.hours_in(current)
+      has_changed = offer.entry_in(printed) != offer.entry_in(current)
       had_correction = printed.corrections.any(it => offer.path.ends_with(it.entry.value.id))
       if has_changed or not had_correction { expect is_corrected == has_changed }
     }
   }
 }
 
-fn Watched.hours_in(self, listing: Listing) -> List<Period>? {
-  listing.offers.first_where(entry => @path.ends_with(entry.id))?.hours
+fn Watched.entry_in(self, listing: Listing) -> Entry? {
+  listing.offers.first_where(entry => @path.ends_with(entry.id))
 }
 
 // An offer as the crew are shown it, from which the model below works out every listing.
-data Known is Json { id: Text, title: Text, outlook: format.Flat<Outlook> }
+data Known is Json { id: Text, title: Text, text: Text, outlook: format.Flat<Outlook> }
 
 // This voyage's clock never changes near midnight, so a stamp's own text says what date it's on.
 fn day_of(stamp: Stamp) -> Int { "{stamp}"[8..10].to_int() else panic("a stamp has a date") }
@@ -151,7 +167,7 @@ fn Known.hours_on(self, day: Int) -> List<Period> {
 fn Known.correction(self, editions: [(EditionId, Listing)], day: Int) -> Notice? {
   Outlook { status, reason, .. } = @outlook.value
   hours: List<Period> = if status is :withdrawn { [] } else { @outlook.value.hours }
-  var notice = Notice { title: @title, hours, change: :added, reason, corrects: [] }
+  var notice = Notice { title: @title, text: @text, hours, change: :reworded, reason, corrects: [] }
   for (id, printed) in editions {
     listed = printed.offers.first_where(entry => entry.id == @id)?.hours else []
     var statements: List<(List<Period>, List<Period>)> = [(listed, @hours_on(id.date.day))]
@@ -160,12 +176,21 @@ fn Known.correction(self, editions: [(EditionId, Listing)], day: Int) -> Notice?
     }
 
     since = if id.date.day < day { day } else { 0 }
-    is_right = statements.all(((said, truth)) => {
+    has_right_hours = statements.all(((said, truth)) => {
       said.filter(it => last_day(it) >= since) == truth.filter(it => last_day(it) >= since)
     })
 
-    if is_right { continue }
-    notice.corrects.push(id)
+    has_other_words = (printed.offers + printed.corrections.map(it => it.entry.value)).any(
+      entry => {
+        entry.id == @id
+          and (entry.title != @title or entry.text != @text)
+          and entry.hours.any(it => last_day(it) >= since)
+      }
+    )
+
+    if has_other_words or not has_right_hours { notice.corrects.push(id) }
+    if has_right_hours { continue }
+    if notice.change is :reworded { notice.change = :added }
     if statements.any(((said, _)) => not said.is_empty()) { notice.change = :rescheduled }
   }
 
@@ -176,6 +201,7 @@ fn Known.correction(self, editions: [(EditionId, Listing)], day: Int) -> Notice?
 
 data Notice {
   title: Text,
+  text: Text,
   hours: List<Period>,
   change: Change,
   reason: Reason?,
@@ -188,12 +214,15 @@ fn Observer.check_listings(self) {
   editions = @printouts.sorted_by(it => it.id.date).map(it => (it.id, decode<Listing>(it.body)))
   for day in 1..=5 {
     shown = decode<Listing>(anonymous().get("{@ship.voyage}/listings/2027-03-0{day}").body)
-    expected = offers.map(offer => (offer.title, offer.hours_on(day))).filter(it => it.1.size > 0)
-    expect shown.offers.map(entry => (entry.title, entry.hours))
-      == expected.sorted_by(((_, hours)) => hours[0].from.at)
+    expected = offers
+      .map(offer => (offer.title, offer.text, offer.hours_on(day)))
+      .filter(it => it.2.size > 0)
+    expect shown.offers.map(entry => (entry.title, entry.text, entry.hours))
+      == expected.sorted_by(((_, _, hours)) => hours[0].from.at)
 
     notices = shown.corrections.map(it => Notice {
       title: it.entry.value.title,
+      text: it.entry.value.text,
       hours: it.entry.value.hours,
       change: it.change,
       reason: it.reason,
@@ -219,6 +248,7 @@ test "the rules hold however the voyage goes" (_seed: u64) {
     for _ in 0..4 { observer.publish_any() }
     for _ in 0..20 {
       observer.act()
+      if Sim.below(2) == 0 { observer.reword_any() }
       observer.check_offers()
       observer.check_printouts()
       observer.check_listings()
