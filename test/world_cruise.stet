@@ -1,6 +1,6 @@
 // Runs the built server through the longest voyage, with as many calls, clock changes, offers and
 // editions as it may have, and then kills it to see that what was printed is really on the disk.
-// Then it adds as many series as it may have, and fills them in one change.
+// Then it adds as many series as it may have, fills them in one change, and rewords them.
 import exec
 import json { Json }
 import settings
@@ -109,6 +109,20 @@ fn fill_series(manager: web.Client, officer: web.Client, id: Str) {
   if all.at("offers").items().count() != offers + series * 200 { panic("a series isn't full") }
 }
 
+fn reword_series(manager: web.Client, id: Str) {
+  text = "y".repeat(2000)
+  words = json.object().put("version", 1).put("title", "u".repeat(200)).put("text", text).finish()
+  large = web.Request { max_body: 256 << 20 }
+  listed = json.parse(manager.request("/voyages/{id}/series", large).body)
+  for shown in listed.at("series").items() {
+    _ = manager.post("/voyages/{id}/series/{shown.at("id").text()}/reword", :json(words))
+  }
+
+  all = json.parse(manager.request("/voyages/{id}/offers", large).body)
+  reworded = all.at("offers").items().filter(offer => offer.at("text").text() == text)
+  if reworded.size != series * 200 { panic("the wrong offers were reworded") }
+}
+
 fn main() {
   var server = start()
   manager = log_in("mia")
@@ -144,6 +158,7 @@ fn main() {
   }
 
   fill_series(manager, officer, id)
+  reword_series(manager, id)
 
   // On Windows, :term is a kill.
   stopped = exec.stop(server, :term, 10s)
