@@ -161,7 +161,9 @@ fn reword(
       fail error.conflict("the offer is over", code: "over")
     }
 
-    state.offers.put((voyage_id, id), offer.reworded(rewording.words_for(offer.version)))
+    words = rewording.words_for(offer.version)
+    state.check_ports(voyage_id, offer, tx.now.seconds())
+    state.offers.put((voyage_id, id), offer.reworded(words))
     http.json_of(200, saved_view(state, voyage_id, id, tx.now))
   })
 }

@@ -47,8 +47,24 @@ fn hours_of(entries: [Entry]) -> Hours {
   Frozen.of(Map.of(entries, entry => (entry.id, entry.hours)))
 }
 
+spec fn has_words_of(saved: Wordings, entries: [Entry], state: State, voyage_id: Str) -> Bool {
+  every entry in entries {
+    state.offers.row((voyage_id, entry.id)) is some(offer)
+      and entry.title == (saved.get(entry.id) else offer.first_words()).title
+      and entry.text == (saved.get(entry.id) else offer.first_words()).text
+  }
+}
+
 // The words of each reworded offer that an edition lists or corrects.
 fn rewordings(state: State, voyage_id: Str, listed: Hours, corrected: Hours) -> Wordings {
+  claim every id: Text {
+    if state.offers.row((voyage_id, id)) is some(offer)
+        and not offer.is_draft()
+        and (listed.has(id) or corrected.has(id)) {
+      (result.get(id) else offer.first_words()) == offer.terms.words()
+    }
+  }
+
   var offers = state.published_offers(voyage_id)
   offers.retain(((id, offer)) => {
     offer.published_words is not none and (listed.has(id) or corrected.has(id))
@@ -66,6 +82,19 @@ fn issue(edit state: State, voyage_id: Str, date: Date, now: Instant) -> Text {
       and saved.document == result
       and has_hours_of(saved.listed, printed.offers)
       and has_hours_of(saved.corrected, printed.corrections.map(it => it.entry.value))
+  }
+
+  // The same goes for the words.
+  claim if succeeds and Listing(old state, voyage_id, date, now) returns printed {
+    next = (old state).editions.count_under((voyage_id, date)) + 1
+    state.editions.row((voyage_id, date, next)) is some(saved)
+      and has_words_of(saved.reworded, printed.offers, state, voyage_id)
+      and has_words_of(
+        saved.reworded,
+        printed.corrections.map(it => it.entry.value),
+        state,
+        voyage_id,
+      )
   }
 
   listing = Listing(state, voyage_id, date, now)

@@ -129,6 +129,7 @@ fn revise(edit state: State, voyage_id: Str, alteration: Alteration, now: Instan
       if (old state).offers.row(key) is some(was) {
         state.offers.row(key) is some(offer)
           and identical(offer.terms, was.terms)
+          and identical(offer.published_words, was.published_words)
           and identical(offer.origin, was.origin)
           and (key.0 == voyage_id or identical(offer, was))
       } else if state.offers.row(key) is some(offer) {

@@ -183,7 +183,9 @@ fn reword(
     words = rewording.words_for(series.version)
 
     state.series.put((voyage_id, id), series.reworded(words))
+    spec before = state.offers
     state.reword_offers(voyage_id, id, words, tx.now.seconds())
+    prove every key: (Text, Text) { state.offers.row(key)?.origin == before.row(key)?.origin }
     http.json_of(200, view(state, voyage_id, id, tx.now))
   })
 }

@@ -185,9 +185,23 @@ pub fn State.make_all_offers(edit self, voyage_id: Str, now: Instant) -> List<(T
 
 // Rewords each of a series' offers that isn't over.
 pub fn State.reword_offers(edit self, voyage_id: Str, series_id: Str, words: Words, now: Instant) {
+  claim every key: (Text, Text) {
+    if (old @offers).row(key) is some(was)
+        and key.0 == voyage_id
+        and was.origin?.series_id == series_id
+        and was.schedule is some(had)
+        and not had.is_over(now) {
+      identical(@offers.row(key), some(was.reworded(words)))
+    } else {
+      identical(@offers.row(key), (old @offers).row(key))
+    }
+  }
+
   for (id, offer) in @offers_made_by(voyage_id, series_id) {
     published = offer.schedule else panic("a series' offer is published")
-    if not published.is_over(now) { @offers.put((voyage_id, id), offer.reworded(words)) }
+    if published.is_over(now) { continue }
+    @check_ports(voyage_id, offer, now)
+    @offers.put((voyage_id, id), offer.reworded(words))
   }
 }
 

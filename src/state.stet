@@ -29,7 +29,12 @@ pub Terms is json.Json
 // The part of the terms that the manager may change after publishing.
 pub data Words { title: Title, text: OfferText }
 
-pub fn Terms.words(self) -> Words { Words { title: @title, text: @text } }
+pub fn Terms.words(self) -> Words {
+  // The claims on corrections call this too.
+  claim result.title == @title and result.text == @text
+
+  Words { title: @title, text: @text }
+}
 
 // The series that made an offer, and what for.
 pub data Origin { series_id: Text, occasion: Occasion }
@@ -65,6 +70,7 @@ pub fn Offer.revised(self, former: Itinerary, itinerary: Itinerary, now: Instant
   claim not result.runs_for_canceled_port(itinerary, now)
   claim keeps_release(@schedule, result.schedule, now)
   claim identical(result.terms, @terms) and identical(result.origin, @origin)
+  claim identical(result.published_words, @published_words)
   claim result.schedule == @schedule or result.schedule?.withdrawal() is not some(:by_manager)
   claim if @schedule is some(had) {
     if @has_lost_its_date(itinerary) and not had.is_released(now) and not had.is_over(now) {
@@ -107,6 +113,9 @@ pub fn Offer.revised(self, former: Itinerary, itinerary: Itinerary, now: Instant
 pub fn Offer.first_words(self) -> Words { @published_words else @terms.words() }
 
 pub fn Offer.reworded(self, words: Words) -> Offer {
+  claim result.terms.title == words.title and result.terms.text == words.text
+  claim result.version == @version + 1 and identical(result.origin, @origin)
+
   terms = Terms { ..@terms, title: words.title, text: words.text }
   Offer { ..self, terms, version: @version + 1, published_words: @first_words() }
 }
@@ -127,6 +136,9 @@ pub type SeriesStatus = draft | published | withdrawn
 pub data Series { terms: SeriesTerms, version: Int = 1, status: SeriesStatus = :draft }
 
 pub fn Series.reworded(self, words: Words) -> Series {
+  claim result.terms.title == words.title and result.terms.text == words.text
+  claim result.version == @version + 1 and result.status == @status
+
   terms = SeriesTerms { ..@terms, title: words.title, text: words.text }
   Series { ..self, terms, version: @version + 1 }
 }
@@ -185,6 +197,12 @@ pub fn State.voyage(self, id: Str) -> Voyage { error.found(@voyages.get(id)) }
 
 pub fn State.offer(self, voyage_id: Str, id: Str) -> Offer {
   error.found(@offers.get((voyage_id, id)))
+}
+
+// No change leaves an offer to run for a canceled port, but the proofs of `rules` start from any
+// rows at all. So a change that saves an offer with the schedule that it had calls this first.
+pub fn State.check_ports(self, voyage_id: Str, offer: Offer, now: Instant) {
+  if misses_a_port(offer, @voyages.get(voyage_id), now) { panic("the offer's port is canceled") }
 }
 
 // A voyage's offers with their ids, oldest first. A series' offers count as being as old as it is.
