@@ -185,6 +185,8 @@ fn reword(
     state.series.put((voyage_id, id), series.reworded(words))
     spec before = state.offers
     state.reword_offers(voyage_id, id, words, tx.now.seconds())
+
+    // This is for the rule that an offer names just the series that made it.
     prove every key: (Text, Text) { state.offers.row(key)?.origin == before.row(key)?.origin }
     http.json_of(200, view(state, voyage_id, id, tx.now))
   })

@@ -256,6 +256,8 @@ pub fn DayPart.dates_at_sea(self, itinerary: Itinerary) -> List<Date> {
     }
 
     span = @span_after(midnight, clock)
+
+    // The span is just what the claim means by this part of the day.
     prove every at: Instant { span.has(at) == @has(at, today, clock) }
     prove span.is_empty() or @has(span.from, today, clock)
     if span.from >= voyage.until { return dates }
