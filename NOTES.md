@@ -1,5 +1,8 @@
 # Notes
 
+## Open questions
+- Should a correction also give the title that was printed? Today it has the offer's id, its hours and its new words, so a passenger with a paper listing can't match it by name once the title has changed.
+
 ## Rules that must always hold
 1. An offer is never released twice, even if the clock repeats an hour or the itinerary changes.
 2. An offer is never lost because the clock skipped its hour.
@@ -42,6 +45,7 @@
 - If a call that's entered late leaves an expired offer with no time at sea, its correction says that it was withdrawn.
 - A printed time is corrected if either its real time or its ship time changes.
 - A printed title or text is corrected if the offer's is now different, by rule 6. That includes one in a printed correction, unless it said that the offer was withdrawn.
+- If some editions have an offer's old words and others its wrong hours, it gets one correction, whose kind goes by the hours. A withdrawn offer's correction is always `withdrawn`.
 - A rewording to the same words still raises the `version`.
 - If a clock change puts an arrival at 11:00, that's no longer a morning at sea, so a series' unreleased offer for it is withdrawn as `not_at_sea`. The port takes it away, and not the repeated hour.
 - If the clock is changed to skip the whole `part` of a date that already has a series' offer, none of that part is in port. So the offer isn't `not_at_sea`, and runs from the jump.

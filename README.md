@@ -147,9 +147,10 @@ An edition that was printed with other words stays as it was issued, and gets a 
 These are also checked on each change, before it's saved. Each says that no change breaks the rule.
 - A release that has happened is never moved, and an offer that's over never runs again.
 - No offer is left to run for a canceled port.
-- A saved edition is never changed or removed, and a published offer keeps its terms. A published length that has been saved never changes.
+- A saved edition is never changed or removed, and a published offer keeps its timing. A published length that has been saved never changes, and nor does the record of the words that an offer was published with.
 - Only an officer changes a voyage, only staff and the manager write the terms of offers and series, and only the manager publishes, prints or withdraws a series. The one exception is that an officer's change may add an offer from a series that's already published, with its terms. Staff can't move or withdraw a published offer, and an officer can't withdraw one in the manager's name.
-- A published series keeps its terms, a withdrawn one stays withdrawn, and a published offer keeps its series and its call or date.
+- A published series keeps its timing, a withdrawn one never changes, and a published offer keeps its series and its call or date.
+- Only the manager changes the words of a published offer or series, and nobody changes those of an offer that's over. A change that rewords anything adds no offer, and leaves every itinerary, and every offer's times, withdrawal and published length, as they were.
 
 ### Proved of the functions that the routes call
 **When an offer runs,** for every itinerary and clock:
@@ -168,10 +169,11 @@ These are also checked on each change, before it's saved. Each says that no chan
 - After publishing and after each change, a published series with fewer than 200 offers has one for every covered call or date whose offer would run and isn't over the 18 hours.
 - It makes offers only while it's published, only for calls and dates that it covers, and with the times that publishing them then would give.
 - Withdrawing it withdraws each of its offers that isn't over, and changes no other.
+- Rewording it gives each of its offers that isn't over the new words and its next version, and changes no other.
 
 **What passengers are told,** for any saved offers and editions:
 - The offers that are shown as running are just the published ones that are running. A listing has just the published offers that have hours on its date, less those that were withdrawn before the date ended. A date that has an offer or an edition, or is in the voyage, isn't refused.
-- A listing has one correction for each offer that an edition is wrong about, by the rule under Routes, and no others. The correction gives the offer's hours and the right kind of change, and names just the wrong editions. An edition is saved with the hours of the listing that it was printed from.
+- A listing has one correction for each offer that an edition is wrong about, by the rule under Routes, and no others. The correction gives the offer's words and hours and the right kind of change, and names just the wrong editions. An edition is judged by the words and hours of the listing that it was printed from.
 - Adding, rewriting or discarding a draft offer or series changes nothing in any listing, in its corrections, in what's running, or in a refusal of one of those. It's also proved that no route is public but those marked "anyone" above, and `GET /healthz`.
 
 ### Where the proofs stop
@@ -185,8 +187,9 @@ The store refuses to save an edition of over 64 MiB. That takes thousands of off
 The limits of 500 offers, 20 series and 500 editions, and that no route at all gives a series a second offer for a call or date.
 
 ### Only tested
-- That each handler passes those functions the right voyage and time, saves or sends what they return, and accepts a valid request. Random voyages compare every date's offers and corrections with a plain model.
+- That each handler passes those functions the right voyage and time, saves or sends what they return, and accepts a valid request. Random voyages, with rewordings, compare every date's offers and corrections with a plain model.
 - How a series' terms become each offer's, which the proofs above take as given. Also the order of its offers, that it stops at 200, and that no series gets an officer's change refused, which is tried with 20 full series on the longest voyage.
+- Which refusal a rewording gets, and that one for an old `version` is refused.
 - That skipping a port cancels that call, leaves the rest of the itinerary as it was, and is refused for the last call.
 - The published length of an offer whose port was already canceled before such lengths were kept.
 - The exact time of a `clock` expiration, and that the clock is made rightly from the officer's changes, both against a plain model.

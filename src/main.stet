@@ -14,6 +14,8 @@
 //    and those on `Schedule.new` and `Schedule.revised`, by which a port only pauses an offer.
 // 5. Editions are kept as issued: `State.rules`.
 // 6. Corrections: they're worked out at each reading, and listing_spec.stet says what they must be.
+//    An edition's words are known by the claims on `issue`, since `State.rules` keeps each offer's
+//    first words.
 // 7. Roles: `access.permit` and `State.rules`. privacy.stet proves that drafts stay hidden.
 // 8. No offer for sea time lost to a late sailing: the claims on `Schedule.revised`.
 // 9. No stretched `clock` expiration: the claims on `Timing.bounded_window` and `Offer.revised`.
@@ -24,6 +26,8 @@
 // 12. Only a published series makes offers: `State.rules`.
 // 13. No change refused for a series: `State.make_offers` skips what it can't make, and
 //    `revisions.whole_voyage` allows for the largest, which test/world_cruise.stet tries.
+// 14. Only the manager rewords, and nobody changes a published timing: `State.rules`.
+// 15. A rewording moves no offer, and makes none: `State.rules`.
 
 import cores
 import settings
