@@ -71,6 +71,15 @@ test "an earlier date's edition is corrected while its promise would still hold"
   })
 }
 
+test "an earlier date's edition is corrected if a clock change carries its promise past midnight" {
+  with_ship(cruise_form(), ship => {
+    _ = ship.publish("Nightcap", from_clock("02T22:30", 60))
+    _ = ship.print("02")
+    _ = ship.alter(form => form.clock_changes.push(change("02T02:00", 60)))
+    expect notices(live(ship, "03")) == ["Nightcap rescheduled 2/1"]
+  })
+}
+
 test "a printed correction is itself corrected when the port is restored" {
   with_ship(cruise_form(), ship => {
     _ = ship.publish("After-sun", after_nassau())

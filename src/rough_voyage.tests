@@ -163,8 +163,9 @@ fn Known.hours_on(self, day: Int) -> List<Period> {
   hours.filter(period => day_of(period.from) <= day <= last_day(period))
 }
 
-// The correction that the listing of that day should have for this offer.
-fn Known.correction(self, editions: [(EditionId, Listing)], day: Int) -> Notice? {
+// The correction that the listing of that day should have for this offer. The day `begins` by
+// the clock as it is now, which may not be the one that an edition was printed by.
+fn Known.correction(self, editions: [(EditionId, Listing)], day: Int, begins: Instant) -> Notice? {
   Outlook { status, reason, .. } = @outlook.value
   hours: List<Period> = if status is :withdrawn { [] } else { @outlook.value.hours }
   var notice = Notice { title: @title, text: @text, hours, change: :reworded, reason, corrects: [] }
@@ -175,16 +176,16 @@ fn Known.correction(self, editions: [(EditionId, Listing)], day: Int) -> Notice?
       if earlier.entry.value.id == @id { statements.push((earlier.entry.value.hours, hours)) }
     }
 
-    since = if id.date.day < day { day } else { 0 }
+    since = if id.date.day < day { begins } else { 0 }
     has_right_hours = statements.all(((said, truth)) => {
-      said.filter(it => last_day(it) >= since) == truth.filter(it => last_day(it) >= since)
+      said.filter(it => it.until.at > since) == truth.filter(it => it.until.at > since)
     })
 
     has_other_words = (printed.offers + printed.corrections.map(it => it.entry.value)).any(
       entry => {
         entry.id == @id
           and (entry.title != @title or entry.text != @text)
-          and entry.hours.any(it => last_day(it) >= since)
+          and entry.hours.any(it => it.until.at > since)
       }
     )
 
@@ -212,6 +213,7 @@ fn Observer.check_listings(self) {
   offers = decode<List<Known>>(@ship.staff.get("{@ship.voyage}/offers").json_at("offers"))
     .filter(offer => offer.outlook.value.status is not :draft)
   editions = @printouts.sorted_by(it => it.id.date).map(it => (it.id, decode<Listing>(it.body)))
+  form = decode<ItineraryForm>(anonymous().get(@ship.voyage).json_at("itinerary"))
   for day in 1..=5 {
     shown = decode<Listing>(anonymous().get("{@ship.voyage}/listings/2027-03-0{day}").body)
     expected = offers
@@ -229,7 +231,9 @@ fn Observer.check_listings(self) {
       corrects: it.corrects,
     })
 
-    expect notices == offers.filter_map(offer => offer.correction(editions, day))
+    jump = if day > 3 { form.clock_changes.sum(it => it.minutes * 60) } else { 0 }
+    begins = samples.instant("0{day}T00:00", "-05:00") - jump
+    expect notices == offers.filter_map(offer => offer.correction(editions, day, begins))
   }
 
   expect anonymous().get("{@ship.voyage}/listings/2027-03-06").status() == 404
