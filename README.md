@@ -148,18 +148,20 @@ These are also checked on each change, before it's saved. Each says that no chan
 - A release that has happened is never moved, and an offer that's over never runs again.
 - No offer is left to run for a canceled port.
 - A saved edition is never changed or removed, and a published offer keeps its timing. A published length that has been saved never changes, and nor does the record of the words that an offer was published with.
-- Only an officer changes a voyage, only staff and the manager write the terms of offers and series, and only the manager publishes, prints or withdraws a series. The one exception is that an officer's change may add an offer from a series that's already published, with its terms. Staff can't move or withdraw a published offer, and an officer can't withdraw one in the manager's name.
+- Only an officer changes a voyage. Only staff and the manager write an offer or a series. Only the manager publishes either, withdraws a series or prints a listing. The one exception is that an officer's change may add an offer from a series that's already published, with that series' words and timing.
+- Staff can't move or withdraw a published offer, and an officer can't withdraw one in the manager's name.
 - A published series keeps its timing, a withdrawn one never changes, and a published offer keeps its series and its call or date.
 - Only the manager changes the words of a published offer or series, and nobody changes those of an offer that's over. A change that rewords anything adds no offer, and leaves every itinerary, and every offer's times, withdrawal and published length, as they were.
 
 ### Proved of the functions that the routes call
 **When an offer runs,** for every itinerary and clock:
-- A ship time means the first real instant at which the clock shows it or later. Each timing rule means the time that the table above gives, including the count of days at sea. Of a `clock` expiration, it's only proved that it comes after the release.
-- After a change, a rule with a `clock` expiration means its published length just when it would otherwise mean over 12 hours more. No change moves such an expiration further than that limit from its rule's start, except to end the offer at once. The length that's saved is the one that the rule meant before the first change.
+- A ship time means the first real instant at which the clock shows it or later. Each timing rule means the time that the table under Timing gives, apart from [two gaps](#where-the-proofs-stop): `clock` expirations, and days at sea at the date line.
+- If a change would make a rule with a `clock` expiration mean over 12 hours more than its published length, it means the published length instead. Otherwise the rule isn't shortened. No change moves such an expiration past that limit, except to end the offer at once. The published length is what the rule meant before the first change.
 - An offer runs at every instant from its release to its expiration, and at no other. One for sea time runs at just those of them when the ship is at sea.
 - When it's published, an offer gets all that's left of its rule's time, or of that time at sea.
-- A change of itinerary or clock reschedules each of the voyage's published offers. None loses an instant that it had and that its rule still means, unless it's for sea time and the ship isn't at sea then. An unreleased one follows its rule, or keeps its release if the rule now means the past. The exception is a series' unreleased offer for a date: if any of its part is in port or outside the voyage, it's withdrawn as `not_at_sea`, unless the manager had withdrawn it.
-- Apart from that, a port only pauses an offer for sea time, unless it leaves it no time at sea at all.
+- A change of itinerary or clock reschedules each of the voyage's published offers. None loses an instant that it had and that its rule still means, unless it's for sea time and the ship isn't at sea then. An unreleased one follows its rule, or keeps its release if the rule now means the past.
+- The exception to that is a series' unreleased offer for a date: if any of its part is in port or outside the voyage, it's withdrawn as `not_at_sea`, unless the manager had withdrawn it.
+- A port only pauses any other offer for sea time, so long as the offer still has some time at sea. But a port also changes the count of days at sea, which can move an unreleased `at_sea` offer, or withdraw it if too few are left.
 - After any change, an offer for sea time with a `sailing` release runs for all the time at sea that its rule still means, unless it was already over.
 - An offer that expires at an arrival or a sailing is never left to run past it. Once it's released, it runs until then whenever it may, unless it's withdrawn by the manager, for a canceled port or for having no time at sea.
 - An offer that's tied to a canceled port gets no time to run. If it's published and not yet over, it's withdrawn, and stops at once.
@@ -177,7 +179,11 @@ These are also checked on each change, before it's saved. Each says that no chan
 - Adding, rewriting or discarding a draft offer or series changes nothing in any listing, in its corrections, in what's running, or in a refusal of one of those. It's also proved that no route is public but those marked "anyone" above, and `GET /healthz`.
 
 ### Where the proofs stop
-They cover the calls that return, so they don't rule out a panic or a request that runs out of time. They take the store's word for what its tables do, and the sign-in's for a caller's role. All of it takes the itinerary's word for where the ship is, and trusts the machine's UTC clock: if that's set back, an offer that had expired can run again.
+Two rules are only partly proved, and [REVIEWS.md](REVIEWS.md) has a bug in each:
+- **A `clock` expiration** is only proved to come after the release. Its exact time isn't proved, nor that an offer that's skipped whole runs for its full length. The published length and a series' 18 hours rely on that time, so it isn't proved that a skipped hour never costs a series an offer.
+- **A date,** in the proofs, lasts from when the clock first reaches its midnight until it first reaches the next. Listings and days at sea go by that. So unless the date line moves the clock by a whole day at midnight, an offer can be listed under the next date, and what's left of a skipped date can count as a day at sea.
+
+The proofs cover the calls that return, so they don't rule out a panic or a request that runs out of time. They take the store's word for what its tables do, and the sign-in's for a caller's role. All of it takes the itinerary's word for where the ship is, and trusts the machine's UTC clock: if that's set back, an offer that had expired can run again.
 
 Nothing hides how long a reply takes, which grows with the number of drafts. An id shows when it was made, so a published offer's shows when it, or its series, was first drafted.
 
@@ -189,9 +195,10 @@ The limits of 500 offers, 20 series and 500 editions, and that no route at all g
 ### Only tested
 - That each handler passes those functions the right voyage and time, saves or sends what they return, and accepts a valid request. Random voyages, with rewordings, compare every date's offers and corrections with a plain model.
 - How a series' terms become each offer's, which the proofs above take as given. Also the order of its offers, that it stops at 200, and that no series gets an officer's change refused, which is tried with 20 full series on the longest voyage.
-- Which refusal a rewording gets, and that one for an old `version` is refused.
+- Which refusal a rewording gets, and that publishing or rewording an old `version` is refused.
+- The words that `…/now` gives for each running offer.
 - That skipping a port cancels that call, leaves the rest of the itinerary as it was, and is refused for the last call.
 - The published length of an offer whose port was already canceled before such lengths were kept.
 - The exact time of a `clock` expiration, and that the clock is made rightly from the officer's changes, both against a plain model.
 - That the other public routes don't depend on a draft, and that publishing, printing or skipping a port carries nothing of one to passengers. The tests play a scene with the draft and without, and compare the replies.
-- How times and replies are read and written, the order of a listing, previews, that an edition is sent byte for byte, the crew's accounts, and what survives a crash.
+- How times and replies are read and written, the order of a listing, previews, that an edition's text is its listing and is sent byte for byte, the crew's accounts, and what survives a crash.
