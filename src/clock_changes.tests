@@ -1,0 +1,67 @@
+// What the ship's clock does to offers and series that are published after it's known.
+import json
+import server/scenarios
+import ./itinerary { ItineraryForm }
+import ./recurrence { FromCall, Recurrence }
+import ./samples { change, clock_time, instant, readme_form }
+import ./scenes { Ship, with_ship }
+import ./timing { NextTime, Timing }
+
+with scenarios
+
+// README.md's cruise, with Nassau's sailing at that time, which is at -05:00.
+fn sailing_at(day_and_time: Str) -> ItineraryForm {
+  var form = readme_form()
+  form.calls[1].sails.at = instant(day_and_time, "-05:00")
+  form
+}
+
+fn until(at: Str) -> NextTime { NextTime { at: clock_time(at) } }
+
+fn after_nassau(minutes: Int, at: Str) -> Timing {
+  Timing { ..samples.until_ten(minutes), expiration: :clock(until(at)) }
+}
+
+fn each_sailing(minutes: Int, at: Str) -> Recurrence {
+  release = recurrence.EachRelease.each_sailing(FromCall { minutes })
+  Recurrence { release, expiration: :clock(until(at)), sea_only: true }
+}
+
+// As in "03T19:00-05:00 to 03T22:00-05:00".
+fn window(offer: json.Node) -> Text {
+  stamps = ["releases", "expires"].map(end => offer.at(end).text())
+  stamps.map(stamp => "{stamp[8..16]}{stamp[19..]}").join(" to ")
+}
+
+// Publishes an offer, and returns its window.
+fn offered(ship: Ship, timing: Timing) -> Text {
+  window(json.parse(ship.staff.get(ship.publish("Facial", timing)).body).root())
+}
+
+// Publishes a series, and returns the window of each offer that it makes.
+fn made(ship: Ship, timing: Recurrence) -> List<Text> {
+  shown = json.parse(ship.staff.get(ship.publish_series("Facial", timing)).body)
+  shown.at("offers").items().map(offer => window(offer))
+}
+
+test "a release that a skipped hour carries to its expiration runs for its plain length" {
+  with_ship(sailing_at("04T00:00"), ship => {
+    expect offered(ship, after_nassau(120, "03:00")) == "04T03:00-04:00 to 04T04:00-04:00"
+    expect made(ship, each_sailing(120, "03:00"))
+      == ["01T19:00-05:00 to 02T03:00-05:00", "04T03:00-04:00 to 04T04:00-04:00"]
+  })
+}
+
+test "a skipped hour that carries a release past its expiration leaves other expirations alone" {
+  with_ship(sailing_at("04T00:30"), ship => {
+    expect offered(ship, after_nassau(120, "03:00")) == "04T03:30-04:00 to 04T04:00-04:00"
+    expect offered(ship, after_nassau(120, "05:00")) == "04T03:30-04:00 to 04T05:00-04:00"
+    expect offered(ship, after_nassau(120, "02:15")) == "04T03:30-04:00 to 05T02:15-04:00"
+  })
+}
+
+test "an hour that's skipped well before a release can carry it to its expiration too" {
+  with_ship(ItineraryForm { ..readme_form(), clock_changes: [change("03T20:00", 60)] }, ship => {
+    expect offered(ship, after_nassau(240, "22:00")) == "03T22:00-04:00 to 03T23:00-04:00"
+  })
+}
