@@ -52,6 +52,18 @@ test "an offer in a skipped hour runs from the jump" {
   expect between("02T02:15", "10:00").window(forward) == eastern("02T02:00", "02T09:00")
 }
 
+test "putting the clock forward after a sailing never makes its offer longer" {
+  // The jump is 540 minutes after Miami's sailing.
+  forward = cruise_with_change("02T02:00", each(30, 60, 120, 720))
+  release = Release.sailing(FromPort { port: "Miami", minutes: each(480, 539, 540, 570, 2_000) })
+  for minutes in 0..24 * 60 by 15 {
+    at = time.TimeOfDay.from_ms_since_midnight(minutes * 60_000)
+    timing = Timing { release, expiration: :clock(NextTime { at }) }
+    (changed, plain) = (timing.window(forward), timing.window(cruise()))
+    expect changed.from == plain.from and changed.from < changed.until <= plain.until
+  }
+}
+
 test "an offer in a repeated hour runs once" {
   back = cruise_with_change("02T02:00", -60)
   expect between("02T01:15", "01:45").window(back) == eastern("02T01:15", "02T01:45")

@@ -139,11 +139,36 @@ fn Logbook.any_expiration(self, release: Release, start: Int) -> (Expiration, In
     1 => (:sailing(FromPort { port: stay.port, minutes: 60 }), stay.if_made(stay.sails + 2))
     2 => (:after(Length { minutes: length * 30 }), start + length)
     else => {
-      end = @named_reading(release, start) + length
-      tick = @first_showing(end)
-      (:clock(NextTime { at: time_of_day(end) }), if tick > start { tick } else { start + length })
+      at = (@named_reading(release, start) + length) % ticks_per_day
+      (:clock(NextTime { at: time_of_day(at) }), @clock_expiration(release, start, at))
     }
   }
+}
+
+// How many ticks the hands take from that reading until they're next at that time of day.
+fn ticks_until(at: Int, hands: Int) -> Int {
+  var count = 1
+  while (hands + count) % ticks_per_day != at { count += 1 }
+  count
+}
+
+fn Logbook.clock_expiration(self, release: Release, start: Int, at: Int) -> Int {
+  if @plain_reading(release, start) is some(plain) {
+    plain_length = ticks_until(at, plain)
+    if @shown[start] >= plain + plain_length { return start + plain_length }
+  }
+
+  named = @named_reading(release, start)
+  tick = @first_showing(named + ticks_until(at, named))
+  if tick > start { tick } else { start + ticks_until(at, named) }
+}
+
+// What the clock would show at a release by a call, had it been left alone from that call on, or
+// from the release if that's earlier.
+fn Logbook.plain_reading(self, release: Release, start: Int) -> Int? {
+  (:arrival(rule) | :sailing(rule)) = release else return none
+  last_kept = min(start, start - rule.minutes / 30) - 1
+  @shown[last_kept] + (start - last_kept)
 }
 
 // The reading that a release asks for, which is before the one that's shown if it was skipped.
@@ -191,6 +216,27 @@ test "an offer runs in just the half hours that the model says" (sea_only: Bool,
     }
 
     expect half_hours(Schedule(timing, itinerary, instant(0)).hours(timing, itinerary)) == expected
+  }
+}
+
+test "an offer that's released near a clock change expires when the model says" (_seed: u64) {
+  logbook = sail()
+  itinerary = logbook.itinerary()
+  for stay in logbook.stays.filter(it => not it.canceled) {
+    for (night, _) in logbook.jumps {
+      start = logbook.first_showing(night) - 4 + Sim.below(12)
+      release: Release = if Sim.below(2) == 0 {
+        :arrival(FromPort { port: stay.port, minutes: (start - stay.arrives) * 30 })
+      } else {
+        :sailing(FromPort { port: stay.port, minutes: (start - stay.sails) * 30 })
+      }
+
+      for at in 0..ticks_per_day {
+        timing = Timing { release, expiration: :clock(NextTime { at: time_of_day(at) }) }
+        end = logbook.clock_expiration(release, start, at)
+        expect timing.window(itinerary) == Span { from: instant(start), until: instant(end) }
+      }
+    }
   }
 }
 
