@@ -22,6 +22,8 @@
 
 ## Other rules
 - A morning at sea is 06:00 to 12:00 on the ship's clock, wholly at sea, even if the ship docks that afternoon. So a clock change that puts an arrival before noon changes the count, and moves offers.
+- Whether the clock carries a release past its `clock` time goes by all the changes together. So an hour forward and an hour back, both between a sailing and its release, carry it nowhere.
+- Saved offers and series take new timing rules at their voyage's next change.
 - An itinerary change needs no approval. It takes effect at once, corrections included.
 - A restored port brings back its offers, if they were never released and their time hasn't passed.
 - A date that the date line repeats is one date, of 48 hours, with one listing. For a port on the second of its days, time the offer from the arrival. An offer that's published for 22:00 to 01:00 on the first runs for 27 hours, and another clock change during the second is refused: add its minutes to the date line's. A skipped date doesn't count as a day at sea.

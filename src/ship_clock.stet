@@ -7,6 +7,9 @@ import ./times { Instant, Offset, ShipTime, Span, Stamp, day, minute }
 // A whole day is for crossing the date line.
 pub type Jump = Int where -1440 <= it <= 1440
 
+// A jump of more minutes than this, either way, crosses the date line.
+const max_ordinary_jump = 720
+
 // When the clock comes to `at`, it's put forward by `minutes`, or back if that's negative.
 pub data ClockChange { at: ShipTime, minutes: Jump }
 
@@ -88,6 +91,24 @@ pub fn ShipClock.stamp(self, at: Instant) -> Stamp {
   claim result.at == at and at + 60 * result.offset.minutes == @shows(at)
 
   Stamp { at, offset: @offset_at(at) }
+}
+
+// 1 if that shift skips a date at the date line, -1 if it repeats one, and otherwise 0.
+fn ShipClock.days_added_by(self, index: Int) -> Int {
+  before = if index == 0 { @first_offset } else { @shifts[index - 1].offset }
+  minutes = @shifts[index].offset.minutes - before.minutes
+  if minutes.abs() > max_ordinary_jump { minutes.sign() } else { 0 }
+}
+
+// How many seconds the time of day is put forward by the changes from `first` to `last`, including
+// any at those instants. The date line's whole days don't count.
+pub fn ShipClock.gain(self, first: Instant, last: Instant) -> Int {
+  var days = 0
+  for index, shift in @shifts {
+    if first <= shift.at <= last { days += @days_added_by(index) }
+  }
+
+  (@offset_at(last).minutes - @offset_at(first - 1).minutes) * minute - days * day
 }
 
 // The first instant at which the clock shows `wanted` or later. So a time that's repeated means its

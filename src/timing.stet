@@ -200,10 +200,14 @@ fn FromPort.after_sailing(self, itinerary: Itinerary) -> Instant {
   stay_at(@port, itinerary).until + @minutes * minute
 }
 
-// `named` is the ship time that a rule asks for, which the clock may never show.
-data Start { at: Instant, named: ShipTime }
+// `named` is the ship time that a rule asks for, which the clock may never show. For a release by
+// an arrival or a sailing, `gain` is how far clock changes have put that forward.
+data Start { at: Instant, named: ShipTime, gain: Int = 0 }
 
-fn at_instant(at: Instant, clock: ShipClock) -> Start { Start { at, named: clock.reading(at) } }
+fn FromPort.start_at(self, at: Instant, clock: ShipClock) -> Start {
+  call = at - @minutes * minute
+  Start { at, named: clock.reading(at), gain: clock.gain(min(call, at), at) }
+}
 
 fn by_clock(named: ShipTime, clock: ShipClock) -> Start {
   Start { at: clock.reaches(named), named }
@@ -214,8 +218,8 @@ fn Release.start(self, itinerary: Itinerary) -> Start {
 
   clock = itinerary.clock
   match self {
-    :arrival(rule) => at_instant(rule.after_arrival(itinerary), clock)
-    :sailing(rule) => at_instant(rule.after_sailing(itinerary), clock)
+    :arrival(rule) => rule.start_at(rule.after_arrival(itinerary), clock)
+    :sailing(rule) => rule.start_at(rule.after_sailing(itinerary), clock)
     :port_day(rule) => by_clock(rule.ship_time(itinerary), clock)
     :at_sea(rule) => by_clock(rule.ship_time(itinerary) else fail Reason.too_few_sea_days, clock)
     :ship_time(rule) => by_clock(rule.at, clock)
@@ -309,15 +313,28 @@ fn AtSea.ship_time(self, itinerary: Itinerary) -> ShipTime? {
   }
 }
 
+// How long a clock that's left alone takes from that reading to this time of day.
+fn NextTime.wait_from(self, reading: ShipTime) -> Seconds {
+  wait = reading.at(@at).seconds - reading.seconds
+  if wait > 0 { wait } else { wait + day }
+}
+
+fn NextTime.plain_length(self, start: Start) -> Seconds {
+  @wait_from(start.named.plus(-start.gain))
+}
+
 fn NextTime.after(self, start: Start, clock: ShipClock) -> Instant {
   claim result > start.at
 
-  same_day = start.named.at(@at)
-  named = if same_day.seconds > start.named.seconds { same_day } else { same_day.plus(day) }
-  until = clock.reaches(named)
+  // If the clock has carried the release to this time or past it, the next one is a day too late.
+  plain_length = @plain_length(start)
+  if start.gain >= plain_length { return start.at + plain_length }
+
+  wait = @wait_from(start.named)
+  until = clock.reaches(start.named.plus(wait))
   if until > start.at { return until }
 
   // The clock skipped the whole offer, or is showing its hour for the second time. Either way, the
   // offer runs for as long as its two times are apart.
-  start.at + (named.seconds - start.named.seconds)
+  start.at + wait
 }

@@ -64,6 +64,17 @@ test "putting the clock forward after a sailing never makes its offer longer" {
   }
 }
 
+test "a date that's skipped before a release doesn't carry it past its expiration" {
+  var form = cruise_form()
+  form.utc_offset.minutes = -660
+  form.clock_changes = [change("02T00:00", 1440), change("03T02:00", -60)]
+
+  // Miami's sailing is at 11:00 on this clock, so the release is at 01:00 on the 3rd.
+  release = Release.sailing(FromPort { port: "Miami", minutes: 14 * 60 })
+  window = Timing { ..between("03T01:00", "04:00"), release }.window(Itinerary(form))
+  expect window.until - window.from == 4 * hour
+}
+
 test "an offer in a repeated hour runs once" {
   back = cruise_with_change("02T02:00", -60)
   expect between("02T01:15", "01:45").window(back) == eastern("02T01:15", "02T01:45")
