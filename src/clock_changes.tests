@@ -2,10 +2,10 @@
 import json
 import server/scenarios
 import ./itinerary { ItineraryForm }
-import ./recurrence { FromCall, Recurrence }
+import ./recurrence { EachAtSea, FromCall, Recurrence }
 import ./samples { change, clock_time, instant, readme_form }
 import ./scenes { Ship, with_ship }
-import ./timing { NextTime, Timing }
+import ./timing { DayPart, NextTime, Timing }
 
 with scenarios
 
@@ -24,6 +24,11 @@ fn after_nassau(minutes: Int, at: Str) -> Timing {
 
 fn each_sailing(minutes: Int, at: Str) -> Recurrence {
   release = recurrence.EachRelease.each_sailing(FromCall { minutes })
+  Recurrence { release, expiration: :clock(until(at)), sea_only: true }
+}
+
+fn each_at_sea(part: DayPart, from: Str, at: Str) -> Recurrence {
+  release = recurrence.EachRelease.each_at_sea(EachAtSea { part, at: clock_time(from) })
   Recurrence { release, expiration: :clock(until(at)), sea_only: true }
 }
 
@@ -63,5 +68,37 @@ test "a skipped hour that carries a release past its expiration leaves other exp
 test "an hour that's skipped well before a release can carry it to its expiration too" {
   with_ship(ItineraryForm { ..readme_form(), clock_changes: [change("03T20:00", 60)] }, ship => {
     expect offered(ship, after_nassau(240, "22:00")) == "03T22:00-04:00 to 03T23:00-04:00"
+  })
+}
+
+test "a daily series has an offer for the day whose night has an extra hour" {
+  with_ship(ItineraryForm { ..readme_form(), clock_changes: [change("03T02:00", -60)] }, ship => {
+    expect made(ship, each_at_sea(:day, "08:00", "02:00"))
+      == ["02T08:00-05:00 to 03T02:00-06:00", "04T08:00-06:00 to 05T02:00-06:00"]
+  })
+}
+
+test "a series for days at sea can run all day" {
+  with_ship(readme_form(), ship => {
+    expect made(ship, each_at_sea(:day, "00:00", "23:59"))
+      == ["02T00:00-05:00 to 02T23:59-05:00", "04T00:00-05:00 to 04T23:59-04:00"]
+  })
+}
+
+test "a repeated hour doesn't make a call's offer too long, before its release or after" {
+  with_ship(ItineraryForm { ..readme_form(), clock_changes: [change("04T02:00", -60)] }, ship => {
+    expect made(ship, each_sailing(120, "13:00"))
+      == ["01T19:00-05:00 to 02T13:00-05:00", "03T19:00-05:00 to 04T13:00-06:00"]
+    expect made(ship, each_sailing(120, "13:15")).is_empty()
+
+    _ = ship.alter(form => form.calls[1].sails.at = instant("04T00:00", "-05:00"))
+    expect made(ship, each_sailing(240, "22:00"))
+      == ["01T21:00-05:00 to 01T22:00-05:00", "04T03:00-06:00 to 04T22:00-06:00"]
+  })
+}
+
+test "a call's offer is made if a skipped hour brings it within 18 hours" {
+  with_ship(readme_form(), ship => {
+    expect made(ship, each_sailing(120, "14:00")) == ["03T19:00-05:00 to 04T14:00-04:00"]
   })
 }
