@@ -50,9 +50,10 @@ fn possible(form: ItineraryForm, now: Instant) -> List<List<Text>> {
     (left, reached) = (calls[next - 1], calls[next])
     from = left.sails.at + 2 * hour
     until = List.filled_by(9, i => on_clock(form, i + 1, 22)).filter(at => at > from)[0]
-    if until - from <= 18 * hour and has_sea_time(calls, max(from, now), until) {
-      sailings.push(left.port)
-    }
+    sailing_day = if left.sails.at > instant("04T02:00", "-05:00") { 4 } else { 3 }
+    plain_length = (on_clock(form, sailing_day, 22) - from - 1).floor_mod(24 * hour) + 1
+    is_too_long = until - from > 18 * hour and plain_length > 18 * hour
+    if not is_too_long and has_sea_time(calls, max(from, now), until) { sailings.push(left.port) }
 
     if max(reached.arrives.at + hour, now) < reached.sails.at - hour { arrivals.push(reached.port) }
   }

@@ -8,11 +8,13 @@ fn Series.terms_for(self, occasion: Occasion) -> Terms? {
 pub const max_offers_per_series = 200
 const max_length_by_clock = 18 * hour
 
-// Whether an offer for that call or date would run, and isn't too long by a `clock` expiration.
+// Whether an offer for that call or date would run, and isn't too long. Only one that has a plain
+// length can be, and no clock change makes it so.
 spec fn Series.could_offer(self, occasion: Occasion, itinerary: Itinerary, now: Instant) -> Bool {
   @terms.timing.timing_for(occasion) is some(timing)
     and timing.window(itinerary) returns meant
-    and (timing.expiration is not :clock(_) or meant.until - meant.from <= 18 * 3_600)
+    and ((timing.length_on_steady_clock(itinerary) else 0) <= 18 * 3_600
+      or meant.until - meant.from <= 18 * 3_600)
     and any at: Instant {
       now <= at and meant.has(at) and timing.may_run_at(at, itinerary)
     }

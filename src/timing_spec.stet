@@ -61,6 +61,19 @@ pub spec fn Timing.expires_by_port_at(self, at: Int, itinerary: Itinerary) -> Bo
   }
 }
 
+// How long a rule with an `arrival` or `sailing` release and a `clock` expiration would mean, if
+// the clock were left alone from that call on, or from the release if that's earlier.
+pub spec fn Timing.length_on_steady_clock(self, itinerary: Itinerary) -> Int? {
+  :clock(next) = @expiration else return none
+  (:arrival(rule) | :sailing(rule)) = @release else return none
+  stay = try itinerary.calls.first_where(call => call.port == rule.port)?.stay
+  call = if @release is :arrival(_) { stay.from } else { stay.until }
+  released = call + rule.minutes * 60
+  last_kept = min(call, released) - 1
+  reading = itinerary.clock.shows(last_kept) + (released - last_kept)
+  (reading_on(0, next.at) - reading - 1).floor_mod(86_400) + 1
+}
+
 // This leaves the time of a `clock` expiration open. timing_model.tests checks that.
 spec fn Expiration.may_be_at(self, at: Int, released: Int, itinerary: Itinerary) -> Bool {
   match self {
