@@ -19,6 +19,7 @@
 13. No series ever causes an officer's change to be refused.
 14. Only the manager changes the words of a published offer or series, and nobody changes its timing.
 15. Rewording never changes whether or when any offer runs, and never makes one.
+16. A series never leaves out an offer as too long if its plain length is within 18 hours.
 
 ## Other rules
 - A morning at sea is 06:00 to 12:00 on the ship's clock, wholly at sea, even if the ship docks that afternoon. So a clock change that puts an arrival before noon changes the count, and moves offers.

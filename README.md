@@ -120,7 +120,7 @@ post $manager $voyage/series/$series/publish '{"version": 1}'
 
 Canceled calls don't count. The `expiration` is `after` or `clock`. With `each_arrival` it may also be a `sailing` without a `port`, which means the same call's.
 
-At publishing, and in every change of itinerary, a series makes an offer for each covered call or date that has never had one. It's as if the manager published that offer then. None is made that would never run, or whose `clock` expiration means over 18 hours, though a later change may make it. A renamed call is a new call. A series that has made 200 offers is `full`, and makes no more.
+At publishing, and in every change of itinerary, a series makes an offer for each covered call or date that has never had one. It's as if the manager published that offer then. None is made that would never run or is too long, though a later change may make it. An offer is too long if it's for a call, its `clock` expiration means over 18 hours, and its plain length is over 18 hours too. A renamed call is a new call. A series that has made 200 offers is `full`, and makes no more.
 
 Each is in `…/offers` with its own `id` and its `series`, and is changed, listed and corrected like any other. But an unreleased offer for a date is withdrawn as `not_at_sea` if a change puts any of its `part` in port or outside the voyage. So restoring Nassau withdraws the morning of 3 March, and skipping it again in time brings the same offer back. An offer that the manager withdraws is never replaced. Withdrawing the series withdraws all of its offers that aren't over, and it makes no more.
 
@@ -170,7 +170,7 @@ These are also checked on each change, before it's saved. Each says that no chan
 
 **What a series makes,** for every itinerary and clock:
 - It never makes an offer for a call or date that already has one of its offers, whatever that one's status.
-- After publishing and after each change, a published series with fewer than 200 offers has one for every covered call or date whose offer would run and isn't over the 18 hours.
+- After publishing and after each change, a published series with fewer than 200 offers has one for every covered call or date whose offer would run and isn't too long. So it never leaves one out as too long if its plain length is within 18 hours, or if it's for a date.
 - It makes offers only while it's published, only for calls and dates that it covers, and with the times that publishing them then would give.
 - Withdrawing it withdraws each of its offers that isn't over, and changes no other.
 - Rewording it gives each of its offers that isn't over the new words and its next version, and changes no other.

@@ -28,6 +28,8 @@
 //    `revisions.whole_voyage` allows for the largest, which test/world_cruise.stet tries.
 // 14. Only the manager rewords, and nobody changes a published timing: `State.rules`.
 // 15. A rewording moves no offer, and makes none: `State.rules`.
+// 16. No offer left out for a repeated hour: the claims on `Series.offer_for`, on which those for
+//    rule 11 build.
 
 import cores
 import settings

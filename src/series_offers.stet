@@ -28,7 +28,7 @@ spec fn Offer.is_just_published(self, itinerary: Itinerary, now: Instant) -> Boo
 }
 
 // Its offer for that call or date, as if the manager published it now. Returns none if that would
-// never run, or its `clock` expiration would be too far off.
+// never run, or is for a call and has a `clock` expiration that would be too far off.
 pub fn Series.offer_for(self, occasion: Occasion, itinerary: Itinerary, now: Instant) -> Offer? {
   claim (result is not none) == @could_offer(occasion, itinerary, now)
   claim if result is some(offer) {
@@ -39,7 +39,10 @@ pub fn Series.offer_for(self, occasion: Occasion, itinerary: Itinerary, now: Ins
   schedule = Schedule(terms.timing, itinerary, now)
   if schedule is not :set(_) { return none }
   published_length = terms.timing.length_by_clock(itinerary)
-  if published_length is some(length) and length > max_length_by_clock { return none }
+  is_too_long = published_length is some(length)
+    and terms.timing.plain_length(itinerary) is some(plain_length)
+    and min(length, plain_length) > max_length_by_clock
+  if is_too_long { return none }
   Offer { terms, schedule, published_length }
 }
 

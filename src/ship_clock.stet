@@ -103,6 +103,9 @@ fn ShipClock.days_added_by(self, index: Int) -> Int {
 // How many seconds the time of day is put forward by the changes from `first` to `last`, including
 // any at those instants. The date line's whole days don't count.
 pub fn ShipClock.gain(self, first: Instant, last: Instant) -> Int {
+  claim (@shows(last) - result).floor_mod(day)
+    == (@shows(first - 1) + (last - (first - 1))).floor_mod(day)
+
   var days = 0
   for index, shift in @shifts {
     if first <= shift.at <= last { days += @days_added_by(index) }

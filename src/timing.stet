@@ -173,6 +173,17 @@ pub fn Timing.length_by_clock(self, itinerary: Itinerary) -> Seconds? {
   window.until - window.from
 }
 
+// How many seconds a rule with an `arrival` or `sailing` release and a `clock` expiration would
+// mean if the clock were left alone. Returns none for any other rule, or if its port is canceled.
+pub fn Timing.plain_length(self, itinerary: Itinerary) -> Seconds? {
+  claim result == @length_on_steady_clock(itinerary)
+
+  :clock(next) = @expiration else return none
+  if @release is not :arrival(_) | :sailing(_) { return none }
+  start = @release.start(itinerary) catch _ { return none }
+  next.plain_length(start)
+}
+
 // The expiration, if it's by an arrival or a sailing, and so doesn't depend on the release. Returns
 // none if that call is canceled.
 pub fn Timing.expiration_by_port(self, itinerary: Itinerary) -> Instant? {
@@ -205,6 +216,9 @@ fn FromPort.after_sailing(self, itinerary: Itinerary) -> Instant {
 data Start { at: Instant, named: ShipTime, gain: Int = 0 }
 
 fn FromPort.start_at(self, at: Instant, clock: ShipClock) -> Start {
+  claim result.at == at
+  claim (result.named.seconds - result.gain).floor_mod(day) == @steady_time_of_day(at, clock)
+
   call = at - @minutes * minute
   Start { at, named: clock.reading(at), gain: clock.gain(min(call, at), at) }
 }
@@ -320,6 +334,8 @@ fn NextTime.wait_from(self, reading: ShipTime) -> Seconds {
 }
 
 fn NextTime.plain_length(self, start: Start) -> Seconds {
+  claim result == @wait_after((start.named.seconds - start.gain).floor_mod(day))
+
   @wait_from(start.named.plus(-start.gain))
 }
 

@@ -61,17 +61,25 @@ pub spec fn Timing.expires_by_port_at(self, at: Int, itinerary: Itinerary) -> Bo
   }
 }
 
-// How long a rule with an `arrival` or `sailing` release and a `clock` expiration would mean, if
-// the clock were left alone from that call on, or from the release if that's earlier.
+// The time of day at a release, if the clock were left alone from its arrival or sailing on, or
+// from the release if that's earlier.
+spec fn FromPort.steady_time_of_day(self, released: Int, clock: ShipClock) -> Int {
+  last_kept = min(released - @minutes * 60, released) - 1
+  (clock.shows(last_kept) + (released - last_kept)).floor_mod(86_400)
+}
+
+spec fn NextTime.wait_after(self, time_of_day: Int) -> Int {
+  wanted = reading_on(0, @at)
+  if time_of_day < wanted { wanted - time_of_day } else { wanted + 86_400 - time_of_day }
+}
+
+// The plain length, if the rule has one.
 pub spec fn Timing.length_on_steady_clock(self, itinerary: Itinerary) -> Int? {
   :clock(next) = @expiration else return none
   (:arrival(rule) | :sailing(rule)) = @release else return none
   stay = try itinerary.calls.first_where(call => call.port == rule.port)?.stay
-  call = if @release is :arrival(_) { stay.from } else { stay.until }
-  released = call + rule.minutes * 60
-  last_kept = min(call, released) - 1
-  reading = itinerary.clock.shows(last_kept) + (released - last_kept)
-  (reading_on(0, next.at) - reading - 1).floor_mod(86_400) + 1
+  released = (if @release is :arrival(_) { stay.from } else { stay.until }) + rule.minutes * 60
+  next.wait_after(rule.steady_time_of_day(released, itinerary.clock))
 }
 
 // This leaves the time of a `clock` expiration open. timing_model.tests checks that.
