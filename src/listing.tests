@@ -179,3 +179,59 @@ test "rewording a series corrects each of its printed offers that isn't over" {
     expect notices(live(ship, "02")) == ["Blow-dry reworded 4/1"]
   })
 }
+
+test "a correction of any kind gives the other titles that were printed, in order and once each" {
+  with_ship(samples.readme_form(), ship => {
+    offer = ship.publish("After-sun facial", samples.until_ten(120))
+    var printed: List<Text> = [ship.print("03").body]
+    _ = ship.reword(offer, 1, "After-sun facial", "25% off")
+    expect notices(live(ship, "03")) == ["After-sun facial reworded 3/1"]
+    expect not live(ship, "03").contains("printed_titles")
+
+    printed.push(ship.print("03").body)
+    _ = ship.reword(offer, 2, "Aloe facial", "25% off")
+    printed.push(ship.print("03").body)
+    _ = ship.reword(offer, 3, "Sunset special", "25% off")
+    titles = `["After-sun facial","Aloe facial"]`
+    expect notices(live(ship, "03")) == ["Sunset special reworded 3/1 3/2 3/3"]
+    expect live(ship, "03").json_at("corrections.0.printed_titles") == titles
+
+    skipped = ship.officer.post("{ship.voyage}/skip", `{"port":"Nassau"}`)
+    before_restart = live(ship, "03")
+    kill()
+    start([])
+    for reply in [skipped, before_restart, live(ship, "03")] {
+      expect notices(reply) == ["Sunset special withdrawn 3/1 3/2 3/3"]
+      expect reply.json_at("corrections.0.printed_titles") == titles
+    }
+
+    for index, body in printed {
+      expect anonymous().get("{ship.voyage}/editions/2027-03-03/{index + 1}").body == body
+    }
+  })
+}
+
+test "a title that was printed only in a correction counts, by its edition's date" {
+  with_ship(cruise_form(), ship => {
+    offer = ship.publish("After-sun", after_nassau())
+    _ = ship.print("03")
+    _ = ship.reword(offer, 1, "Aloe", "20% off")
+    _ = ship.alter(form => form.calls[1].canceled = true)
+    expect notices(ship.print("02")) == ["Aloe withdrawn 3/1"]
+
+    // Edition 2/1 is right until the port is restored, and so its title isn't needed.
+    _ = ship.reword(offer, 2, "Sunset", "20% off")
+    expect live(ship, "02").json_at("corrections.0.printed_titles") == `["After-sun"]`
+    _ = ship.alter(form => form.calls[1].canceled = false)
+    expect live(ship, "02").json_at("corrections.0.printed_titles") == `["Aloe","After-sun"]`
+  })
+}
+
+test "an edition that left an offer out has no title for it" {
+  with_ship(cruise_form(), ship => {
+    _ = ship.print("03")
+    _ = ship.reword(ship.publish("After-sun", after_nassau()), 1, "Aloe", "20% off")
+    expect notices(live(ship, "03")) == ["Aloe added 3/1"]
+    expect not live(ship, "03").contains("printed_titles")
+  })
+}
