@@ -4,12 +4,14 @@ part of listing
 
 pub type Change = added | rescheduled | reworded | withdrawn
 
-// The entry has all of the offer's hours, whatever their dates.
+// The entry has all of the offer's hours, whatever their dates. `printed_titles` has the other
+// titles that it has in the editions that are corrected, if there are any.
 pub data Correction is Json {
   entry: format.Flat<Entry>,
   change: Change,
   reason: Reason?,
   corrects: List<EditionId>,
+  printed_titles: List<Text>?,
 }
 
 // What an edition says, and the real time that its date now lasts.
@@ -88,6 +90,13 @@ fn Published.correction(self, sheets: [Sheet], since: Instant) -> Correction? {
     }
   }
 
+  // Whoever holds a wrong edition finds, in the correction, the title that's on their paper.
+  claim every sheet in sheets {
+    if sheet.mentions(self) and not sheet.is_right_about(self, since) {
+      result is some(correction) and correction.names(sheet.words_for(self).title)
+    }
+  }
+
   var corrects = List<EditionId>(), is_mistimed = false, was_announced = false
   for done, sheet in sheets {
     spec wrong = sheets[..done].filter(it => not it.is_right_about(self, since))
@@ -118,7 +127,7 @@ fn Published.correction(self, sheets: [Sheet], since: Instant) -> Correction? {
   // An offer that has expired keeps its schedule, but a call that's entered late can take all of
   // its time at sea.
   reason: Reason? = if hours.is_empty() { @outlook.reason else Reason.no_sea_time } else { none }
-  Correction { entry: format.Flat(@entry(hours)), change, reason, corrects }
+  Correction { entry: format.Flat(@entry(hours)), change, reason, corrects, printed_titles: none }
 }
 
 fn Published.all_hours(self) -> [Period] {

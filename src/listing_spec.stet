@@ -43,6 +43,10 @@ spec fn Sheet.has_right_hours(self, offer: Published, since: Instant) -> Bool {
     }
 }
 
+spec fn Sheet.mentions(self, offer: Published) -> Bool {
+  @listed.has(offer.id) or @corrected.has(offer.id)
+}
+
 // The words that it has for the offer, if it mentions it. `printing.issue` claims that they're the
 // ones that were printed.
 spec fn Sheet.words_for(self, offer: Published) -> Words {
@@ -76,8 +80,28 @@ spec fn Sheet.misleads(self, offer: Published, since: Instant) -> Bool {
     }
 }
 
+spec fn Correction.names(self, title: Text) -> Bool {
+  @entry.value.title == title or (@printed_titles else []).has(title)
+}
+
+// The title of each sheet that gives the offer another than it has now.
+spec fn Published.other_titles_in(self, sheets: [Sheet]) -> [Text] {
+  sheets
+    .filter(sheet => sheet.mentions(self) and sheet.words_for(self).title != @terms.title)
+    .map(sheet => sheet.words_for(self).title)
+}
+
+// Whether `titles` has each of `all` once, in the order that they first come.
+spec fn has_each_once(titles: [Text], all: [Text]) -> Bool {
+  (every title in all { titles.has(title) })
+    and (every title in titles { all.has(title) })
+    and every j in 0..titles.size {
+      every i in 0..j { (all.find(titles[i]) else 0) < (all.find(titles[j]) else 0) }
+    }
+}
+
 // Whether it gives the offer's hours and the right kind of change, and names just the editions that
-// are wrong.
+// are wrong and their other titles for it.
 spec fn Correction.is_right(self, offer: Published, sheets: [Sheet], since: Instant) -> Bool {
   wrong = sheets.filter(sheet => not sheet.is_right_about(offer, since))
   has_right_change = if offer.standing_hours().is_empty() {
@@ -94,6 +118,8 @@ spec fn Correction.is_right(self, offer: Published, sheets: [Sheet], since: Inst
     and @entry.value.shows(offer, offer.standing_hours())
     and wrong.size > 0
     and @corrects == wrong.map(sheet => sheet.id)
+    and has_each_once(@printed_titles else [], offer.other_titles_in(wrong))
+    and @printed_titles?.size != 0
 }
 
 // Each correction is right, and no offer that needs one is left without.

@@ -66,7 +66,7 @@ fn Observer.reword_any(self) {
   index = Sim.below(5)
   offer = @offers.get(index) else return
   before = @ship.staff.get(offer.path)
-  title = if Sim.below(3) == 0 { "Special {index}" } else { "Offer {index}" }
+  title = "{["Offer", "Offer", "Special", "Deal"][Sim.below(4)]} {index}"
   reply = @ship.reword(offer.path, before.int_at("version"), title, "{2 + Sim.below(2)}0% off")
 
   shown = decode<Outlook>(before.body)
@@ -181,15 +181,19 @@ fn Known.correction(self, editions: [(EditionId, Listing)], day: Int, begins: In
       said.filter(it => it.until.at > since) == truth.filter(it => it.until.at > since)
     })
 
-    has_other_words = (printed.offers + printed.corrections.map(it => it.entry.value)).any(
-      entry => {
-        entry.id == @id
-          and (entry.title != @title or entry.text != @text)
-          and entry.hours.any(it => it.until.at > since)
-      }
+    entries = (printed.offers + printed.corrections.map(it => it.entry.value)).filter(
+      entry => entry.id == @id
     )
+    has_other_words = entries.any(entry => {
+      (entry.title != @title or entry.text != @text) and entry.hours.any(it => it.until.at > since)
+    })
 
-    if has_other_words or not has_right_hours { notice.corrects.push(id) }
+    if has_right_hours and not has_other_words { continue }
+    notice.corrects.push(id)
+    for entry in entries {
+      if entry.title != @title { notice.printed_titles.push_unique(entry.title) }
+    }
+
     if has_right_hours { continue }
     if notice.change is :reworded { notice.change = :added }
     if statements.any(((said, _)) => not said.is_empty()) { notice.change = :rescheduled }
@@ -207,6 +211,7 @@ data Notice {
   change: Change,
   reason: Reason?,
   corrects: List<EditionId>,
+  printed_titles: List<Text> = [],
 }
 
 fn Observer.check_listings(self) {
@@ -229,6 +234,7 @@ fn Observer.check_listings(self) {
       change: it.change,
       reason: it.reason,
       corrects: it.corrects,
+      printed_titles: it.printed_titles else [],
     })
 
     jump = if day > 3 { form.clock_changes.sum(it => it.minutes * 60) } else { 0 }
