@@ -1,7 +1,7 @@
 # Notes
 
 ## Open questions
-- Should a correction also give the title that was printed? Today it has the offer's id, its hours and its new words, so a passenger with a paper listing can't match it by name once the title has changed.
+None.
 
 ## Rules that must always hold
 1. An offer is never released twice, even if the clock repeats an hour or the itinerary changes.
@@ -20,6 +20,7 @@
 14. Only the manager changes the words of a published offer or series, and nobody changes its timing.
 15. Rewording never changes whether or when any offer runs, and never makes one.
 16. A series never leaves out an offer as too long if its plain length is within 18 hours.
+17. A correction names every other title under which the editions that it corrects showed the offer.
 
 ## Other rules
 - A morning at sea is 06:00 to 12:00 on the ship's clock, wholly at sea, even if the ship docks that afternoon. So a clock change that puts an arrival before noon changes the count, and moves offers.
@@ -48,6 +49,7 @@
 - If a call that's entered late leaves an expired offer with no time at sea, its correction says that it was withdrawn.
 - A printed time is corrected if either its real time or its ship time changes.
 - A printed title or text is corrected if the offer's is now different, by rule 6. That includes one in a printed correction, unless it said that the offer was withdrawn.
+- A printed correction shows an offer under its `title`, and not under its `printed_titles`. So those aren't carried on to the correction of that edition.
 - If some editions have an offer's old words and others its wrong hours, it gets one correction, whose kind goes by the hours. A withdrawn offer's correction is always `withdrawn`.
 - A rewording to the same words still raises the `version`.
 - If a clock change puts an arrival at 11:00, that's no longer a morning at sea, so a series' unreleased offer for it is withdrawn as `not_at_sea`. The port takes it away, and not the repeated hour.

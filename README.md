@@ -73,7 +73,7 @@ Bodies and replies are JSON, and an error is `{"error": code, "message": …}`. 
 | `POST …/editions` | manager | Prints the listing for `date`, as its next edition |
 | `GET …/editions`, `GET …/editions/:date/:number` | anyone | Lists the editions, or returns one as it was issued |
 
-A correction says that an offer was `added`, `rescheduled`, `reworded` or `withdrawn`, gives its words and hours now, and names the editions that it `corrects`. It's `reworded` if only the title or text is wrong, and the other kinds may bring new words too. A listing corrects the editions of its own and later dates, and earlier ones that are wrong about hours from its date on, or have the wrong words for such hours.
+A correction says that an offer was `added`, `rescheduled`, `reworded` or `withdrawn`, gives its words and hours now, and names the editions that it `corrects`. It's `reworded` if only the title or text is wrong, and the other kinds may bring new words too. Any kind has `printed_titles`, if an edition that it corrects showed the offer under another title, among its offers or its corrections. Each such title comes once, in order of date and then edition. A listing corrects the editions of its own and later dates, and earlier ones that are wrong about hours from its date on, or have the wrong words for such hours.
 
 A voyage may have 120 days, 120 calls, 120 clock changes, 500 offers, 20 series and 500 editions, in the years 2000 to 2999. Offers and series of any status count, but a series' offers don't count toward the 500. A name or title may have 200 bytes, and an offer's text 2,000.
 
@@ -177,7 +177,7 @@ These are also checked on each change, before it's saved. Each says that no chan
 
 **What passengers are told,** for any saved offers and editions:
 - The offers that are shown as running are just the published ones that are running. A listing has just the published offers that have hours on its date, less those that were withdrawn before the date ended. A date that has an offer or an edition, or is in the voyage, isn't refused.
-- A listing has one correction for each offer that an edition is wrong about, by the rule under Routes, and no others. The correction gives the offer's words and hours and the right kind of change, and names just the wrong editions. An edition is judged by the words and hours of the listing that it was printed from.
+- A listing has one correction for each offer that an edition is wrong about, by the rule under Routes, and no others. The correction gives the offer's words and hours and the right kind of change, and names just the wrong editions. It also names each other title under which those showed the offer, once, in the order that it names them. An edition is judged by the words and hours of the listing that it was printed from.
 - Adding, rewriting or discarding a draft offer or series changes nothing in any listing, in its corrections, in what's running, or in a refusal of one of those. It's also proved that no route is public but those marked "anyone" above, and `GET /healthz`.
 
 ### Where the proofs stop
@@ -203,4 +203,4 @@ The limits of 500 offers, 20 series and 500 editions, and that no route at all g
 - The published length of an offer whose port was already canceled before such lengths were kept.
 - The exact time of a `clock` expiration, and that the clock is made rightly from the officer's changes, both against a plain model.
 - That the other public routes don't depend on a draft, and that publishing, printing or skipping a port carries nothing of one to passengers. The tests play a scene with the draft and without, and compare the replies.
-- How times and replies are read and written, the order of a listing, previews, that an edition's text is its listing and is sent byte for byte, the crew's accounts, and what survives a crash.
+- How times and replies are read and written, the order of a listing and of a correction's editions, previews, that an edition's text is its listing and is sent byte for byte, the crew's accounts, and what survives a crash.

@@ -97,16 +97,19 @@ fn Published.correction(self, sheets: [Sheet], since: Instant) -> Correction? {
     }
   }
 
-  var corrects = List<EditionId>(), is_mistimed = false, was_announced = false
+  var corrects = List<EditionId>(), titles = List<Text>()
+  var is_mistimed = false, was_announced = false
   for done, sheet in sheets {
     spec wrong = sheets[..done].filter(it => not it.is_right_about(self, since))
 
     invariant corrects == wrong.map(it => it.id)
+    invariant titles == @other_titles_in(wrong)
     invariant is_mistimed == any it in wrong { not it.has_right_hours(self, since) }
     invariant was_announced == any it in wrong { it.tells_of_wrong_hours(self, since) }
 
     mistake = sheet.mistake_about(self, since) else continue
     corrects.push(sheet.id)
+    if sheet.other_title(self) is some(title) { titles.push(title) }
     if mistake is :words { continue }
     is_mistimed = true
     if sheet.announces(@id) { was_announced = true }
@@ -127,7 +130,21 @@ fn Published.correction(self, sheets: [Sheet], since: Instant) -> Correction? {
   // An offer that has expired keeps its schedule, but a call that's entered late can take all of
   // its time at sea.
   reason: Reason? = if hours.is_empty() { @outlook.reason else Reason.no_sea_time } else { none }
-  Correction { entry: format.Flat(@entry(hours)), change, reason, corrects, printed_titles: none }
+  printed_titles: List<Text>? = if titles.is_empty() { none } else { without_repeats(titles) }
+  Correction { entry: format.Flat(@entry(hours)), change, reason, corrects, printed_titles }
+}
+
+fn without_repeats(titles: [Text]) -> List<Text> {
+  claim has_each_once(result, titles)
+
+  var firsts = List<Text>()
+  for done, title in titles {
+    invariant has_each_once(firsts, titles[..done])
+
+    if not firsts.has(title) { firsts.push(title) }
+  }
+
+  firsts
 }
 
 fn Published.all_hours(self) -> [Period] {
@@ -159,6 +176,16 @@ fn Sheet.misquotes(self, offer: Published) -> Bool {
 
   if @reworded.get(offer.id) is some(said) { return not offer.says(said) }
   offer.published_words is some(first) and not offer.says(first)
+}
+
+// The title under which it lists or corrects the offer, unless that's the offer's title now.
+fn Sheet.other_title(self, offer: Published) -> Text? {
+  claim (result is none) == (not @mentions(offer) or @words_for(offer).title == offer.terms.title)
+  claim if result is some(title) { title == @words_for(offer).title }
+
+  title = try (@reworded.get(offer.id)?.title else offer.published_words?.title)
+  is_shown = @listed.has(offer.id) or @corrected.has(offer.id)
+  if is_shown and title != offer.terms.title { title } else { none }
 }
 
 fn Published.says(self, words: Words) -> Bool {

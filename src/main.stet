@@ -30,6 +30,7 @@
 // 15. A rewording moves no offer, and makes none: `State.rules`.
 // 16. No offer left out for a repeated hour: the claims on `Series.offer_for`, on which those for
 //    rule 11 build.
+// 17. A correction's printed titles: the claims on `Published.correction`, and as for rule 6.
 
 import cores
 import settings
