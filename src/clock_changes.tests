@@ -1,11 +1,11 @@
-// What the ship's clock does to offers and series that are published after it's known.
+// What skipped and repeated hours and dates do to offers and series.
 import json
 import server/scenarios
 import ./itinerary { ItineraryForm }
 import ./recurrence { EachAtSea, FromCall, Recurrence }
-import ./samples { change, clock_time, instant, readme_form }
+import ./samples { apia_form, change, clock_time, instant, readme_form, westward_form }
 import ./scenes { Ship, with_ship }
-import ./timing { DayPart, NextTime, Timing }
+import ./timing { AtSea, DayPart, FromPort, NextTime, Timing }
 
 with scenarios
 
@@ -100,5 +100,63 @@ test "a repeated hour doesn't make a call's offer too long, before its release o
 test "a call's offer is made if a skipped hour brings it within 18 hours" {
   with_ship(readme_form(), ship => {
     expect made(ship, each_sailing(120, "14:00")) == ["03T19:00-05:00 to 04T14:00-04:00"]
+  })
+}
+
+fn evening_at_sea(nth: Int) -> Timing {
+  release = timing.Release.at_sea(AtSea { nth, part: :evening, at: clock_time("19:00") })
+  Timing { ..samples.until_ten(0), release }
+}
+
+test "a repeated date's evening is at sea if it is on the first of its days" {
+  with_ship(apia_form(), ship => {
+    evenings = made(ship, each_at_sea(:evening, "19:00", "22:00"))
+    expect evenings == [
+      "04T19:00+13:00 to 04T22:00+13:00",
+      "05T19:00-11:00 to 05T22:00-11:00",
+      "06T19:00-11:00 to 06T22:00-11:00",
+      "07T19:00-11:00 to 07T22:00-11:00",
+    ]
+    expect [1, 4].map(nth => offered(ship, evening_at_sea(nth))) == [evenings[0], evenings[3]]
+  })
+}
+
+test "a repeated date that's entered after publishing doesn't withdraw its evening's offer" {
+  with_ship(ItineraryForm { ..apia_form(), clock_changes: [] }, ship => {
+    series = ship.publish_series("Nightcap", each_at_sea(:evening, "19:00", "22:00"))
+    _ = ship.alter(form => form.clock_changes = apia_form().clock_changes)
+    expect ship.offers_of(series)[0] == "2027-03-04 scheduled 04T19:00 04T22:00"
+  })
+}
+
+test "an offer on a repeated date's second day is in that date's listing" {
+  with_ship(apia_form(), ship => {
+    release = timing.Release.sailing(FromPort { port: "Pago Pago", minutes: 120 })
+    expect offered(ship, Timing { ..samples.until_ten(0), release })
+      == "04T19:00-11:00 to 04T22:00-11:00"
+    listings = [4, 5].map(day => scenarios.anonymous().get("{ship.voyage}/listings/2027-03-0{day}"))
+    expect listings.map(listing => listing.int_at("offers.size")) == [1, 0]
+  })
+}
+
+test "22:00 until 01:00 lasts three hours when the date line repeats a date" {
+  with_ship(apia_form(), ship => {
+    expect made(ship, each_at_sea(:evening, "22:00", "01:00")) == [
+      "04T22:00+13:00 to 04T01:00-11:00",
+      "05T22:00-11:00 to 06T01:00-11:00",
+      "06T22:00-11:00 to 07T01:00-11:00",
+      "07T22:00-11:00 to 08T01:00-11:00",
+    ]
+  })
+}
+
+test "22:00 until 01:00 lasts three hours when the date line skips a date" {
+  with_ship(westward_form(), ship => {
+    expect made(ship, each_at_sea(:evening, "22:00", "01:00")) == [
+      "01T22:00-11:00 to 02T01:00-11:00",
+      "02T22:00-11:00 to 04T01:00+13:00",
+      "04T22:00+13:00 to 05T01:00+13:00",
+      "05T22:00+13:00 to 06T01:00+13:00",
+    ]
   })
 }

@@ -52,6 +52,38 @@ pub fn readme_form() -> ItineraryForm {
   ItineraryForm { ..cruise_form(), clock_changes: [change("04T02:00", 60)] }
 }
 
+// From 08:00 to 17:00 on a clock at that offset.
+fn daytime_call(port: Str, day_of_month: Str, offset_text: Str) -> CallForm {
+  offset = Offset.read(offset_text) else panic("that isn't an offset")
+  CallForm {
+    port,
+    arrives: Stamp { at: instant("{day_of_month}T08:00", offset_text), offset },
+    sails: Stamp { at: instant("{day_of_month}T17:00", offset_text), offset },
+  }
+}
+
+// The date line repeats the 4th, which has a port on each of its days.
+pub fn apia_form() -> ItineraryForm {
+  ItineraryForm {
+    utc_offset: Offset { minutes: 780 },
+    clock_changes: [change("05T00:00", -1440)],
+    calls: [
+      daytime_call("Apia", "04", "+13:00"),
+      daytime_call("Pago Pago", "04", "-11:00"),
+      daytime_call("Papeete", "08", "-11:00"),
+    ],
+  }
+}
+
+// The date line skips the 3rd.
+pub fn westward_form() -> ItineraryForm {
+  ItineraryForm {
+    utc_offset: Offset { minutes: -660 },
+    clock_changes: [change("03T00:00", 1440)],
+    calls: [daytime_call("Pago Pago", "01", "-11:00"), daytime_call("Nuku'alofa", "06", "+13:00")],
+  }
+}
+
 pub fn clock_time(text: Str) -> ClockTime {
   time.TimeOfDay.parse(text) else panic("that isn't a time of day")
 }
