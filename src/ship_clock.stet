@@ -81,6 +81,18 @@ pub spec fn ShipClock.comes_to(self, seconds: Int, at: Int) -> Bool {
   @has_come_to(seconds, at) and not @has_come_to(seconds, at - 1)
 }
 
+// Whether the date line puts the clock back at that instant, just as it would come to that time.
+spec fn ShipClock.turns_back_from(self, seconds: Int, at: Int) -> Bool {
+  @shows(at - 1) + 1 == seconds and @shows(at) < seconds - 12 * 3_600
+}
+
+// Whether the clock has come to that time by that instant, or has been turned back from it.
+pub spec fn ShipClock.has_run_up_to(self, seconds: Int, at: Int) -> Bool {
+  @has_come_to(seconds, at) or any earlier: Instant {
+    earlier <= at and @turns_back_from(seconds, earlier)
+  }
+}
+
 pub fn ShipClock.reading(self, at: Instant) -> ShipTime {
   claim result.seconds == @shows(at)
 

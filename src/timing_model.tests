@@ -14,12 +14,37 @@ import ./timing {
 }
 
 const ticks_per_day = 48
-const ticks = 12 * ticks_per_day
+const ticks = 13 * ticks_per_day
 
 data Stay { port: Text, arrives: Int, sails: Int, canceled: Bool }
-data Logbook { stays: List<Stay>, jumps: List<(Int, Int)>, shown: List<Int> }
 
-fn sail() -> Logbook {
+// `dial` is what the clock would have shown without the date line's jump.
+data Logbook { stays: List<Stay>, jumps: List<(Int, Int)>, shown: List<Int>, dial: List<Int> }
+
+// How many days the date line adds.
+table Course | days: Int {
+  clear      | 0
+  westward   | 1
+  eastward   | -1
+}
+
+// Each is a reading, and how far the clock is moved when it comes to that. There's one on every
+// night from 23:00 to 03:00, or else one at the date line and another on the same night.
+fn Course.any_jumps(self) -> List<(Int, Int)> {
+  if self is :clear {
+    return List.filled_by(
+      7,
+      night => ((night + 2) * ticks_per_day - 2 + Sim.below(9), Sim.below(9) - 4),
+    )
+  }
+
+  (midnight, size) = ((3 + Sim.below(4)) * ticks_per_day, Sim.below(9) - 4)
+  crossing = (midnight, @days * ticks_per_day)
+  if Sim.below(2) == 0 { return [(midnight - 5 - Sim.below(4), size), crossing] }
+  [crossing, (midnight + max(crossing.1, 0) + 1 + Sim.below(6), size)]
+}
+
+fn sail(course: Course) -> Logbook {
   var stays = List<Stay>(), sails = 2 * ticks_per_day
   for index in 0..4 {
     arrives = sails + 1 + Sim.below(70)
@@ -32,21 +57,22 @@ fn sail() -> Logbook {
     })
   }
 
-  // Each is a reading from 23:00 to 03:00, and how far the clock is moved when it comes to that.
-  jumps =
-    List.filled_by(7, night => ((night + 2) * ticks_per_day - 2 + Sim.below(9), Sim.below(9) - 4))
-  var shown = List<Int>(), hands = 0, made = 0
+  jumps = course.any_jumps()
+  var shown = List<Int>(), dial = List<Int>(), made = 0, crossed = 0
+  var hands = -course.days * ticks_per_day / 2
   for _ in 0..ticks {
     if jumps.get(made) is some((at, size)) and hands == at {
       hands += size
       made += 1
+      if size.abs() == ticks_per_day { crossed += size }
     }
 
     shown.push(hands)
+    dial.push(hands - crossed)
     hands += 1
   }
 
-  Logbook { stays, jumps, shown }
+  Logbook { stays, jumps, shown, dial }
 }
 
 fn Logbook.is_at_sea(self, tick: Int) -> Bool {
@@ -58,15 +84,18 @@ fn Logbook.first_showing(self, reading: Int) -> Int {
   @shown.find_where(hands => hands >= reading) else panic("the logbook is too short")
 }
 
+fn Logbook.crossed(self, tick: Int) -> Int { @shown[tick] - @dial[tick] }
+
 fn Logbook.days_at_sea(self, from: Int, until: Int) -> List<Int> {
   List.filled_by(11, day => day).filter(day => {
-    for tick in @first_showing(day * ticks_per_day + from)..@first_showing(
-      day * ticks_per_day + until
-    ) {
-      if not @is_at_sea(tick) { return false }
+    first = @first_showing(day * ticks_per_day + from)
+    end = @first_showing(day * ticks_per_day + until)
+    for tick in first..end {
+      is_first_day = @crossed(tick) == @crossed(first)
+      if is_first_day and not @is_at_sea(tick) { return false }
     }
 
-    true
+    first < end
   })
 }
 
@@ -77,7 +106,7 @@ fn reading(tick: Int) -> ShipTime { ShipTime { seconds: instant(tick) } }
 fn time_of_day(tick: Int) -> ClockTime { time.TimeOfDay.from_ms_since_midnight(tick * 1_800_000) }
 
 fn Logbook.itinerary(self) -> Itinerary {
-  offset = Offset { minutes: 0 }
+  offset = Offset { minutes: @shown[0] * 30 }
   Itinerary(ItineraryForm {
     utc_offset: offset,
     clock_changes: @jumps.map(((at, size)) => ClockChange { at: reading(at), minutes: size * 30 }),
@@ -155,20 +184,21 @@ fn ticks_until(at: Int, hands: Int) -> Int {
 fn Logbook.clock_expiration(self, release: Release, start: Int, at: Int) -> Int {
   if @plain_reading(release, start) is some(plain) {
     plain_length = ticks_until(at, plain)
-    if @shown[start] >= plain + plain_length { return start + plain_length }
+    if @dial[start] >= plain + plain_length { return start + plain_length }
   }
 
-  named = @named_reading(release, start)
-  tick = @first_showing(named + ticks_until(at, named))
+  named = @named_reading(release, start) - @crossed(start)
+  tick = @dial.find_where(hands => hands >= named + ticks_until(at, named))
+    else panic("the logbook is too short")
   if tick > start { tick } else { start + ticks_until(at, named) }
 }
 
-// What the clock would show at a release by a call, had it been left alone from that call on, or
+// What the dial would show at a release by a call, had it been left alone from that call on, or
 // from the release if that's earlier.
 fn Logbook.plain_reading(self, release: Release, start: Int) -> Int? {
   (:arrival(rule) | :sailing(rule)) = release else return none
   last_kept = min(start, start - rule.minutes / 30) - 1
-  @shown[last_kept] + (start - last_kept)
+  @dial[last_kept] + (start - last_kept)
 }
 
 // The reading that a release asks for, which is before the one that's shown if it was skipped.
@@ -176,9 +206,12 @@ fn Logbook.named_reading(self, release: Release, start: Int) -> Int {
   var hands = @shown[start]
   match release {
     :arrival(_) | :sailing(_) => {}
-    :port_day(PortDay { at, .. }) | :at_sea(AtSea { at, .. }) => while time_of_day(hands) != at {
-      hands -= 1
+    :port_day(rule) => {
+      stay = @stays.first_where(it => it.port == rule.port) else panic("the port is the voyage's")
+      hands = (@shown[stay.arrives] / ticks_per_day + rule.days) * ticks_per_day
+      while time_of_day(hands) != rule.at { hands += 1 }
     }
+    :at_sea(rule) => while time_of_day(hands) != rule.at { hands -= 1 }
     :ship_time(fixed) => while reading(hands) != fixed.at { hands -= 1 }
   }
 
@@ -204,7 +237,7 @@ fn half_hours(spans: [Span]) -> List<Instant> {
 }
 
 test "an offer runs in just the half hours that the model says" (sea_only: Bool, _seed: u64) {
-  logbook = sail()
+  logbook = sail(each(Course.all))
   itinerary = logbook.itinerary()
   for _ in 0..20 {
     (release, start) = logbook.any_release()
@@ -220,11 +253,11 @@ test "an offer runs in just the half hours that the model says" (sea_only: Bool,
 }
 
 test "an offer that's released near a clock change expires when the model says" (_seed: u64) {
-  logbook = sail()
+  logbook = sail(each(Course.all))
   itinerary = logbook.itinerary()
   for stay in logbook.stays.filter(it => not it.canceled) {
     for (night, _) in logbook.jumps {
-      start = logbook.first_showing(night) - 4 + Sim.below(12)
+      start = logbook.first_showing(night - 1) - 3 + Sim.below(12)
       release: Release = if Sim.below(2) == 0 {
         :arrival(FromPort { port: stay.port, minutes: (start - stay.arrives) * 30 })
       } else {
@@ -244,8 +277,9 @@ test "an offer runs when the model says after its voyage is replanned twice" (
   sea_only: Bool,
   _seed: u64,
 ) {
-  logbook = sail()
-  (first, second, last) = (sail().itinerary(), sail().itinerary(), logbook.itinerary())
+  course = each(Course.all)
+  logbook = sail(course)
+  (first, second, last) = (sail(course).itinerary(), sail(course).itinerary(), logbook.itinerary())
   for _ in 0..40 {
     (release, some(from)) = logbook.any_release() else continue
     (expiration, end) = logbook.any_expiration(release, from)
@@ -268,7 +302,7 @@ test "an offer runs when the model says after its voyage is replanned twice" (
 }
 
 test "a series covers just the dates that the model spends at sea" (part: DayPart, _seed: u64) {
-  logbook = sail()
+  logbook = sail(each(Course.all))
   days = logbook.days_at_sea(part.first_hour * 2, part.end_hour * 2)
   expect part.dates_at_sea(logbook.itinerary())
     == days.map(day => reading(day * ticks_per_day).date())

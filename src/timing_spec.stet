@@ -2,10 +2,11 @@
 // judges.
 part of timing
 
-// Here and below, `date` counts days on the ship's clock from 1970-01-01.
+// Here and below, `date` counts days on the ship's clock from 1970-01-01. A date that the
+// date line repeats has its parts on the first of its days alone.
 spec fn DayPart.has(self, at: Int, date: Int, clock: ShipClock) -> Bool {
   clock.has_come_to(date * day + @first_hour * hour, at)
-    and not clock.has_come_to(date * day + @end_hour * hour, at)
+    and not clock.has_run_up_to(date * day + @end_hour * hour, at)
 }
 
 pub spec fn DayPart.is_spent_at_sea(self, date: Int, itinerary: Itinerary) -> Bool {
