@@ -25,10 +25,10 @@ None.
 ## Other rules
 - A morning at sea is 06:00 to 12:00 on the ship's clock, wholly at sea, even if the ship docks that afternoon. So a clock change that puts an arrival before noon changes the count, and moves offers.
 - Whether the clock carries a release past its `clock` time goes by all the changes together. So an hour forward and an hour back, both between a sailing and its release, carry it nowhere.
-- Saved offers and series take new timing rules at their voyage's next change.
+- Saved offers and series take new timing rules at their voyage's next change. A published length that's already saved stays, by rule 9, and still limits its offer.
 - An itinerary change needs no approval. It takes effect at once, corrections included.
 - A restored port brings back its offers, if they were never released and their time hasn't passed.
-- A date that the date line repeats is one date, of 48 hours, with one listing. For a port on the second of its days, time the offer from the arrival. An offer that's published for 22:00 to 01:00 on the first runs for 27 hours, and another clock change during the second is refused: add its minutes to the date line's. A skipped date doesn't count as a day at sea.
+- A date that the date line repeats lasts 48 hours. For a port on the second of its days, time the offer from the arrival. Another clock change during the second is refused: add its minutes to the date line's. A skipped date doesn't count as a day at sea.
 - The machine's UTC clock is trusted. If it's put back an hour, an offer that expired in that hour runs again.
 - An offer that's published after its release time starts at once. One that would never run can't be published.
 - A released offer keeps its release time. Its expiration follows a change of itinerary, unless its rule now means a time that doesn't overlap the old one. So one that isn't for sea time runs in port if its sailing is put off after its release.

@@ -88,9 +88,8 @@ spec fn ShipClock.turns_back_from(self, seconds: Int, at: Int) -> Bool {
 
 // Whether the clock has come to that time by that instant, or has been turned back from it.
 pub spec fn ShipClock.has_run_up_to(self, seconds: Int, at: Int) -> Bool {
-  @has_come_to(seconds, at) or any earlier: Instant {
-    earlier <= at and @turns_back_from(seconds, earlier)
-  }
+  @has_come_to(seconds, at)
+    or any earlier: Instant { earlier <= at and @turns_back_from(seconds, earlier) }
 }
 
 pub fn ShipClock.reading(self, at: Instant) -> ShipTime {
@@ -105,10 +104,13 @@ pub fn ShipClock.stamp(self, at: Instant) -> Stamp {
   Stamp { at, offset: @offset_at(at) }
 }
 
+fn ShipClock.offset_before(self, index: Int) -> Offset {
+  if index == 0 { @first_offset } else { @shifts[index - 1].offset }
+}
+
 // 1 if that shift skips a date at the date line, -1 if it repeats one, and otherwise 0.
 fn ShipClock.days_added_by(self, index: Int) -> Int {
-  before = if index == 0 { @first_offset } else { @shifts[index - 1].offset }
-  minutes = @shifts[index].offset.minutes - before.minutes
+  minutes = @shifts[index].offset.minutes - @offset_before(index).minutes
   if minutes.abs() > max_ordinary_jump { minutes.sign() } else { 0 }
 }
 
@@ -143,6 +145,59 @@ pub fn ShipClock.reaches(self, wanted: ShipTime) -> Instant {
   }
 
   at
+}
+
+// Like `reaches`, but it goes by the time of day if the ship crosses the date line after `since`.
+pub fn ShipClock.reaches_time_of_day(self, wanted: ShipTime, since: Instant) -> Instant {
+  var seconds = wanted.seconds, at = wanted.seconds - @first_offset.minutes * minute
+  for index, shift in @shifts {
+    if at < shift.at { return at }
+    if shift.at > since { seconds += @days_added_by(index) * day }
+    at = max(shift.at, seconds - shift.offset.minutes * minute)
+  }
+
+  at
+}
+
+proof fn shift_is_shown(clock: ShipClock, index: Int) {
+  require 0 <= index < clock.shifts.size
+
+  claim clock.shows(clock.shifts[index].at)
+    == clock.shifts[index].at + 60 * clock.shifts[index].offset.minutes
+  claim clock.shows(clock.shifts[index].at - 1)
+    == clock.shifts[index].at - 1 + 60 * clock.offset_before(index).minutes
+}
+
+proof fn only_shifts_turn_back(clock: ShipClock, seconds: Int) {
+  claim every at: Instant {
+    if clock.turns_back_from(seconds, at) {
+      any shift in clock.shifts { shift.at == at }
+    }
+  }
+}
+
+// Like `reaches`, but the date line's putting the clock back from `end` counts as reaching it. So
+// for the midnight that ends a repeated date, this is the end of the first of its days.
+pub fn ShipClock.runs_up_to(self, end: ShipTime) -> Instant {
+  claim every then: Instant { @has_run_up_to(end.seconds, then) == (result <= then) }
+
+  proof only_shifts_turn_back(self, end.seconds)
+  reached = @reaches(end)
+  for index, shift in @shifts {
+    invariant every i in 0..index { not @turns_back_from(end.seconds, @shifts[i].at) }
+
+    proof shift_is_shown(self, index)
+    if shift.at >= reached { break }
+    is_at_end = shift.at + @offset_before(index).minutes * minute == end.seconds
+    if is_at_end and @days_added_by(index) < 0 { return shift.at }
+  }
+
+  prove every shift in @shifts {
+    shift.at >= reached or not @turns_back_from(end.seconds, shift.at)
+  }
+
+  prove every at: Instant { at >= reached or not @turns_back_from(end.seconds, at) }
+  reached
 }
 
 // The real time that a date lasts. Every instant is in just one date, even if the clock is put back

@@ -247,7 +247,7 @@ fn PortDay.ship_time(self, itinerary: Itinerary) -> ShipTime {
 fn DayPart.span_after(self, midnight: ShipTime, clock: ShipClock) -> Span {
   Span {
     from: clock.reaches(midnight.plus(@first_hour * hour)),
-    until: clock.reaches(midnight.plus(@end_hour * hour)),
+    until: clock.runs_up_to(midnight.plus(@end_hour * hour)),
   }
 }
 
@@ -347,7 +347,7 @@ fn NextTime.after(self, start: Start, clock: ShipClock) -> Instant {
   if start.gain >= plain_length { return start.at + plain_length }
 
   wait = @wait_from(start.named)
-  until = clock.reaches(start.named.plus(wait))
+  until = clock.reaches_time_of_day(start.named.plus(wait), start.at)
   if until > start.at { return until }
 
   // The clock skipped the whole offer, or is showing its hour for the second time. Either way, the
