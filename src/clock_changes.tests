@@ -160,3 +160,55 @@ test "22:00 until 01:00 lasts three hours when the date line skips a date" {
     ]
   })
 }
+
+// The replies to adding that itinerary, to previewing it as a replacement, and to saving it as one.
+fn submit(ship: Ship, form: ItineraryForm) -> List<scenarios.Reply> {
+  voyage = json.object().put("name", "Pacific").put("itinerary", form).finish()
+  replacement = json.object().put("revision", 1).put("itinerary", form).finish()
+  [
+    ship.officer.post("/voyages", voyage),
+    ship.staff.post("{ship.voyage}/itinerary/preview", replacement),
+    ship.officer.put("{ship.voyage}/itinerary", replacement),
+  ]
+}
+
+test "a change of over 720 minutes is refused unless it's a whole day at midnight" {
+  with_ship(westward_form(), ship => {
+    for (form, crossing) in [
+      (apia_form(), change("05T02:00", -1440)),
+      (westward_form(), change("03T02:00", 1440)),
+      (westward_form(), change("03T00:00", 1380)),
+      (westward_form(), change("03T02:00", 721)),
+    ] {
+      for refusal in submit(ship, ItineraryForm { ..form, clock_changes: [crossing] }) {
+        expect refusal.status() == 400
+        expect refusal.contains("at midnight") and refusal.contains("separate change")
+      }
+    }
+
+    expect ship.staff.get(ship.voyage).int_at("revision") == 1
+    expect ship.staff.get("/voyages").int_at("voyages.size") == 1
+  })
+}
+
+test "a change of over a day gets the same advice" {
+  with_ship(westward_form(), ship => {
+    body = json.object().put("name", "Pacific").put("itinerary", westward_form()).finish()
+    refusal = ship.officer.post("/voyages", body.replace("1440", "1500"))
+    expect refusal.status() == 400
+    expect refusal.contains("at midnight") and refusal.contains("separate change")
+  })
+}
+
+test "a change of 720 minutes is accepted, and so is an hour that's separate from the date line" {
+  var form = westward_form()
+  if each(true, false) {
+    form.clock_changes = [change("03T02:00", 720)]
+  } else {
+    form.clock_changes.push(change("04T02:00", -60))
+  }
+
+  with_ship(westward_form(), ship => {
+    expect submit(ship, form).map(reply => reply.status()) == [201, 200, 200]
+  })
+}

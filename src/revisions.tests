@@ -133,3 +133,10 @@ test "a skip cancels just its call, and never ends the voyage sooner" {
     expect skip.applied_to(voyage) == Itinerary(form)
   }
 }
+
+test "a voyage that was saved with a crossing at 02:00 can still skip a port" {
+  var form = ItineraryForm { ..samples.apia_form(), clock_changes: [change("05T02:00", -1440)] }
+  voyage = Voyage { name: "Pacific", itinerary: Itinerary(form) }
+  form.calls[1].canceled = true
+  expect Alteration.skip(Skip { port: "Pago Pago" }).applied_to(voyage) == Itinerary(form)
+}
