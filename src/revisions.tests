@@ -2,6 +2,7 @@ import tasks
 import server/scenarios
 import ./samples { after_nassau, call, change, cruise_form, morning_at_sea }
 import ./scenes { wait_until, with_ship }
+import ./ship_clock
 
 with scenarios
 
@@ -139,4 +140,26 @@ test "a voyage that was saved with a crossing at 02:00 can still skip a port" {
   voyage = Voyage { name: "Pacific", itinerary: Itinerary(form) }
   form.calls[1].canceled = true
   expect Alteration.skip(Skip { port: "Pago Pago" }).applied_to(voyage) == Itinerary(form)
+}
+
+test "no clock change that's accepted leaves a scrap of a date, or lists offers a day late" {
+  minutes = each(60, 719, 720, 721, 1_380, 1_439, 1_440) * each(1, -1)
+  at = samples.ship_time("05T00:00").plus(each(0, 1, 120, 719, 720, 1_320, 1_439) * times.minute)
+  var form = if minutes < 0 { samples.apia_form() } else { samples.westward_form() }
+  voyage = Voyage { name: "Pacific", itinerary: Itinerary(form) }
+  form.clock_changes = [ship_clock.ClockChange { at, minutes }]
+  replacement = Alteration.replace(Replacement { revision: 1, itinerary: form })
+  itinerary = replacement.applied_to(voyage) catch refusal {
+    is_whole_day_at_midnight = minutes.abs() == 1_440 and "{at}".ends_with("T00:00")
+    expect refusal.status == 400 and minutes.abs() > 720 and not is_whole_day_at_midnight
+    return
+  }
+
+  for now in itinerary.span().from..itinerary.span().until by times.hour {
+    (listed, shown) = (itinerary.clock.date_of(now), itinerary.clock.reading(now))
+    span = itinerary.clock.span_of(listed)
+    expect span.until - span.from >= 12 * times.hour
+    expect shown.plus(12 * times.hour).seconds >= times.ShipTime.midnight(listed).seconds
+    if minutes.abs() > 720 { expect listed == shown.date() }
+  }
 }
