@@ -1,7 +1,7 @@
 # Notes
 
 ## Open questions
-None.
+- Should a clock change be allowed on the second day of a repeated date? Its `at` couldn't say which day is meant, so it's refused, and its minutes can no longer be added to the date line's.
 
 ## Rules that must always hold
 1. An offer is never released twice, even if the clock repeats an hour or the itinerary changes.
@@ -28,7 +28,8 @@ None.
 - Saved offers and series take new timing rules at their voyage's next change. A published length that's already saved stays, by rule 9, and still limits its offer.
 - An itinerary change needs no approval. It takes effect at once, corrections included.
 - A restored port brings back its offers, if they were never released and their time hasn't passed.
-- A date that the date line repeats lasts 48 hours. For a port on the second of its days, time the offer from the arrival. Another clock change during the second is refused: add its minutes to the date line's. A skipped date doesn't count as a day at sea.
+- A date that the date line repeats lasts 48 hours. For a port on the second of its days, time the offer from the arrival. Another clock change during the second is refused, so make it before the crossing or after that day. A skipped date doesn't count as a day at sea.
+- A saved voyage whose crossing would now be refused has to mend it in its next replacement. Until then, any change of over 720 minutes counts as the date line's day, and the rest of it as an ordinary change.
 - The machine's UTC clock is trusted. If it's put back an hour, an offer that expired in that hour runs again.
 - An offer that's published after its release time starts at once. One that would never run can't be published.
 - A released offer keeps its release time. Its expiration follows a change of itinerary, unless its rule now means a time that doesn't overlap the old one. So one that isn't for sea time runs in port if its sailing is put off after its release.

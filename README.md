@@ -79,7 +79,7 @@ A voyage may have 120 days, 120 calls, 120 clock changes, 500 offers, 20 series 
 
 ## Timing
 
-Arrivals and sailings are real times, with any offset. Replies give them in ship time. Each call needs its own name, as in "Miami (return)". A clock change moves the clock by `minutes`, up to a day either way, when it comes to `at`.
+Arrivals and sailings are real times, with any offset. Replies give them in ship time. Each call needs its own name, as in "Miami (return)". A clock change moves the clock by `minutes` when it comes to `at`. One of over 720 minutes either way crosses the date line, and must be of exactly 1,440, at 00:00. Any other gets a 400, so enter any other hours as a separate change. A voyage that's already saved with such a change still opens, and its ports can still be skipped.
 
 | `type` | Fields | Means | For |
 |-|-|-|-|

@@ -84,6 +84,13 @@ pub fn Itinerary.new(form: ItineraryForm) -> Itinerary {
   itinerary
 }
 
+// For an itinerary that an officer sends. `new` allows any crossing of the date line, since a saved
+// voyage may have one that's now refused, and its ports can still be skipped.
+pub fn Itinerary.submitted(form: ItineraryForm) -> Itinerary {
+  for change in form.clock_changes { change.check_crossing() }
+  Itinerary(form)
+}
+
 // The calls are in order of arrival, and in ship time.
 pub fn Itinerary.form(self) -> ItineraryForm {
   calls = (@calls + @canceled).sorted_by(call => call.stay.from).map(call => CallForm {

@@ -80,7 +80,7 @@ fn Alteration.applied_to(self, voyage: Voyage) -> Itinerary {
         fail error.conflict("the itinerary is now at revision {voyage.revision}", code: "stale")
       }
 
-      Itinerary(new.itinerary)
+      Itinerary.submitted(new.itinerary)
     }
     :skip(skip) => {
       // The voyage would end at the call before, and offers for sea time with it.

@@ -4,14 +4,24 @@ import time
 import server/store
 import ./times { Instant, Offset, ShipTime, Span, Stamp, day, minute }
 
-// A whole day is for crossing the date line.
-pub type Jump = Int where -1440 <= it <= 1440
+pub type Jump = Int
+  where -1440 <= it <= 1440,
+    "must be a day at most: cross the date line at midnight, and enter any other hours as a separate change"
 
 // A jump of more minutes than this, either way, crosses the date line.
 const max_ordinary_jump = 720
 
 // When the clock comes to `at`, it's put forward by `minutes`, or back if that's negative.
 pub data ClockChange { at: ShipTime, minutes: Jump }
+
+// Any other crossing would put part of one date in another's listing.
+pub fn ClockChange.check_crossing(self) {
+  is_whole_day_at_midnight = @minutes.abs() * minute == day and @at.seconds.floor_mod(day) == 0
+  error.check(
+    @minutes.abs() <= max_ordinary_jump or is_whole_day_at_midnight,
+    "cross the date line at midnight, by exactly 1440 minutes, and enter any other hours as a separate change",
+  )
+}
 
 // A clock change in real time. The clock keeps `offset` from `at` until the next one.
 data Shift { at: Instant, offset: Offset }

@@ -41,7 +41,7 @@ fn view(id: Str, voyage: Voyage) -> VoyageView {
 fn create(caller: Staff<Text>, request: Request, new: NewVoyage) -> Response {
   database.write(request, caller, (state, tx) => {
     access.permit(tx.role, :navigate)
-    voyage = Voyage { name: new.name, itinerary: Itinerary(new.itinerary) }
+    voyage = Voyage { name: new.name, itinerary: Itinerary.submitted(new.itinerary) }
     id = tx.new_id()
     if not state.offers_of(id).is_empty() { panic("a new id has no offers") }
     state.voyages.insert(id, voyage)
