@@ -191,7 +191,7 @@ The proofs cover the calls that return, so they don't rule out a panic or a requ
 
 Nothing hides how long a reply takes, which grows with the number of drafts. An id shows when it was made, so a published offer's shows when it, or its series, was first drafted.
 
-The store refuses to save an edition of over 64 MiB. That takes thousands of offers that each run at sea for months.
+The store refuses to save an edition of over 64 MiB. That takes thousands of offers that each run at sea for months, or that have each been printed under dozens of long titles.
 
 ### Checked at run time
 The limits of 500 offers, 20 series and 500 editions, and that no route at all gives a series a second offer for a call or date.

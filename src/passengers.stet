@@ -5,13 +5,16 @@ import time { Date }
 import server/http { Anyone, Request }
 import server/verbs { Verbs }
 import ./listing { Entry, Listing }
+import ./revisions
 import ./state { State, database }
 import ./times { Instant, Stamp }
 
 pub fn add_routes(edit router: http.Router<Text>) {
   router.read("GET /voyages/:voyage_id/now", show_running)
-  router.read("GET /voyages/:voyage_id/listings/today", show_today)
-  router.read("GET /voyages/:voyage_id/listings/:date", show_date)
+  router.with(revisions.whole_voyage, group => {
+    group.read("GET /voyages/:voyage_id/listings/today", show_today)
+    group.read("GET /voyages/:voyage_id/listings/:date", show_date)
+  })
 }
 
 pub data Running is Json { ship_time: Stamp, offers: List<Entry> }
