@@ -159,7 +159,7 @@ These are also checked on each change, before it's saved. Each says that no chan
 
 ### Proved of the functions that the routes call
 **When an offer runs,** for every itinerary and clock:
-- A ship time means the first real instant at which the clock shows it or later. Each timing rule means the time that the table under Timing gives, apart from [two gaps](#where-the-proofs-stop): `clock` expirations, and days at sea at the date line.
+- A ship time means the first real instant at which the clock shows it or later. Each timing rule means the time that the table under Timing gives, apart from [two gaps](#where-the-proofs-stop): `clock` expirations, and where a date begins and ends. A part of a date that's repeated at midnight is judged by its first day alone.
 - If a change would make a rule with a `clock` expiration mean over 12 hours more than its published length, it means the published length instead. Otherwise the rule isn't shortened. No change moves such an expiration past that limit, except to end the offer at once. The published length is what the rule meant before the first change.
 - An offer runs at every instant from its release to its expiration, and at no other. One for sea time runs at just those of them when the ship is at sea.
 - When it's published, an offer gets all that's left of its rule's time, or of that time at sea.
@@ -183,9 +183,9 @@ These are also checked on each change, before it's saved. Each says that no chan
 - Adding, rewriting or discarding a draft offer or series changes nothing in any listing, in its corrections, in what's running, or in a refusal of one of those. It's also proved that no route is public but those marked "anyone" above, and `GET /healthz`.
 
 ### Where the proofs stop
-Two rules are only partly proved, and [REVIEWS.md](REVIEWS.md) has a bug in each:
-- **A `clock` expiration** is only proved to come after the release. Its exact time isn't proved, nor that an offer that's skipped whole runs for its full length. The published length and a series' 18 hours rely on that time, so it isn't proved that a skipped hour never costs a series an offer.
-- **A date,** in the proofs, lasts from when the clock first reaches its midnight until it first reaches the next. Listings and days at sea go by that. So unless the date line moves the clock by a whole day at midnight, an offer can be listed under the next date, and what's left of a skipped date can count as a day at sea.
+Two rules are only partly proved:
+- **A `clock` expiration** is only proved to come after the release. Its exact time isn't proved, at a skipped hour, at the date line or anywhere else. The published length relies on that time, and so does whether a series' offer would run, or means over 18 hours. The plain length doesn't, and is proved.
+- **A date,** in the proofs, lasts from when the clock first reaches its midnight until it first reaches the next. Listings go by that, and so do days at sea, except that a repeated date's parts end with its first day. So on a voyage that was saved with a crossing that's now refused, an offer can be listed under the next date, and what's left of a skipped date can count as a day at sea. On any voyage, a clock that's put back over midnight doesn't take the date back with it.
 
 The proofs cover the calls that return, so they don't rule out a panic or a request that runs out of time. They take the store's word for what its tables do, and the sign-in's for a caller's role. All of it takes the itinerary's word for where the ship is, and trusts the machine's UTC clock: if that's set back, an offer that had expired can run again.
 
@@ -203,6 +203,7 @@ The limits of 500 offers, 20 series and 500 editions, and that no route at all g
 - The words that `…/now` gives for each running offer.
 - That skipping a port cancels that call, leaves the rest of the itinerary as it was, and is refused for the last call.
 - The published length of an offer whose port was already canceled before such lengths were kept.
-- The exact time of a `clock` expiration, and that the clock is made rightly from the officer's changes, both against a plain model.
+- The exact time of a `clock` expiration, and that the clock is made rightly from the officer's changes, both against a plain model, whose voyages also cross the date line.
+- That any other crossing of the date line than a whole day at midnight is refused, and that a voyage that's saved with one can still skip a port.
 - That the other public routes don't depend on a draft, and that publishing, printing or skipping a port carries nothing of one to passengers. The tests play a scene with the draft and without, and compare the replies.
 - How times and replies are read and written, the order of a listing and of a correction's editions, previews, that an edition's text is its listing and is sent byte for byte, the crew's accounts, and what survives a crash.

@@ -1,5 +1,7 @@
 # Reviews
 
+Bugs 1 to 4 have since been fixed. So have three of the points for the owner: the printed title, 22:00 to 01:00 at the date line, and the all-day series.
+
 ## 2027-01-08, at 29fe1a5
 
 Two bugs, both seen on the built server, and both at the edge of a clock change. "The cruise" is README.md's.
