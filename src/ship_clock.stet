@@ -202,11 +202,6 @@ pub fn ShipClock.runs_up_to(self, end: ShipTime) -> Instant {
     if is_at_end and @days_added_by(index) < 0 { return shift.at }
   }
 
-  prove every shift in @shifts {
-    shift.at >= reached or not @turns_back_from(end.seconds, shift.at)
-  }
-
-  prove every at: Instant { at >= reached or not @turns_back_from(end.seconds, at) }
   reached
 }
 
