@@ -277,6 +277,7 @@ test "an offer runs when the model says after its voyage is replanned twice" (
   sea_only: Bool,
   _seed: u64,
 ) {
+  now = instant(-1)  // A release can be as early as tick 0, and one that has happened doesn't move.
   course = each(Course.all)
   logbook = sail(course)
   (first, second, last) = (sail(course).itinerary(), sail(course).itinerary(), logbook.itinerary())
@@ -284,19 +285,19 @@ test "an offer runs when the model says after its voyage is replanned twice" (
     (release, some(from)) = logbook.any_release() else continue
     (expiration, end) = logbook.any_expiration(release, from)
     timing = Timing { release, expiration, sea_only }
-    schedule = Schedule(timing, first, instant(0))
+    schedule = Schedule(timing, first, now)
     if schedule is :withdrawn(_) { continue }
 
-    // The test above checks what a rule means on one itinerary.
+    // The tests above check what a rule means on one itinerary.
     meant = timing.window(first)
     length = (meant.until - meant.from) / 1800
     var until = end else from
     if expiration is :clock(_) and until - from > length + 24 { until = from + length }
 
     offer = Offer { terms: samples.terms("Facial", timing), schedule }
-      .revised(first, second, instant(0))
-      .revised(second, last, instant(0))
-    hours = offer.outlook(last, instant(0)).hours.map(period => period.span())
+      .revised(first, second, now)
+      .revised(second, last, now)
+    hours = offer.outlook(last, now).hours.map(period => period.span())
     expect half_hours(hours) == logbook.open_times(from, until, sea_only)
   }
 }
