@@ -1,26 +1,19 @@
 # Notes
 
-## Open questions
-- Should a clock change be allowed on the second day of a repeated date? Its `at` couldn't say which day is meant, so it's refused, and its minutes can no longer be added to the date line's.
-
 ## Rules that must always hold
 1. An offer is never released twice, even if the clock repeats an hour or the itinerary changes.
 2. An offer is never lost because the clock skipped its hour.
 3. An offer that's tied to a canceled port is withdrawn.
-4. An offer that's for sea time only never runs in port, and does run whenever it's due and the ship is at sea.
+4. An offer that's for sea time only never runs in port, and does run whenever it's due and the ship is at sea. Putting off the sailing that released it never loses a running or paused one, so long as its rule still means some time at sea to come.
 5. A printed listing can always be fetched again, exactly as it was issued.
-6. If a printed listing is no longer right, passengers get a correction.
-7. Passengers see only what the manager has published, and no reply to them depends on a draft offer or series. Only staff and the manager write the terms of an offer or a series, only the manager withdraws one by hand, and only an officer changes the itinerary.
-8. Putting off a sailing never loses a running or paused offer for sea time that's released by it, so long as its rule still means some time at sea to come.
+6. If a printed listing is no longer right, passengers get a correction, which names every other title under which the wrong editions showed the offer.
+7. Passengers see only what the manager has published, and no reply to them depends on a draft offer or series.
+8. Only staff and the manager write a draft. Only the manager publishes an offer or a series, rewords a published one, or withdraws one by hand. Only an officer changes the itinerary, and that makes offers only from a published series, with its terms.
 9. No change makes a rule with a `clock` expiration mean more than its published length and 12 hours.
 10. A series never makes or releases two offers for one call or date, whatever the itinerary or the clock does.
-11. After publishing and after each change, a series that's published and not full has made an offer for every covered call or date that could have one.
-12. An officer's change makes offers only from a series that the manager published, with its terms.
-13. No series ever causes an officer's change to be refused.
-14. Only the manager changes the words of a published offer or series, and nobody changes its timing.
-15. Rewording never changes whether or when any offer runs, and never makes one.
-16. A series never leaves out an offer as too long if its plain length is within 18 hours.
-17. A correction names every other title under which the editions that it corrects showed the offer.
+11. After publishing and after each change, a series that's published and not full has made an offer for every covered call or date that could have one. It never leaves one out as too long if its plain length is within 18 hours.
+12. No series ever causes an officer's change to be refused.
+13. Nobody changes the timing of a published offer or series. Rewording never changes whether or when any offer runs, and never makes one.
 
 ## Other rules
 - A morning at sea is 06:00 to 12:00 on the ship's clock, wholly at sea, even if the ship docks that afternoon. So a clock change that puts an arrival before noon changes the count, and moves offers.
@@ -28,7 +21,7 @@
 - Saved offers and series take new timing rules at their voyage's next change. A published length that's already saved stays, by rule 9, and still limits its offer.
 - An itinerary change needs no approval. It takes effect at once, corrections included.
 - A restored port brings back its offers, if they were never released and their time hasn't passed.
-- A date that the date line repeats lasts 48 hours. For a port on the second of its days, time the offer from the arrival. Another clock change during the second is refused, so make it before the crossing or after that day. A skipped date doesn't count as a day at sea.
+- A date that the date line repeats lasts 48 hours. For a port on the second of its days, time the offer from the arrival. A skipped date doesn't count as a day at sea.
 - A saved voyage whose crossing would now be refused has to mend it in its next replacement. Until then, any change of over 720 minutes counts as the date line's day, and the rest of it as an ordinary change.
 - The machine's UTC clock is trusted. If it's put back an hour, an offer that expired in that hour runs again.
 - An offer that's published after its release time starts at once. One that would never run can't be published.

@@ -94,7 +94,7 @@ So "the second morning at sea" is `{"type": "at_sea", "nth": 2, "part": "morning
 
 A time that the clock repeats means its first showing, and one that it skips means the moment of the jump. An offer that's skipped whole runs for its full length from then. A `sea_only` offer waits for the ship to sail, and pauses in each port until it expires.
 
-A date that the date line repeats is one date, with one listing and at most one offer from a series. Every `part` of it is judged by its first day alone. If the ship crosses after an offer's release, a `clock` expiration goes by the time of day, whatever the date. So 22:00 until 01:00 lasts three hours, crossing either way.
+A date that the date line repeats is one date, with one listing and at most one offer from a series. Every `part` of it is judged by its first day alone. A clock change on its second day is refused, so make that change before the crossing, or after that day. If the ship crosses after an offer's release, a `clock` expiration goes by the time of day, whatever the date. So 22:00 until 01:00 lasts three hours, crossing either way.
 
 An offer with an `arrival` or `sailing` release and a `clock` expiration has a *plain length*. That's how long its rule would mean with no clock change at or after that arrival or sailing, or the release if that's earlier. If the clock's going forward, other than at the date line, carries the release to or past its `clock` time, the rule means its plain length from that release. So if the ship sails at midnight and the clock goes from 02:00 to 03:00, "two hours after sailing, until 03:00" runs from 03:00 to 04:00.
 

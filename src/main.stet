@@ -11,26 +11,23 @@
 //    `Schedule.revised`.
 // 3. A canceled port's offers are withdrawn: the claims on `Schedule.revised`, and `State.rules`.
 // 4. Sea time only: the claims on `Schedule.hours` and `Outlook.new`, which every reply comes from,
-//    and those on `Schedule.new` and `Schedule.revised`, by which a port only pauses an offer.
+//    and those on `Schedule.new` and `Schedule.revised`, by which a port or a late sailing only
+//    pauses an offer.
 // 5. Editions are kept as issued: `State.rules`.
-// 6. Corrections: they're worked out at each reading, and listing_spec.stet says what they must be.
-//    An edition's words are known by the claims on `issue`, since `State.rules` keeps each offer's
-//    first words.
-// 7. Roles: `access.permit` and `State.rules`. privacy.stet proves that drafts stay hidden.
-// 8. No offer for sea time lost to a late sailing: the claims on `Schedule.revised`.
+// 6. Corrections and their titles: they're worked out at each reading, and listing_spec.stet says
+//    what they must be. An edition's words are known by the claims on `issue`, since `State.rules`
+//    keeps each offer's first words.
+// 7. Drafts stay hidden: the claims in privacy.stet, and the one on `add_routes`.
+// 8. Roles: `access.permit` and `State.rules`.
 // 9. No stretched `clock` expiration: the claims on `Timing.bounded_window` and `Offer.revised`.
 //    `State.rules` refuses a change to a published length.
 // 10. One offer for a call or date: the claims on `State.make_offers`, and a guard in
 //    `State.rules`.
-// 11. A series makes all that it can: the claims on `State.make_offers` and `revise`.
-// 12. Only a published series makes offers: `State.rules`.
-// 13. No change refused for a series: `State.make_offers` skips what it can't make, and
+// 11. A series makes all that it can: the claims on `Series.offer_for`, `State.make_offers` and
+//    `revise`.
+// 12. No change refused for a series: `State.make_offers` skips what it can't make, and
 //    `revisions.whole_voyage` allows for the largest, which test/world_cruise.stet tries.
-// 14. Only the manager rewords, and nobody changes a published timing: `State.rules`.
-// 15. A rewording moves no offer, and makes none: `State.rules`.
-// 16. No offer left out for a repeated hour: the claims on `Series.offer_for`, on which those for
-//    rule 11 build.
-// 17. A correction's printed titles: the claims on `Published.correction`, and as for rule 6.
+// 13. A published timing stays, and a rewording moves no offer and makes none: `State.rules`.
 
 import cores
 import settings
