@@ -3,6 +3,7 @@ import json
 import server/scenarios
 import ./itinerary { ItineraryForm }
 import ./recurrence { EachAtSea, FromCall, Recurrence }
+import ./replies { window }
 import ./samples { apia_form, change, clock_time, instant, readme_form, westward_form }
 import ./scenes { Ship, with_ship }
 import ./timing { AtSea, DayPart, FromPort, NextTime, Timing }
@@ -30,12 +31,6 @@ fn each_sailing(minutes: Int, at: Str) -> Recurrence {
 fn each_at_sea(part: DayPart, from: Str, at: Str) -> Recurrence {
   release = recurrence.EachRelease.each_at_sea(EachAtSea { part, at: clock_time(from) })
   Recurrence { release, expiration: :clock(until(at)), sea_only: true }
-}
-
-// As in "03T19:00-05:00 to 03T22:00-05:00".
-fn window(offer: json.Node) -> Text {
-  stamps = ["releases", "expires"].map(end => offer.at(end).text())
-  stamps.map(stamp => "{stamp[8..16]}{stamp[19..]}").join(" to ")
 }
 
 // Publishes an offer, and returns its window.
@@ -125,7 +120,7 @@ test "a repeated date that's entered after publishing doesn't withdraw its eveni
   with_ship(ItineraryForm { ..apia_form(), clock_changes: [] }, ship => {
     series = ship.publish_series("Nightcap", each_at_sea(:evening, "19:00", "22:00"))
     _ = ship.alter(form => form.clock_changes = apia_form().clock_changes)
-    expect ship.offers_of(series)[0] == "2027-03-04 scheduled 04T19:00 04T22:00"
+    expect ship.offers_of(series)[0] == "2027-03-04 scheduled 04T19:00+13:00 to 04T22:00+13:00"
   })
 }
 
@@ -134,7 +129,7 @@ test "an offer on a repeated date's second day is in that date's listing" {
     release = timing.Release.sailing(FromPort { port: "Pago Pago", minutes: 120 })
     expect offered(ship, Timing { ..samples.until_ten(0), release })
       == "04T19:00-11:00 to 04T22:00-11:00"
-    listings = [4, 5].map(day => scenarios.anonymous().get("{ship.voyage}/listings/2027-03-0{day}"))
+    listings = [4, 5].map(day => ship.live("0{day}"))
     expect listings.map(listing => listing.int_at("offers.size")) == [1, 0]
   })
 }

@@ -1,6 +1,7 @@
 // What the server does to offers when Nassau's sailing, planned for 17:00 on the 3rd, is moved.
 import json
 import server/scenarios { Reply, anonymous, kill, start }
+import ./replies { hours }
 import ./samples { change, lasting, readme_form, until_ten }
 import ./scenes { Ship, wait_until, with_ship }
 import ./timing { FromPort, Timing }
@@ -9,13 +10,6 @@ with scenarios
 
 fn sail_at(ship: Ship, day_and_time: Str, offset: Str = "-05:00") -> Reply {
   ship.alter(form => form.calls[1].sails.at = samples.instant(day_and_time, offset))
-}
-
-// As in "03T19:00-05:00 to 03T22:00-05:00".
-fn hours(reply: Reply, path: Str = "hours") -> Text {
-  expect reply.int_at("{path}.size") == 1
-  ends = ["from", "until"].map(end => reply.text_at("{path}.0.{end}"))
-  ends.map(stamp => "{stamp[8..16]}{stamp[19..]}").join(" to ")
 }
 
 fn two_hours(sea_only: Bool) -> Timing {
@@ -38,7 +32,7 @@ test "a delay that's entered after the release pauses an offer for sea time, and
     expect ship.staff.get(anywhere).text_at("status") == "running"
     expect hours(ship.staff.get(anywhere)) == "03T17:00-05:00 to 03T19:00-05:00"
 
-    listing = anonymous().get("{ship.voyage}/listings/2027-03-03")
+    listing = ship.live("03")
     expect listing.int_at("corrections.size") == 1
     expect listing.text_at("corrections.0.title") == "Sail-away"
     expect listing.text_at("corrections.0.change") == "rescheduled"
@@ -75,7 +69,7 @@ test "a delay that passes a clock expiration leaves the offer its published leng
     expect hours(foreseen, "offers.0.after.hours") == expected
     expect ship.officer.put("{ship.voyage}/itinerary", body).body == foreseen.body
 
-    listing = anonymous().get("{ship.voyage}/listings/2027-03-03")
+    listing = ship.live("03")
     expect listing.text_at("corrections.0.change") == "rescheduled"
     expect hours(listing, "corrections.0.hours") == expected
     expect anonymous().get("{ship.voyage}/editions/2027-03-03/1").body == printed.body

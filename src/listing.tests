@@ -1,6 +1,6 @@
 import server/scenarios { Reply, anonymous, kill, start }
 import ./samples { after_nassau, change, cruise_form, from_clock, morning_at_sea }
-import ./scenes { Ship, wait_until, with_ship }
+import ./scenes { nassau, wait_until, with_ship }
 
 with scenarios
 
@@ -14,10 +14,6 @@ fn notices(reply: Reply) -> List<Text> {
   })
 }
 
-fn live(ship: Ship, day_of_month: Str) -> Reply {
-  anonymous().get("{ship.voyage}/listings/2027-03-{day_of_month}")
-}
-
 test "a skipped port's corrections are previewed, shown and then printed" {
   with_ship(cruise_form(), ship => {
     _ = ship.publish("After-sun", after_nassau())
@@ -26,16 +22,16 @@ test "a skipped port's corrections are previewed, shown and then printed" {
     for date in ["02", "03", "04"] { expect notices(ship.print(date)).is_empty() }
 
     expected: List<Text> = ["After-sun withdrawn 3/1", "Massage rescheduled 3/1 4/1"]
-    expect notices(ship.staff.post("{ship.voyage}/skip/preview", `{"port":"Nassau"}`)) == expected
-    expect notices(live(ship, "03")).is_empty()
+    expect notices(ship.staff.post("{ship.voyage}/skip/preview", nassau)) == expected
+    expect notices(ship.live("03")).is_empty()
 
     _ = ship.alter(form => form.calls[1].canceled = true)
-    expect notices(live(ship, "02")) == expected
-    expect notices(live(ship, "04")) == ["Massage rescheduled 4/1"]
-    expect notices(live(ship, "05")).is_empty()
+    expect notices(ship.live("02")) == expected
+    expect notices(ship.live("04")) == ["Massage rescheduled 4/1"]
+    expect notices(ship.live("05")).is_empty()
 
     reprint = ship.print("03")
-    expect notices(reprint) == expected and notices(live(ship, "03")) == expected
+    expect notices(reprint) == expected and notices(ship.live("03")) == expected
     expect reprint.text_at("corrections.0.reason") == "port_canceled"
     expect reprint.text_at("corrections.1.hours.0.from") == "2027-03-03T09:00:00-05:00"
   })
@@ -47,7 +43,7 @@ test "an offer that's published after a printing is a correction to it" {
     _ = ship.publish("Facial", morning_at_sea(1))
     _ = ship.publish("Massage", morning_at_sea(2))
     _ = ship.draft("Secret", morning_at_sea(1))
-    expect notices(live(ship, "02")) == ["Facial added 2/1"]
+    expect notices(ship.live("02")) == ["Facial added 2/1"]
   })
 }
 
@@ -56,7 +52,7 @@ test "a clock change corrects a printed time, though the real time hasn't moved"
     _ = ship.publish("After-sun", after_nassau())
     _ = ship.print("03")
     _ = ship.alter(form => form.clock_changes.push(change("02T02:00", 60)))
-    expect live(ship, "03").text_at("corrections.0.hours.0.from") == "2027-03-03T20:00:00-04:00"
+    expect ship.live("03").text_at("corrections.0.hours.0.from") == "2027-03-03T20:00:00-04:00"
   })
 }
 
@@ -66,8 +62,8 @@ test "an earlier date's edition is corrected while its promise would still hold"
     _ = ship.print("01")
     wait_until("02T12:00")
     _ = ship.manager.post("{offer}/withdraw", "")
-    expect notices(live(ship, "03")) == ["Spa pass withdrawn 1/1"]
-    expect notices(live(ship, "04")).is_empty()
+    expect notices(ship.live("03")) == ["Spa pass withdrawn 1/1"]
+    expect notices(ship.live("04")).is_empty()
   })
 }
 
@@ -76,7 +72,7 @@ test "an earlier date's edition is corrected if a clock change carries its promi
     _ = ship.publish("Nightcap", from_clock("02T22:30", 60))
     _ = ship.print("02")
     _ = ship.alter(form => form.clock_changes.push(change("02T02:00", 60)))
-    expect notices(live(ship, "03")) == ["Nightcap rescheduled 2/1"]
+    expect notices(ship.live("03")) == ["Nightcap rescheduled 2/1"]
   })
 }
 
@@ -87,7 +83,7 @@ test "a printed correction is itself corrected when the port is restored" {
     _ = ship.alter(form => form.calls[1].canceled = true)
     expect notices(ship.print("02")) == ["After-sun withdrawn 3/1"]
     _ = ship.alter(form => form.calls[1].canceled = false)
-    expect notices(live(ship, "03")) == ["After-sun added 2/1"]
+    expect notices(ship.live("03")) == ["After-sun added 2/1"]
   })
 }
 
@@ -96,7 +92,7 @@ test "a date that's cut from the voyage still has its corrections" {
     _ = ship.publish("Massage", morning_at_sea(2))
     _ = ship.print("04")
     _ = ship.alter(form => form.calls[2].canceled = true)
-    expect notices(live(ship, "04")) == ["Massage withdrawn 4/1"]
+    expect notices(ship.live("04")) == ["Massage withdrawn 4/1"]
   })
 }
 
@@ -106,8 +102,8 @@ test "an expired offer that turns out to have been all in port is corrected as w
     _ = ship.print("01")
     wait_until("01T19:00")
     _ = ship.alter(form => form.calls[0] = samples.call("Miami", "01T07:00", "01T18:30"))
-    expect notices(live(ship, "01")) == ["Duty free withdrawn 1/1"]
-    expect live(ship, "01").text_at("corrections.0.reason") == "no_sea_time"
+    expect notices(ship.live("01")) == ["Duty free withdrawn 1/1"]
+    expect ship.live("01").text_at("corrections.0.reason") == "no_sea_time"
   })
 }
 
@@ -118,13 +114,13 @@ test "a printed title or text is corrected once it's reworded, and the edition s
     _ = ship.print("02")
     printed = ship.print("03")
     _ = ship.reword(offer, 1, "After-sun", "20% off")
-    expect notices(live(ship, "03")).is_empty()
+    expect notices(ship.live("03")).is_empty()
 
     _ = ship.reword(offer, 2, title, text)
-    for date in ["02", "03"] { expect notices(live(ship, date)) == ["{title} reworded 3/1"] }
-    expect notices(live(ship, "04")).is_empty()
-    expect live(ship, "03").text_at("corrections.0.text") == text
-    expect live(ship, "03").json_at("corrections.0.hours") == printed.json_at("offers.0.hours")
+    for date in ["02", "03"] { expect notices(ship.live(date)) == ["{title} reworded 3/1"] }
+    expect notices(ship.live("04")).is_empty()
+    expect ship.live("03").text_at("corrections.0.text") == text
+    expect ship.live("03").json_at("corrections.0.hours") == printed.json_at("offers.0.hours")
     expect anonymous().get("{ship.voyage}/editions/2027-03-03/1").body == printed.body
   })
 }
@@ -138,11 +134,11 @@ test "just the editions that have other words are corrected, even if that's in a
 
     kill()
     start([])
-    expect notices(live(ship, "03")) == ["Aloe reworded 3/1"]
+    expect notices(ship.live("03")) == ["Aloe reworded 3/1"]
     _ = ship.reword(offer, 2, "Aloe", "30% off")
-    expect notices(live(ship, "03")) == ["Aloe reworded 2/1 3/1 3/2"]
+    expect notices(ship.live("03")) == ["Aloe reworded 2/1 3/1 3/2"]
     _ = ship.reword(offer, 3, "After-sun", "20% off")
-    expect notices(live(ship, "03")) == ["After-sun reworded 2/1 3/2"]
+    expect notices(ship.live("03")) == ["After-sun reworded 2/1 3/2"]
   })
 }
 
@@ -155,7 +151,7 @@ test "an offer whose words and hours are both wrong gets one correction, named f
     _ = ship.reword(offer, 1, "Aloe", "25% off")
     _ = ship.reword(late, 1, "Cut", "25% off")
     _ = ship.alter(form => form.calls[1].sails.at += 3_600)
-    expect notices(live(ship, "03")) == ["Aloe rescheduled 3/1 3/2", "Cut added 3/1 3/2"]
+    expect notices(ship.live("03")) == ["Aloe rescheduled 3/1 3/2", "Cut added 3/1 3/2"]
   })
 }
 
@@ -166,7 +162,7 @@ test "a printed withdrawal is still right when its offer is reworded" {
     _ = ship.alter(form => form.calls[1].canceled = true)
     _ = ship.print("03")
     _ = ship.reword(offer, 1, "Aloe", "25% off")
-    expect notices(live(ship, "03")) == ["Aloe withdrawn 3/1"]
+    expect notices(ship.live("03")) == ["Aloe withdrawn 3/1"]
   })
 }
 
@@ -176,7 +172,7 @@ test "rewording a series corrects each of its printed offers that isn't over" {
     for date in ["02", "04"] { _ = ship.print(date) }
     wait_until("02T13:00")
     _ = ship.reword(series, 1, "Blow-dry", "$35")
-    expect notices(live(ship, "02")) == ["Blow-dry reworded 4/1"]
+    expect notices(ship.live("02")) == ["Blow-dry reworded 4/1"]
   })
 }
 
@@ -185,22 +181,22 @@ test "a correction of any kind gives the other titles that were printed, in orde
     offer = ship.publish("After-sun facial", samples.until_ten(120))
     var printed: List<Text> = [ship.print("03").body]
     _ = ship.reword(offer, 1, "After-sun facial", "25% off")
-    expect notices(live(ship, "03")) == ["After-sun facial reworded 3/1"]
-    expect not live(ship, "03").contains("printed_titles")
+    expect notices(ship.live("03")) == ["After-sun facial reworded 3/1"]
+    expect not ship.live("03").contains("printed_titles")
 
     printed.push(ship.print("03").body)
     _ = ship.reword(offer, 2, "Aloe facial", "25% off")
     printed.push(ship.print("03").body)
     _ = ship.reword(offer, 3, "Sunset special", "25% off")
     titles = `["After-sun facial","Aloe facial"]`
-    expect notices(live(ship, "03")) == ["Sunset special reworded 3/1 3/2 3/3"]
-    expect live(ship, "03").json_at("corrections.0.printed_titles") == titles
+    expect notices(ship.live("03")) == ["Sunset special reworded 3/1 3/2 3/3"]
+    expect ship.live("03").json_at("corrections.0.printed_titles") == titles
 
-    skipped = ship.officer.post("{ship.voyage}/skip", `{"port":"Nassau"}`)
-    before_restart = live(ship, "03")
+    skipped = ship.skip_nassau()
+    before_restart = ship.live("03")
     kill()
     start([])
-    for reply in [skipped, before_restart, live(ship, "03")] {
+    for reply in [skipped, before_restart, ship.live("03")] {
       expect notices(reply) == ["Sunset special withdrawn 3/1 3/2 3/3"]
       expect reply.json_at("corrections.0.printed_titles") == titles
     }
@@ -221,9 +217,9 @@ test "a title that was printed only in a correction counts, by its edition's dat
 
     // Edition 2/1 is right until the port is restored, and so its title isn't needed.
     _ = ship.reword(offer, 2, "Sunset", "20% off")
-    expect live(ship, "02").json_at("corrections.0.printed_titles") == `["After-sun"]`
+    expect ship.live("02").json_at("corrections.0.printed_titles") == `["After-sun"]`
     _ = ship.alter(form => form.calls[1].canceled = false)
-    expect live(ship, "02").json_at("corrections.0.printed_titles") == `["Aloe","After-sun"]`
+    expect ship.live("02").json_at("corrections.0.printed_titles") == `["Aloe","After-sun"]`
   })
 }
 
@@ -231,7 +227,7 @@ test "an edition that left an offer out has no title for it" {
   with_ship(cruise_form(), ship => {
     _ = ship.print("03")
     _ = ship.reword(ship.publish("After-sun", after_nassau()), 1, "Aloe", "20% off")
-    expect notices(live(ship, "03")) == ["Aloe added 3/1"]
-    expect not live(ship, "03").contains("printed_titles")
+    expect notices(ship.live("03")) == ["Aloe added 3/1"]
+    expect not ship.live("03").contains("printed_titles")
   })
 }

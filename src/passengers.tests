@@ -1,15 +1,13 @@
-import server/scenarios { anonymous, wait }
+import server/scenarios { Reply, wait }
 import ./itinerary { ItineraryForm }
+import ./replies { column }
 import ./samples { after_nassau, between, change, cruise_form, from_clock, morning_at_sea }
-import ./scenes { Ship, wait_until, with_ship }
+import ./scenes { wait_until, with_ship }
 import ./timing { Timing }
 
 with scenarios
 
-fn titles(ship: Ship, path: Str) -> List<Text> {
-  reply = anonymous().get("{ship.voyage}/{path}")
-  List.filled_by(reply.int_at("offers.size"), i => reply.text_at("offers.{i}.title"))
-}
+fn titles(reply: Reply) -> List<Text> { column(reply, "offers", "title") }
 
 test "a listing has its date's published offers, earliest first" {
   with_ship(cruise_form(), ship => {
@@ -17,11 +15,11 @@ test "a listing has its date's published offers, earliest first" {
     _ = ship.publish("Facial", morning_at_sea(1))
     _ = ship.publish("Till midnight", between("01T22:00", "00:00"))
     _ = ship.draft("Secret", morning_at_sea(1))
-    expect titles(ship, "listings/today") == ["Till midnight"]
-    expect titles(ship, "listings/2027-03-02") == ["Facial", "Overnight"]
-    expect titles(ship, "listings/2027-03-03") == ["Overnight"]
-    expect titles(ship, "listings/2027-03-04").is_empty()
-    expect anonymous().get("{ship.voyage}/listings/9999-12-31").status() == 404
+    expect titles(ship.public("listings/today")) == ["Till midnight"]
+    expect titles(ship.live("02")) == ["Facial", "Overnight"]
+    expect titles(ship.live("03")) == ["Overnight"]
+    expect titles(ship.live("04")).is_empty()
+    expect ship.public("listings/9999-12-31").status() == 404
   })
 }
 
@@ -32,12 +30,12 @@ test "a passenger who watches a repeated or skipped hour sees its offer once" {
     wait_until("02T00:45")
     var seen = ""
     for _ in 0..10 {
-      seen.add_int(titles(ship, "now").size)
+      seen.add_int(titles(ship.public("now")).size)
       wait(15m)
     }
 
     expect seen == if clock_change.minutes < 0 { "0011000000" } else { "0110000000" }
-    expect titles(ship, "listings/today") == ["Night owl"]
+    expect titles(ship.public("listings/today")) == ["Night owl"]
   })
 }
 
@@ -47,7 +45,7 @@ test "an offer on a date that the date line skips is listed on the next" {
   form.clock_changes.push(change("02T00:00", 1440))
   with_ship(form, ship => {
     _ = ship.publish("Facial", between("02T09:00", "11:00"))
-    expect titles(ship, "listings/2027-03-03") == ["Facial"]
+    expect titles(ship.live("03")) == ["Facial"]
   })
 }
 
@@ -55,13 +53,14 @@ test "an offer for sea time pauses for a call that wasn't planned" {
   with_ship(cruise_form(), ship => {
     offer = ship.publish("Duty free", Timing { ..from_clock("02T08:00", 600), sea_only: true })
     wait_until("02T10:00")
-    expect titles(ship, "now") == ["Duty free"]
+    expect titles(ship.public("now")) == ["Duty free"]
 
     _ = ship.alter(form => form.calls.insert(1, samples.call("Freeport", "02T09:55", "02T13:00")))
-    expect titles(ship, "now").is_empty() and ship.staff.get(offer).text_at("status") == "paused"
+    expect titles(ship.public("now")).is_empty()
+      and ship.staff.get(offer).text_at("status") == "paused"
 
     wait_until("02T13:00")
-    expect titles(ship, "now") == ["Duty free"]
+    expect titles(ship.public("now")) == ["Duty free"]
   })
 }
 
@@ -70,13 +69,13 @@ test "an offer for sea time goes on if a port is skipped after the ship was due 
     // The ship is due in Nassau from 08:00 to 17:00.
     _ = ship.publish("Duty free", Timing { ..between("03T06:00", "16:00"), sea_only: true })
     wait_until("03T08:30")
-    expect titles(ship, "now").is_empty()
+    expect titles(ship.public("now")).is_empty()
 
-    _ = ship.officer.post("{ship.voyage}/skip", `{"port":"Nassau"}`)
-    expect titles(ship, "now") == ["Duty free"]
+    _ = ship.skip_nassau()
+    expect titles(ship.public("now")) == ["Duty free"]
 
     wait_until("03T16:00")
-    expect titles(ship, "now").is_empty()
+    expect titles(ship.public("now")).is_empty()
   })
 }
 
@@ -84,8 +83,9 @@ test "a running offer is gone as soon as its port is canceled" {
   with_ship(cruise_form(), ship => {
     _ = ship.publish("After-sun", after_nassau())
     wait_until("03T20:00")
-    expect titles(ship, "now") == ["After-sun"]
+    expect titles(ship.public("now")) == ["After-sun"]
     _ = ship.alter(form => form.calls[1].canceled = true)
-    expect titles(ship, "now").is_empty() and titles(ship, "listings/today").is_empty()
+    expect titles(ship.public("now")).is_empty()
+      and titles(ship.public("listings/today")).is_empty()
   })
 }

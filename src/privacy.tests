@@ -35,7 +35,7 @@ test "passengers can't tell that there's a draft" {
     _ = ship.publish("Facial", after_nassau())
     _ = ship.print("03")
     read_listings(ship)
-    _ = ship.officer.post("{ship.voyage}/skip", `{"port":"Nassau"}`)
+    _ = ship.skip_nassau()
     read_listings(ship)
     expect anonymous().get("{ship.voyage}/editions/2027-03-03/2").status() == 200
   })
@@ -69,7 +69,7 @@ test "passengers can't tell that there's a draft series" {
     })
 
     // If the series were published, this would make an offer for the 3rd.
-    _ = ship.officer.post("{ship.voyage}/skip", `{"port":"Nassau"}`)
+    _ = ship.skip_nassau()
     _ = ship.print("03")
     read_listings(ship)
     expect anonymous().get("{ship.voyage}/editions/2027-03-03/1").status() == 200

@@ -1,12 +1,10 @@
 import tasks
 import server/scenarios
 import ./samples { after_nassau, call, change, cruise_form, morning_at_sea }
-import ./scenes { wait_until, with_ship }
+import ./scenes { nassau, wait_until, with_ship }
 import ./ship_clock
 
 with scenarios
-
-const nassau = `{"port":"Nassau"}`
 
 test "a preview of a skipped port changes nothing, and says just what the skip then does" {
   with_ship(cruise_form(), ship => {
@@ -23,7 +21,7 @@ test "a preview of a skipped port changes nothing, and says just what the skip t
     expect ship.staff.get(ship.voyage).int_at("revision") == 1
 
     expect ship.manager.post("{ship.voyage}/skip", nassau).status() == 403
-    expect ship.officer.post("{ship.voyage}/skip", nassau).body == foreseen.body
+    expect ship.skip_nassau().body == foreseen.body
     expect ship.staff.get(tied).text_at("status") == "withdrawn"
   })
 }
@@ -60,7 +58,7 @@ test "a clock change is previewed, and an old copy of the itinerary is refused" 
     expect foreseen.text_at("offers.0.after.releases") == "2027-03-02T09:00:00-04:00"
 
     expect ship.officer.post("{ship.voyage}/skip", `{"port":"Nasau"}`).status() == 400
-    expect ship.officer.post("{ship.voyage}/skip", nassau).status() == 200
+    _ = ship.skip_nassau()
     expect ship.officer.put("{ship.voyage}/itinerary", body).text_at("error") == "stale"
   })
 }
@@ -96,7 +94,7 @@ test "the last call can't be skipped, even when only two are left" {
     expect ship.staff.get(ship.voyage).int_at("revision") == 1
     expect ship.staff.get(facial).text_at("status") == "running"
 
-    expect ship.officer.post("{ship.voyage}/skip", nassau).status() == 200
+    _ = ship.skip_nassau()
     refusal = ship.officer.post("{ship.voyage}/skip", san_juan)
     expect refusal.status() == 409 and refusal.text_at("error") == "last_call"
   })

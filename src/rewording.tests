@@ -2,6 +2,7 @@
 import json
 import tasks
 import server/scenarios { Reply, anonymous, kill, start }
+import ./replies { column, summary }
 import ./samples { readme_form, until_ten }
 import ./scenes { Ship, wait_until, with_ship }
 import ./state { SeriesTerms }
@@ -21,31 +22,22 @@ fn says(reply: Reply) -> Text {
   "v{reply.int_at("version")} {reply.text_at("title")}: {reply.text_at("text")}"
 }
 
-// As in "scheduled 03T19:00 03T22:00".
-fn runs(reply: Reply) -> Text {
-  "{reply.text_at("status")} {reply.text_at("releases")[8..16]} {reply.text_at("expires")[8..16]}"
-}
-
-// The words of each offer that a passenger finds at that path.
-fn on_offer(ship: Ship, path: Str) -> List<Text> {
-  shown = json.parse(anonymous().get("{ship.voyage}/{path}").body)
-  shown.at("offers").items().map(offer => "{offer.at("title").text()}: {offer.at("text").text()}")
-}
-
-fn skip_nassau(ship: Ship) {
-  expect ship.officer.post("{ship.voyage}/skip", `{"port":"Nassau"}`).status() == 200
+// The title and text of each offer in the reply.
+fn words(reply: Reply) -> List<Text> {
+  (titles, texts) = (column(reply, "offers", "title"), column(reply, "offers", "text"))
+  List.filled_by(titles.size, i => "{titles[i]}: {texts[i]}")
 }
 
 test "a reworded offer keeps its id and its time, and its words outlast a restart" {
   with_facial((ship, facial) => {
     reply = ship.manager.post("{facial}/reword", aloe)
     expect says(reply) == "v2 Aloe facial: 25% off" and facial.ends_with(reply.text_at("id"))
-    expect runs(reply) == "scheduled 03T19:00 03T22:00"
-    expect on_offer(ship, "listings/2027-03-03") == ["Aloe facial: 25% off"]
+    expect summary(json.parse(reply.body).root()) == "scheduled 03T19:00-05:00 to 03T22:00-05:00"
+    expect words(ship.live("03")) == ["Aloe facial: 25% off"]
 
     kill()
     start([])
-    expect on_offer(ship, "listings/2027-03-03") == ["Aloe facial: 25% off"]
+    expect words(ship.live("03")) == ["Aloe facial: 25% off"]
     expect says(ship.manager.post("{facial}/reword", aloe)) == "409 stale"
     expect ship.staff.get(facial).body == reply.body
     expect says(ship.reword(facial, 2, "Aloe facial", "25% off")) == "v3 Aloe facial: 25% off"
@@ -87,8 +79,9 @@ test "only the manager rewords, and only a published offer's title and text" {
 test "an offer can be reworded as it runs, but not once it has expired" {
   with_facial((ship, facial) => {
     wait_until("03T20:00")
-    expect runs(ship.manager.post("{facial}/reword", aloe)) == "running 03T19:00 03T22:00"
-    expect on_offer(ship, "now") == ["Aloe facial: 25% off"]
+    reply = ship.manager.post("{facial}/reword", aloe)
+    expect summary(json.parse(reply.body).root()) == "running 03T19:00-05:00 to 03T22:00-05:00"
+    expect words(ship.public("now")) == ["Aloe facial: 25% off"]
 
     wait_until("03T22:00")
     for version in 1..=2 {
@@ -99,12 +92,13 @@ test "an offer can be reworded as it runs, but not once it has expired" {
 
 test "an offer that's reworded while its port is canceled comes back with the new words" {
   with_facial((ship, facial) => {
-    skip_nassau(ship)
+    _ = ship.skip_nassau()
     reply = ship.manager.post("{facial}/reword", aloe)
     expect reply.text_at("status") == "withdrawn" and reply.text_at("reason") == "port_canceled"
 
     _ = ship.alter(form => form.calls[1].canceled = false)
-    expect runs(ship.staff.get(facial)) == "scheduled 03T19:00 03T22:00"
+    expect summary(json.parse(ship.staff.get(facial).body).root())
+      == "scheduled 03T19:00-05:00 to 03T22:00-05:00"
     expect says(ship.staff.get(facial)) == "v2 Aloe facial: 25% off"
 
     _ = ship.manager.post("{facial}/withdraw", "")
@@ -115,7 +109,7 @@ test "an offer that's reworded while its port is canceled comes back with the ne
 test "an offer whose port was canceled after its release can't be reworded" {
   with_facial((ship, facial) => {
     wait_until("03T20:00")
-    skip_nassau(ship)
+    _ = ship.skip_nassau()
     expect says(ship.manager.post("{facial}/reword", aloe)) == "409 over"
   })
 }
@@ -139,8 +133,7 @@ fn draft_blow_dry(ship: Ship) -> Text {
 
 // The path of each of a series' offers, in the order made.
 fn offer_paths(ship: Ship, series: Str) -> List<Text> {
-  shown = json.parse(ship.staff.get(series).body)
-  shown.at("offers").items().map(offer => "{ship.voyage}/offers/{offer.at("id").text()}")
+  column(ship.staff.get(series), "offers", "id").map(id => "{ship.voyage}/offers/{id}")
 }
 
 fn offers_say(ship: Ship, series: Str) -> List<Text> {
@@ -165,9 +158,9 @@ test "a series' new words go to each of its offers that isn't over, and to those
     expect offers_say(ship, twin) == ["v1 Twin: 20% off", "v1 Twin: 20% off"]
     expect says(ship.staff.get(facial)) == "v1 After-sun facial: 20% off"
 
-    skip_nassau(ship)
+    _ = ship.skip_nassau()
     expect offers_say(ship, series)[2..] == ["v1 Blow-out: $35"]
-    expect on_offer(ship, "listings/2027-03-03") == ["Twin: 20% off", "Blow-out: $35"]
+    expect words(ship.live("03")) == ["Twin: 20% off", "Blow-out: $35"]
   })
 }
 
@@ -175,7 +168,7 @@ test "a series' new words go to an offer that's withdrawn for now, but not by th
   with_ship(readme_form(), ship => {
     series = ship.publish_series("Sailaway", samples.sailaway())
     _ = ship.manager.post("{offer_paths(ship, series)[0]}/withdraw", "")
-    skip_nassau(ship)
+    _ = ship.skip_nassau()
     _ = ship.reword(series, 1, "Sailaway", "25% off")
     expect offers_say(ship, series) == ["v1 Sailaway: 20% off", "v2 Sailaway: 25% off"]
     expect ship.offers_of(series)
@@ -206,11 +199,9 @@ test "when a series is reworded as a port is skipped, the new offer gets the new
   with_ship(readme_form(), ship => {
     series = ship.publish_series("Blow-dry", samples.mornings())
     _ = simulate(only: [], () => tasks.map_index(2, i => {
-      if i == 0 { skip_nassau(ship) } else { _ = ship.reword(series, 1, "Blow-dry", "$35") }
+      if i == 0 { _ = ship.skip_nassau() } else { _ = ship.reword(series, 1, "Blow-dry", "$35") }
     }))
 
-    for day in 2..=4 {
-      expect on_offer(ship, "listings/2027-03-0{day}") == ["Blow-dry: $35"]
-    }
+    for day in 2..=4 { expect words(ship.live("0{day}")) == ["Blow-dry: $35"] }
   })
 }

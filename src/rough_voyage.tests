@@ -220,7 +220,7 @@ fn Observer.check_listings(self) {
   editions = @printouts.sorted_by(it => it.id.date).map(it => (it.id, decode<Listing>(it.body)))
   form = decode<ItineraryForm>(anonymous().get(@ship.voyage).json_at("itinerary"))
   for day in 1..=5 {
-    shown = decode<Listing>(anonymous().get("{@ship.voyage}/listings/2027-03-0{day}").body)
+    shown = decode<Listing>(@ship.live("0{day}").body)
     expected = offers
       .map(offer => (offer.title, offer.text, offer.hours_on(day)))
       .filter(it => it.2.size > 0)

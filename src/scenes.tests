@@ -5,6 +5,7 @@ import server/scenarios { Reply, TestClient, anonymous, as_user }
 import ./itinerary { ItineraryForm }
 import ./main
 import ./recurrence { Recurrence }
+import ./replies
 import ./samples
 import ./timing { Timing }
 
@@ -77,25 +78,9 @@ pub fn Ship.reword(self, path: Str, version: Int, title: Str, text: Str) -> Repl
   @manager.post("{path}/reword", body.finish())
 }
 
-// A line for each of a series' offers, as in "Nassau scheduled 03T19:00 03T22:00" or
-// "2027-03-02 withdrawn by_manager".
+// The summary of each of a series' offers.
 pub fn Ship.offers_of(self, series: Str) -> List<Text> {
-  shown = json.parse(@staff.get(series).body)
-  var lines = List<Text>()
-  for offer in shown.at("offers").items() {
-    var words = List<Text>()
-    for name in ["port", "date", "status", "reason"] {
-      if offer.at(name).opt_text() is some(word) { words.push(word) }
-    }
-
-    for name in ["releases", "expires"] {
-      if offer.at(name).opt_text() is some(stamp) { words.push(stamp[8..16]) }
-    }
-
-    lines.push(words.join(" "))
-  }
-
-  lines
+  json.parse(@staff.get(series).body).at("offers").items().map(offer => replies.summary(offer))
 }
 
 // Lets time pass until a second after that, which is at -05:00.
@@ -114,6 +99,21 @@ pub fn Ship.alter(self, make_edit: fn(edit ItineraryForm)) -> Reply {
   expect reply.status() == 200
   reply
 }
+
+// The body of a request to skip Nassau.
+pub const nassau = `{"port":"Nassau"}`
+
+pub fn Ship.skip_nassau(self) -> Reply {
+  reply = @officer.post("{@voyage}/skip", nassau)
+  expect reply.status() == 200
+  reply
+}
+
+// What a passenger finds at that path under the voyage.
+pub fn Ship.public(self, path: Str) -> Reply { anonymous().get("{@voyage}/{path}") }
+
+// A date's listing as it stands.
+pub fn Ship.live(self, day_of_month: Str) -> Reply { @public("listings/2027-03-{day_of_month}") }
 
 pub fn Ship.print(self, day_of_month: Str) -> Reply {
   @manager.post("{@voyage}/editions", json.object().put("date", "2027-03-{day_of_month}").finish())

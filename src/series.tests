@@ -1,5 +1,6 @@
 import tasks
 import server/scenarios { anonymous }
+import ./replies { column }
 import ./samples { call, mornings, port_special, readme_form, sailaway, series_terms }
 import ./scenes { Ship, wait_until, with_ship }
 import ./timing
@@ -55,19 +56,24 @@ test "a series and an offer each refuse the other's rules, and one that means no
 test "a draft shows the offers that publishing would make now, and makes none" {
   with_ship(readme_form(), ship => {
     drafts = [mornings(), sailaway(), port_special()].map(it => ship.draft_series("Secret", it))
-    expect drafts.map(draft => ship.offers_of(draft).join(", ")) == [
-      "2027-03-02 draft 02T09:00 02T12:00, 2027-03-04 draft 04T09:00 04T12:00",
-      "Miami draft 01T19:00 01T22:00, Nassau draft 03T19:00 03T22:00",
-      "Nassau draft 03T09:00 03T16:00, San Juan draft 05T09:00 05T12:00",
+    expect ship.offers_of(drafts[0]) == [
+      "2027-03-02 draft 02T09:00-05:00 to 02T12:00-05:00",
+      "2027-03-04 draft 04T09:00-04:00 to 04T12:00-04:00",
+    ]
+    expect ship.offers_of(drafts[1]) == [
+      "Miami draft 01T19:00-05:00 to 01T22:00-05:00",
+      "Nassau draft 03T19:00-05:00 to 03T22:00-05:00",
+    ]
+    expect ship.offers_of(drafts[2]) == [
+      "Nassau draft 03T09:00-05:00 to 03T16:00-05:00",
+      "San Juan draft 05T09:00-04:00 to 05T12:00-04:00",
     ]
     expect not ship.staff.get(drafts[0]).json_at("offers").contains(`"id"`)
     expect ship.staff.get("{ship.voyage}/offers").int_at("offers.size") == 0
-    for day in 1..=5 {
-      expect anonymous().get("{ship.voyage}/listings/2027-03-0{day}").int_at("offers.size") == 0
-    }
+    for day in 1..=5 { expect ship.live("0{day}").int_at("offers.size") == 0 }
 
     wait_until("03T20:00")
-    expect ship.offers_of(drafts[1]) == ["Nassau draft 03T20:00 03T22:00"]
+    expect ship.offers_of(drafts[1]) == ["Nassau draft 03T20:00-05:00 to 03T22:00-05:00"]
   })
 }
 
@@ -148,9 +154,7 @@ test "publishing makes the offers that the draft showed, each with its own rule"
     expect all.text_at("offers.5.timing.expiration.port") == "San Juan"
     expect [3, 4].map(i => all.json_at("offers.{i}.timing.sea_only")) == ["true", "false"]
 
-    listing = anonymous().get("{ship.voyage}/listings/2027-03-03")
-    expect listing.int_at("offers.size") == 2
-    expect [0, 1].map(i => listing.text_at("offers.{i}.title")) == ["Port special", "Sailaway"]
+    expect column(ship.live("03"), "offers", "title") == ["Port special", "Sailaway"]
     expect not ship.staff.get(ship.publish("Facial", samples.after_nassau())).contains("series")
   })
 }
@@ -185,8 +189,8 @@ test "withdrawing a series ends each of its offers that isn't over, and no other
     expect ship.staff.post("{series}/withdraw", "").status() == 403
     reply = ship.manager.post("{series}/withdraw", "")
     expect ship.offers_of(series) == [
-      "2027-03-02 expired 02T09:00 02T12:00",
-      "2027-03-03 withdrawn by_manager 03T09:00 03T10:00",
+      "2027-03-02 expired 02T09:00-05:00 to 02T12:00-05:00",
+      "2027-03-03 withdrawn by_manager 03T09:00-05:00 to 03T10:00-05:00",
       "2027-03-04 withdrawn by_manager",
     ]
     expect not ship.staff.get(twin).contains("withdrawn")

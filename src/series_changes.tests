@@ -1,10 +1,11 @@
 // What changes of itinerary do to published series.
 import json
 import tasks
-import server/scenarios { Reply, anonymous, kill, start }
+import server/scenarios { kill, start }
 import ./itinerary { CallForm, ItineraryForm }
+import ./replies { column }
 import ./samples { instant, readme_form }
-import ./scenes { Ship, wait_until, with_ship }
+import ./scenes { Ship, nassau, wait_until, with_ship }
 import ./times { day }
 
 with scenarios
@@ -21,23 +22,6 @@ fn with_series(scene: fn(Ship, Standing)) {
   })
 }
 
-const nassau = `{"port":"Nassau"}`
-
-fn skip_nassau(ship: Ship) -> Reply {
-  reply = ship.officer.post("{ship.voyage}/skip", nassau)
-  expect reply.status() == 200
-  reply
-}
-
-// That field of each item in one of the reply's lists.
-fn column(reply: Reply, list: Str, field: Str) -> List<Text> {
-  List.filled_by(reply.int_at("{list}.size"), i => reply.text_at("{list}.{i}.{field}"))
-}
-
-fn live(ship: Ship, day_of_month: Int) -> Reply {
-  anonymous().get("{ship.voyage}/listings/2027-03-0{day_of_month}")
-}
-
 test "a skipped port gets a morning's offer, as previewed, and the next morning keeps its own" {
   with_series((ship, standing) => {
     _ = ship.draft_series("Secret", samples.mornings())
@@ -46,7 +30,7 @@ test "a skipped port gets a morning's offer, as previewed, and the next morning 
     foreseen = ship.staff.post("{ship.voyage}/skip/preview", nassau)
     expect ship.offers_of(standing.mornings).size == 2
 
-    reply = skip_nassau(ship)
+    reply = ship.skip_nassau()
     expect reply.body == foreseen.body
     expect column(reply, "offers", "title") == ["Sailaway", "Port special", "Mornings"]
     for i in 0..2 {
@@ -57,11 +41,11 @@ test "a skipped port gets a morning's offer, as previewed, and the next morning 
     expect reply.text_at("offers.2.after.releases") == "2027-03-03T09:00:00-05:00"
     expect reply.text_at("offers.2.after.expires") == "2027-03-03T12:00:00-05:00"
 
-    expect column(live(ship, 3), "offers", "id") == [reply.text_at("offers.2.id")]
-    expect column(live(ship, 3), "corrections", "change") == ["added", "withdrawn", "withdrawn"]
-    expect reply.json_at("corrections") == live(ship, 3).json_at("corrections")
-    expect live(ship, 4).json_at("offers") == printed.json_at("offers")
-    expect live(ship, 4).int_at("corrections.size") == 0
+    expect column(ship.live("03"), "offers", "id") == [reply.text_at("offers.2.id")]
+    expect column(ship.live("03"), "corrections", "change") == ["added", "withdrawn", "withdrawn"]
+    expect reply.json_at("corrections") == ship.live("03").json_at("corrections")
+    expect ship.live("04").json_at("offers") == printed.json_at("offers")
+    expect ship.live("04").int_at("corrections.size") == 0
   })
 }
 
@@ -69,17 +53,17 @@ test "a morning's offer goes and comes back with its id as its port is restored 
   with_series((ship, standing) => {
     printed = ship.print("03")
     _ = ship.print("04")
-    made = skip_nassau(ship).text_at("offers.2.id")
+    made = ship.skip_nassau().text_at("offers.2.id")
     kill()
     start([])
 
     _ = ship.alter(form => form.calls[1].canceled = false)
     expect ship.offers_of(standing.mornings)[2] == "2027-03-03 withdrawn not_at_sea"
-    expect live(ship, 3).json_at("offers") == printed.json_at("offers")
-    for date in 1..=5 { expect live(ship, date).int_at("corrections.size") == 0 }
+    expect ship.live("03").json_at("offers") == printed.json_at("offers")
+    for date in 1..=5 { expect ship.live("0{date}").int_at("corrections.size") == 0 }
 
-    _ = skip_nassau(ship)
-    expect column(live(ship, 3), "offers", "id") == [made]
+    _ = ship.skip_nassau()
+    expect column(ship.live("03"), "offers", "id") == [made]
     expect column(ship.staff.get(standing.mornings), "offers", "date")
       == ["2027-03-02", "2027-03-04", "2027-03-03"]
   })
@@ -89,9 +73,9 @@ test "a morning's offer is withdrawn for its first or last minute in port, but n
   with_series((ship, standing) => {
     for (arrives, sails, expected) in [
       ("02T01:00", "02T06:01", "withdrawn not_at_sea"),
-      ("02T01:00", "02T06:00", "scheduled 02T09:00 02T12:00"),
+      ("02T01:00", "02T06:00", "scheduled 02T09:00-05:00 to 02T12:00-05:00"),
       ("02T11:59", "02T17:00", "withdrawn not_at_sea"),
-      ("02T12:00", "02T17:00", "scheduled 02T09:00 02T12:00"),
+      ("02T12:00", "02T17:00", "scheduled 02T09:00-05:00 to 02T12:00-05:00"),
     ] {
       _ = ship.alter(form => form.calls[1] = samples.call("Nassau", arrives, sails))
       expect ship.offers_of(standing.mornings)[0] == "2027-03-02 {expected}"
@@ -114,15 +98,17 @@ test "a morning's offer that has been released goes on until an early arrival" {
   with_series((ship, standing) => {
     wait_until("02T09:00")
     _ = ship.alter(form => form.calls[1].arrives.at = instant("02T11:00", "-05:00"))
-    expect ship.offers_of(standing.mornings)[0] == "2027-03-02 running 02T09:00 02T12:00"
-    expect live(ship, 2).text_at("offers.0.hours.0.until") == "2027-03-02T11:00:00-05:00"
+    expect ship.offers_of(standing.mornings)[0]
+      == "2027-03-02 running 02T09:00-05:00 to 02T12:00-05:00"
+    expect ship.live("02").text_at("offers.0.hours.0.until") == "2027-03-02T11:00:00-05:00"
   })
 }
 
 test "a morning's offer isn't lost when the clock is changed to skip that morning" {
   with_series((ship, standing) => {
     _ = ship.alter(form => form.clock_changes = [samples.change("02T05:00", 8 * 60)])
-    expect ship.offers_of(standing.mornings)[0] == "2027-03-02 scheduled 02T13:00 02T16:00"
+    expect ship.offers_of(standing.mornings)[0]
+      == "2027-03-02 scheduled 02T13:00+03:00 to 02T16:00+03:00"
   })
 }
 
@@ -146,11 +132,11 @@ test "what the manager withdraws is never replaced, and a withdrawn series makes
     first = ship.staff.get(standing.mornings).text_at("offers.0.id")
     expect ship.manager.post("{ship.voyage}/offers/{first}/withdraw", "").status() == 200
     expect ship.alter(_ => {}).int_at("offers.size") == 0
-    expect [2, 4].map(date => live(ship, date).int_at("offers.size")) == [0, 1]
+    expect [2, 4].map(date => ship.live("0{date}").int_at("offers.size")) == [0, 1]
 
     expected: List<Text> = ["2027-03-02 withdrawn by_manager", "2027-03-04 withdrawn by_manager"]
     expect ship.manager.post("{standing.mornings}/withdraw", "").text_at("status") == "withdrawn"
-    _ = skip_nassau(ship)
+    _ = ship.skip_nassau()
     expect ship.offers_of(standing.mornings) == expected
 
     // The manager's reason stands, even for a morning that's now in port.
@@ -162,17 +148,18 @@ test "what the manager withdraws is never replaced, and a withdrawn series makes
 test "an offer that's made after its release time starts at once" {
   with_series((ship, standing) => {
     wait_until("03T10:00")
-    _ = skip_nassau(ship)
+    _ = ship.skip_nassau()
     expect ship.offers_of(standing.port_special)[0]
-      == "Nassau withdrawn port_canceled 03T09:00 03T10:00"
-    expect ship.offers_of(standing.mornings)[2] == "2027-03-03 running 03T10:00 03T12:00"
+      == "Nassau withdrawn port_canceled 03T09:00-05:00 to 03T10:00-05:00"
+    expect ship.offers_of(standing.mornings)[2]
+      == "2027-03-03 running 03T10:00-05:00 to 03T12:00-05:00"
   })
 }
 
 test "no offer is made whose time has passed" {
   with_series((ship, standing) => {
     wait_until("03T12:30")
-    _ = skip_nassau(ship)
+    _ = ship.skip_nassau()
     expect column(ship.staff.get(standing.mornings), "offers", "date")
       == ["2027-03-02", "2027-03-04"]
   })
@@ -184,7 +171,7 @@ test "a series that makes nothing yet can be published, and makes an offer later
     mornings = ship.publish_series("Mornings", samples.mornings())
     expect ship.offers_of(mornings).is_empty()
     _ = ship.alter(form => form.calls[2].arrives.at = instant("05T12:00", "-04:00"))
-    expect ship.offers_of(mornings) == ["2027-03-05 scheduled 05T09:00 05T12:00"]
+    expect ship.offers_of(mornings) == ["2027-03-05 scheduled 05T09:00-04:00 to 05T12:00-04:00"]
   })
 }
 
@@ -192,16 +179,20 @@ test "an offer that would be too long is made once it isn't, and takes its publi
   with_series((ship, standing) => {
     // That's from 11:00 to 23:00 on the ship's clock.
     _ = ship.alter(form => form.calls.insert(2, samples.call("Grand Turk", "04T10:00", "04T22:00")))
-    expect ship.offers_of(standing.port_special)[2] == "Grand Turk scheduled 04T12:00 04T22:00"
+    expect ship.offers_of(standing.port_special)[2]
+      == "Grand Turk scheduled 04T12:00-04:00 to 04T22:00-04:00"
     expect ship.offers_of(standing.sailaway).size == 2
     expect ship.offers_of(standing.mornings)[1] == "2027-03-04 withdrawn not_at_sea"
 
     _ = ship.alter(form => form.calls[2].sails.at = instant("04T18:00", "-04:00"))
-    expect ship.offers_of(standing.port_special)[2..] == ["Grand Turk scheduled 04T12:00 04T17:00"]
-    expect ship.offers_of(standing.sailaway)[2..] == ["Grand Turk scheduled 04T20:00 04T22:00"]
+    expect ship.offers_of(standing.port_special)[2..]
+      == ["Grand Turk scheduled 04T12:00-04:00 to 04T17:00-04:00"]
+    expect ship.offers_of(standing.sailaway)[2..]
+      == ["Grand Turk scheduled 04T20:00-04:00 to 04T22:00-04:00"]
 
     _ = ship.alter(form => form.calls[2].sails.at = instant("04T23:00", "-04:00"))
-    expect ship.offers_of(standing.sailaway)[2..] == ["Grand Turk scheduled 05T01:00 05T03:00"]
+    expect ship.offers_of(standing.sailaway)[2..]
+      == ["Grand Turk scheduled 05T01:00-04:00 to 05T03:00-04:00"]
   })
 }
 
@@ -209,8 +200,9 @@ test "a call whose offers have expired gets no more when its sailing is put off"
   with_series((ship, standing) => {
     wait_until("03T22:30")
     _ = ship.alter(form => form.calls[1].sails.at = instant("04T17:00", "-04:00"))
-    expect ship.offers_of(standing.sailaway)[1] == "Nassau expired 03T19:00 03T22:00"
-    expect ship.offers_of(standing.port_special)[0] == "Nassau expired 03T09:00 03T16:00"
+    expect ship.offers_of(standing.sailaway)[1] == "Nassau expired 03T19:00-05:00 to 03T22:00-05:00"
+    expect ship.offers_of(standing.port_special)[0]
+      == "Nassau expired 03T09:00-05:00 to 03T16:00-05:00"
     expect ship.staff.get("{ship.voyage}/offers").int_at("offers.size") == 6
     expect ship.offers_of(standing.mornings)[1] == "2027-03-04 withdrawn not_at_sea"
   })
@@ -220,7 +212,7 @@ test "a series that's published as a port is skipped twice makes one offer for e
   with_ship(readme_form(), ship => {
     mornings = ship.draft_series("Mornings", samples.mornings())
     statuses = simulate(only: [], () => tasks.map_index(3, i => {
-      if i > 0 { return skip_nassau(ship).status() }
+      if i > 0 { return ship.skip_nassau().status() }
       ship.manager.post("{mornings}/publish", `{"version":1}`).status()
     }))
 
