@@ -3,7 +3,7 @@ import json
 import server/scenarios
 import ./itinerary { ItineraryForm }
 import ./recurrence { EachAtSea, FromCall, Recurrence }
-import ./replies { window }
+import ./replies { hours, window }
 import ./samples { apia_form, change, clock_time, instant, readme_form, westward_form }
 import ./scenes { Ship, with_ship }
 import ./timing { AtSea, DayPart, FromPort, NextTime, Timing }
@@ -19,7 +19,7 @@ fn sailing_at(day_and_time: Str) -> ItineraryForm {
 
 fn until(at: Str) -> NextTime { NextTime { at: clock_time(at) } }
 
-fn after_nassau(minutes: Int, at: Str) -> Timing {
+fn nassau_sailing(minutes: Int, at: Str) -> Timing {
   Timing { ..samples.until_ten(minutes), expiration: :clock(until(at)) }
 }
 
@@ -46,7 +46,7 @@ fn made(ship: Ship, timing: Recurrence) -> List<Text> {
 
 test "a release that a skipped hour carries to its expiration runs for its plain length" {
   with_ship(sailing_at("04T00:00"), ship => {
-    expect offered(ship, after_nassau(120, "03:00")) == "04T03:00-04:00 to 04T04:00-04:00"
+    expect offered(ship, nassau_sailing(120, "03:00")) == "04T03:00-04:00 to 04T04:00-04:00"
     expect made(ship, each_sailing(120, "03:00"))
       == ["01T19:00-05:00 to 02T03:00-05:00", "04T03:00-04:00 to 04T04:00-04:00"]
   })
@@ -54,15 +54,23 @@ test "a release that a skipped hour carries to its expiration runs for its plain
 
 test "a skipped hour that carries a release past its expiration leaves other expirations alone" {
   with_ship(sailing_at("04T00:30"), ship => {
-    expect offered(ship, after_nassau(120, "03:00")) == "04T03:30-04:00 to 04T04:00-04:00"
-    expect offered(ship, after_nassau(120, "05:00")) == "04T03:30-04:00 to 04T05:00-04:00"
-    expect offered(ship, after_nassau(120, "02:15")) == "04T03:30-04:00 to 05T02:15-04:00"
+    expect offered(ship, nassau_sailing(120, "03:00")) == "04T03:30-04:00 to 04T04:00-04:00"
+    expect offered(ship, nassau_sailing(120, "05:00")) == "04T03:30-04:00 to 04T05:00-04:00"
+    expect offered(ship, nassau_sailing(120, "02:15")) == "04T03:30-04:00 to 05T02:15-04:00"
   })
 }
 
 test "an hour that's skipped well before a release can carry it to its expiration too" {
   with_ship(ItineraryForm { ..readme_form(), clock_changes: [change("03T20:00", 60)] }, ship => {
-    expect offered(ship, after_nassau(240, "22:00")) == "03T22:00-04:00 to 03T23:00-04:00"
+    expect offered(ship, nassau_sailing(240, "22:00")) == "03T22:00-04:00 to 03T23:00-04:00"
+  })
+}
+
+test "a skipped hour that's entered after publishing gives the plain length too" {
+  with_ship(readme_form(), ship => {
+    offer = ship.publish("Nightcap", samples.until_ten(240))
+    _ = ship.alter(form => form.clock_changes = [change("03T20:00", 60)])
+    expect hours(ship.staff.get(offer)) == "03T22:00-04:00 to 03T23:00-04:00"
   })
 }
 
@@ -153,57 +161,5 @@ test "22:00 until 01:00 lasts three hours when the date line skips a date" {
       "04T22:00+13:00 to 05T01:00+13:00",
       "05T22:00+13:00 to 06T01:00+13:00",
     ]
-  })
-}
-
-// The replies to adding that itinerary, to previewing it as a replacement, and to saving it as one.
-fn submit(ship: Ship, form: ItineraryForm) -> List<scenarios.Reply> {
-  voyage = json.object().put("name", "Pacific").put("itinerary", form).finish()
-  replacement = json.object().put("revision", 1).put("itinerary", form).finish()
-  [
-    ship.officer.post("/voyages", voyage),
-    ship.staff.post("{ship.voyage}/itinerary/preview", replacement),
-    ship.officer.put("{ship.voyage}/itinerary", replacement),
-  ]
-}
-
-test "a change of over 720 minutes is refused unless it's a whole day at midnight" {
-  with_ship(westward_form(), ship => {
-    for (form, crossing) in [
-      (apia_form(), change("05T02:00", -1440)),
-      (westward_form(), change("03T02:00", 1440)),
-      (westward_form(), change("03T00:00", 1380)),
-      (westward_form(), change("03T02:00", 721)),
-    ] {
-      for refusal in submit(ship, ItineraryForm { ..form, clock_changes: [crossing] }) {
-        expect refusal.status() == 400
-        expect refusal.contains("at midnight") and refusal.contains("separate change")
-      }
-    }
-
-    expect ship.staff.get(ship.voyage).int_at("revision") == 1
-    expect ship.staff.get("/voyages").int_at("voyages.size") == 1
-  })
-}
-
-test "a change of over a day gets the same advice" {
-  with_ship(westward_form(), ship => {
-    body = json.object().put("name", "Pacific").put("itinerary", westward_form()).finish()
-    refusal = ship.officer.post("/voyages", body.replace("1440", "1500"))
-    expect refusal.status() == 400
-    expect refusal.contains("at midnight") and refusal.contains("separate change")
-  })
-}
-
-test "a change of 720 minutes is accepted, and so is an hour that's separate from the date line" {
-  var form = westward_form()
-  if each(true, false) {
-    form.clock_changes = [change("03T02:00", 720)]
-  } else {
-    form.clock_changes.push(change("04T02:00", -60))
-  }
-
-  with_ship(westward_form(), ship => {
-    expect submit(ship, form).map(reply => reply.status()) == [201, 200, 200]
   })
 }

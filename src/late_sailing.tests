@@ -108,14 +108,6 @@ test "an offer with a clock expiration may grow by 12 hours, and no more" {
   })
 }
 
-test "a clock change that passes a clock expiration leaves the offer its published length" {
-  with_ship(readme_form(), ship => {
-    offer = ship.publish("Nightcap", until_ten(240))
-    _ = ship.alter(form => form.clock_changes = [change("03T20:00", 60)])
-    expect hours(ship.staff.get(offer)) == "03T22:00-04:00 to 03T23:00-04:00"
-  })
-}
-
 test "a released offer for sea time expires its published length after its rule's new start" {
   with_ship(readme_form(), ship => {
     facial = ship.publish("Facial", until_ten(120))

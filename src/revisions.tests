@@ -1,7 +1,9 @@
 import tasks
 import server/scenarios
-import ./samples { after_nassau, call, change, cruise_form, morning_at_sea }
-import ./scenes { nassau, wait_until, with_ship }
+import ./samples {
+  after_nassau, apia_form, call, change, cruise_form, morning_at_sea, westward_form,
+}
+import ./scenes { Ship, nassau, wait_until, with_ship }
 import ./ship_clock
 
 with scenarios
@@ -133,8 +135,62 @@ test "a skip cancels just its call, and never ends the voyage sooner" {
   }
 }
 
+// The rest of these tests are about which clock changes are refused at the date line.
+
+// The replies to adding that itinerary, to previewing it as a replacement, and to saving it as one.
+fn submit(ship: Ship, form: ItineraryForm) -> List<scenarios.Reply> {
+  voyage = json.object().put("name", "Pacific").put("itinerary", form).finish()
+  replacement = json.object().put("revision", 1).put("itinerary", form).finish()
+  [
+    ship.officer.post("/voyages", voyage),
+    ship.staff.post("{ship.voyage}/itinerary/preview", replacement),
+    ship.officer.put("{ship.voyage}/itinerary", replacement),
+  ]
+}
+
+test "a change of over 720 minutes is refused unless it's a whole day at midnight" {
+  with_ship(westward_form(), ship => {
+    for (form, crossing) in [
+      (apia_form(), change("05T02:00", -1440)),
+      (westward_form(), change("03T02:00", 1440)),
+      (westward_form(), change("03T00:00", 1380)),
+      (westward_form(), change("03T02:00", 721)),
+    ] {
+      for refusal in submit(ship, ItineraryForm { ..form, clock_changes: [crossing] }) {
+        expect refusal.status() == 400
+        expect refusal.contains("at midnight") and refusal.contains("separate change")
+      }
+    }
+
+    expect ship.staff.get(ship.voyage).int_at("revision") == 1
+    expect ship.staff.get("/voyages").int_at("voyages.size") == 1
+  })
+}
+
+test "a change of over a day gets the same advice" {
+  with_ship(westward_form(), ship => {
+    body = json.object().put("name", "Pacific").put("itinerary", westward_form()).finish()
+    refusal = ship.officer.post("/voyages", body.replace("1440", "1500"))
+    expect refusal.status() == 400
+    expect refusal.contains("at midnight") and refusal.contains("separate change")
+  })
+}
+
+test "a change of 720 minutes is accepted, and so is an hour that's separate from the date line" {
+  var form = westward_form()
+  if each(true, false) {
+    form.clock_changes = [change("03T02:00", 720)]
+  } else {
+    form.clock_changes.push(change("04T02:00", -60))
+  }
+
+  with_ship(westward_form(), ship => {
+    expect submit(ship, form).map(reply => reply.status()) == [201, 200, 200]
+  })
+}
+
 test "a voyage that was saved with a crossing at 02:00 can still skip a port" {
-  var form = ItineraryForm { ..samples.apia_form(), clock_changes: [change("05T02:00", -1440)] }
+  var form = ItineraryForm { ..apia_form(), clock_changes: [change("05T02:00", -1440)] }
   voyage = Voyage { name: "Pacific", itinerary: Itinerary(form) }
   form.calls[1].canceled = true
   expect Alteration.skip(Skip { port: "Pago Pago" }).applied_to(voyage) == Itinerary(form)
@@ -143,7 +199,7 @@ test "a voyage that was saved with a crossing at 02:00 can still skip a port" {
 test "no clock change that's accepted leaves a scrap of a date, or lists offers a day late" {
   minutes = each(60, 719, 720, 721, 1_380, 1_439, 1_440) * each(1, -1)
   at = samples.ship_time("05T00:00").plus(each(0, 1, 120, 719, 720, 1_320, 1_439) * times.minute)
-  var form = if minutes < 0 { samples.apia_form() } else { samples.westward_form() }
+  var form = if minutes < 0 { apia_form() } else { westward_form() }
   voyage = Voyage { name: "Pacific", itinerary: Itinerary(form) }
   form.clock_changes = [ship_clock.ClockChange { at, minutes }]
   replacement = Alteration.replace(Replacement { revision: 1, itinerary: form })

@@ -77,7 +77,7 @@ test "a draft shows the offers that publishing would make now, and makes none" {
   })
 }
 
-test "a clock expiration may mean 18 hours and no more, but another kind may mean longer" {
+test "on a steady clock, a call's offer is too long only for a clock expiration of over 18 hours" {
   (sails, is_made) = each(("03T02:00", true), ("03T01:59", false))
   var form = samples.cruise_form(), series = Series { terms: series_terms("Sailaway", sailaway()) }
   form.calls[1] = call("Nassau", "02T08:00", sails)
