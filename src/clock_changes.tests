@@ -6,6 +6,7 @@ import ./recurrence { EachAtSea, FromCall, Recurrence }
 import ./replies { hours, window }
 import ./samples { apia_form, change, clock_time, instant, readme_form, westward_form }
 import ./scenes { Ship, with_ship }
+import ./ship_clock { ClockChange }
 import ./timing { AtSea, DayPart, FromPort, NextTime, Timing }
 
 with scenarios
@@ -71,6 +72,16 @@ test "a skipped hour that's entered after publishing gives the plain length too"
     offer = ship.publish("Nightcap", samples.until_ten(240))
     _ = ship.alter(form => form.clock_changes = [change("03T20:00", 60)])
     expect hours(ship.staff.get(offer)) == "03T22:00-04:00 to 03T23:00-04:00"
+  })
+}
+
+test "an hour forward and an hour back before a release carry it nowhere" {
+  clock_changes: List<ClockChange> = [change("03T18:00", 60), change("03T20:00", -60)]
+  with_ship(ItineraryForm { ..readme_form(), clock_changes }, ship => {
+    expect offered(ship, samples.until_ten(240)) == "03T21:00-05:00 to 03T22:00-05:00"
+
+    _ = ship.alter(form => form.clock_changes.truncate(1))
+    expect offered(ship, samples.until_ten(240)) == "03T22:00-04:00 to 03T23:00-04:00"
   })
 }
 

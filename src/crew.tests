@@ -1,6 +1,7 @@
 import tasks
 import server/scenarios { anonymous }
-import ./scenes { hire, signed_in, with_server }
+import ./samples
+import ./scenes { hire, signed_in, with_server, with_ship }
 
 with scenarios
 
@@ -42,5 +43,14 @@ test "a manager remains, even if two remove each other at once" {
     }))
 
     expect statuses.count(status => status == 204) == 1
+  })
+}
+
+test "logging out ends just that session" {
+  with_ship(samples.readme_form(), ship => {
+    other_session = signed_in("sam")
+    expect ship.staff.post("/logout", "").status() == 204
+    expect ship.staff.get("{ship.voyage}/offers").status() == 401
+    expect other_session.get("{ship.voyage}/offers").status() == 200
   })
 }

@@ -117,3 +117,37 @@ test "the manager withdraws a running offer at once" {
     expect reply.text_at("expires") == "2027-03-02T10:00:01-05:00"
   })
 }
+
+test "a draft for a misspelled port can't be published or withdrawn, and stays as it was" {
+  with_ship(samples.readme_form(), ship => {
+    body = json.encode(terms("Facial", samples.until_ten(120))).replace(`"text":"20% off",`, "")
+    drafted = ship.staff.post("{ship.voyage}/offers", body.replace("Nassau", "Nasau"))
+    expect drafted.text_at("status") == "draft" and drafted.text_at("reason") == "port_canceled"
+    expect drafted.text_at("text") == "" and drafted.int_at("hours.size") == 0
+
+    offer = "{ship.voyage}/offers/{drafted.text_at("id")}"
+    publishing = ship.manager.post("{offer}/publish", `{"version":1}`)
+    expect publishing.status() == 409 and publishing.text_at("error") == "port_canceled"
+    withdrawing = ship.manager.post("{offer}/withdraw", "")
+    expect withdrawing.status() == 409 and withdrawing.text_at("error") == "draft"
+    expect ship.staff.get(offer).body == drafted.body
+  })
+}
+
+test "a draft offer or series may have a title of 200 bytes, and a text of 2,000" {
+  (path, body) = each(
+    ("offers", json.encode(terms("Facial", morning_at_sea(1)))),
+    ("series", json.encode(samples.series_terms("Facial", samples.mornings()))),
+  )
+
+  bodies = [
+    body.replace("Facial", "é".repeat(100)),
+    body.replace("Facial", "é".repeat(101)),
+    body.replace("20% off", "x".repeat(2_000)),
+    body.replace("20% off", "x".repeat(2_001)),
+  ]
+  with_ship(samples.readme_form(), ship => {
+    expect bodies.map(it => ship.staff.post("{ship.voyage}/{path}", it).status())
+      == [201, 400, 201, 400]
+  })
+}

@@ -1,6 +1,6 @@
 import server/scenarios { Reply, wait }
 import ./itinerary { ItineraryForm }
-import ./replies { column }
+import ./replies { column, hours }
 import ./samples { after_nassau, between, change, cruise_form, from_clock, morning_at_sea }
 import ./scenes { wait_until, with_ship }
 import ./timing { Timing }
@@ -87,5 +87,14 @@ test "a running offer is gone as soon as its port is canceled" {
     _ = ship.alter(form => form.calls[1].canceled = true)
     expect titles(ship.public("now")).is_empty()
       and titles(ship.public("listings/today")).is_empty()
+  })
+}
+
+test "a date after the voyage has a listing only if it has an offer" {
+  with_ship(samples.readme_form(), ship => {
+    _ = ship.publish("Farewell", from_clock("07T10:00", 60))
+    expect column(ship.live("07"), "offers", "title") == ["Farewell"]
+    expect hours(ship.live("07"), "offers.0.hours") == "07T10:00-04:00 to 07T11:00-04:00"
+    expect ["06", "08"].map(day => ship.live(day).status()) == [404, 404]
   })
 }

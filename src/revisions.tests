@@ -217,3 +217,18 @@ test "no clock change that's accepted leaves a scrap of a date, or lists offers 
     if minutes.abs() > 720 { expect listed == shown.date() }
   }
 }
+
+test "the clock can't be changed on a repeated date's second day, but can before or after it" {
+  crossing = change("05T00:00", -1440)
+  (first, second, status) = each(
+    (crossing, change("04T02:00", 60), 400),
+    (change("04T22:00", 60), crossing, 201),
+    (crossing, change("05T02:00", 60), 201),
+  )
+
+  with_ship(apia_form(), ship => {
+    form = ItineraryForm { ..apia_form(), clock_changes: [first, second] }
+    expect submit(ship, form).map(reply => reply.status())
+      == if status == 400 { [400, 400, 400] } else { [201, 200, 200] }
+  })
+}

@@ -145,6 +145,20 @@ test "what the manager withdraws is never replaced, and a withdrawn series makes
   })
 }
 
+test "a renamed call gets a new offer, though the manager withdrew the one for its old name" {
+  with_ship(readme_form(), ship => {
+    series = ship.publish_series("Sailaway", samples.sailaway())
+    for_nassau = ship.staff.get(series).text_at("offers.1.id")
+    expect ship.manager.post("{ship.voyage}/offers/{for_nassau}/withdraw", "").status() == 200
+    _ = ship.alter(form => form.calls[1].port = "Nassau, Bahamas")
+    expect ship.offers_of(series) == [
+      "Miami scheduled 01T19:00-05:00 to 01T22:00-05:00",
+      "Nassau withdrawn by_manager",
+      "Nassau, Bahamas scheduled 03T19:00-05:00 to 03T22:00-05:00",
+    ]
+  })
+}
+
 test "an offer that's made after its release time starts at once" {
   with_series((ship, standing) => {
     wait_until("03T10:00")

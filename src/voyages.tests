@@ -1,6 +1,7 @@
 import server/scenarios { anonymous, kill, start }
+import ./replies { column }
 import ./samples { cruise_form }
-import ./scenes { with_ship }
+import ./scenes { add_voyage, hire, signed_in, with_server, with_ship }
 
 with scenarios
 
@@ -31,5 +32,20 @@ test "a voyage is refused from anyone but an officer, or with a time that's out 
     expect ship.officer.post("/voyages", crossing.replace("2027", "9999")).status() == 400
     expect ship.officer.post("/voyages", crossing.replace("-60", "-1441")).status() == 400
     expect anonymous().get("/voyages").int_at("voyages.size") == 1
+  })
+}
+
+test "voyages are listed a page at a time, newest first" {
+  with_server(() => {
+    _ = hire(signed_in("mia"), "otto", "officer")
+    officer = signed_in("otto")
+    for name in ["A", "B", "C"] { _ = add_voyage(officer, name, cruise_form()) }
+
+    first = anonymous().get("/voyages?limit=2")
+    expect column(first, "voyages", "name") == ["C", "B"]
+    last = anonymous().get("/voyages?limit=2&from={first.text_at("next")}")
+    expect column(last, "voyages", "name") == ["A"] and not last.body.contains(`"next"`)
+    expect [200, 0, 201].map(limit => anonymous().get("/voyages?limit={limit}").status())
+      == [200, 400, 400]
   })
 }
