@@ -46,32 +46,6 @@ pub fn Series.offer_for(self, occasion: Occasion, itinerary: Itinerary, now: Ins
   Offer { terms, schedule, published_length }
 }
 
-// Whether the rows are just the series' offers, each once.
-spec fn State.are_made_by(self, voyage_id: Str, series_id: Str, rows: [(Text, Offer)]) -> Bool {
-  are_saved = every (id, offer) in rows {
-    identical(@offers.row((voyage_id, id)), some(offer)) and offer.origin?.series_id == series_id
-  }
-
-  are_distinct = every j in 0..rows.size {
-    every i in 0..j { rows[i].0 != rows[j].0 }
-  }
-
-  are_all = every id: Text {
-    @offers.row((voyage_id, id))?.origin?.series_id != series_id or any row in rows { row.0 == id }
-  }
-
-  are_saved and are_distinct and are_all
-}
-
-// A series' offers with their ids, in the order made.
-pub fn State.offers_made_by(self, voyage_id: Str, series_id: Str) -> List<(Text, Offer)> {
-  claim @are_made_by(voyage_id, series_id, result)
-
-  var offers = @offers_of(voyage_id)
-  offers.retain(((_, offer)) => offer.origin?.series_id == series_id)
-  offers
-}
-
 spec fn State.has_made(self, voyage_id: Str, origin: Origin) -> Bool {
   any id: Text { @offers.row((voyage_id, id))?.origin == origin }
 }
@@ -186,48 +160,4 @@ pub fn State.make_all_offers(edit self, voyage_id: Str, now: Instant) -> List<(T
   }
 
   made
-}
-
-// Rewords each of a series' offers that isn't over.
-pub fn State.reword_offers(edit self, voyage_id: Str, series_id: Str, words: Words, now: Instant) {
-  claim every key: (Text, Text) {
-    if (old @offers).row(key) is some(was)
-        and key.0 == voyage_id
-        and was.origin?.series_id == series_id
-        and was.schedule is some(had)
-        and not had.is_over(now) {
-      identical(@offers.row(key), some(was.reworded(words)))
-    } else {
-      identical(@offers.row(key), (old @offers).row(key))
-    }
-  }
-
-  for (id, offer) in @offers_made_by(voyage_id, series_id) {
-    published = offer.schedule else panic("a series' offer is published")
-    if published.is_over(now) { continue }
-    @check_ports(voyage_id, offer, now)
-    @offers.put((voyage_id, id), offer.reworded(words))
-  }
-}
-
-// Withdraws each of a series' offers, in the manager's name.
-pub fn State.withdraw_offers(edit self, voyage_id: Str, series_id: Str, now: Instant) {
-  claim every key: (Text, Text) {
-    if (old @offers).row(key) is some(was)
-        and key.0 == voyage_id
-        and was.origin?.series_id == series_id {
-      was.schedule is some(had)
-        and identical(
-          @offers.row(key),
-          some(Offer { ..was, schedule: had.withdrawn_by_manager(now) }),
-        )
-    } else {
-      identical(@offers.row(key), (old @offers).row(key))
-    }
-  }
-
-  for (id, offer) in @offers_made_by(voyage_id, series_id) {
-    published = offer.schedule else panic("a series' offer is published")
-    @offers.put((voyage_id, id), Offer { ..offer, schedule: published.withdrawn_by_manager(now) })
-  }
 }
