@@ -148,21 +148,16 @@ pub fn ShipClock.reaches(self, wanted: ShipTime) -> Instant {
 
   claim every then: Instant { @has_come_to(wanted.seconds, then) == (result <= then) }
 
-  var at = wanted.seconds - @first_offset.minutes * minute
-  for shift in @shifts {
-    if at < shift.at { return at }
-    at = max(shift.at, wanted.seconds - shift.offset.minutes * minute)
-  }
-
-  at
+  @reaches_time_of_day(wanted, since: none)
 }
 
 // Like `reaches`, but it goes by the time of day if the ship crosses the date line after `since`.
-pub fn ShipClock.reaches_time_of_day(self, wanted: ShipTime, since: Instant) -> Instant {
+// It's inline so that `reaches`, which has no `since`, doesn't pay for that.
+pub inline fn ShipClock.reaches_time_of_day(self, wanted: ShipTime, since: Instant?) -> Instant {
   var seconds = wanted.seconds, at = wanted.seconds - @first_offset.minutes * minute
   for index, shift in @shifts {
     if at < shift.at { return at }
-    if shift.at > since { seconds += @days_added_by(index) * day }
+    if since is some(start) and shift.at > start { seconds += @days_added_by(index) * day }
     at = max(shift.at, seconds - shift.offset.minutes * minute)
   }
 

@@ -251,10 +251,11 @@ fn DayPart.span_after(self, midnight: ShipTime, clock: ShipClock) -> Span {
   }
 }
 
-// The dates that an `at_sea` release counts, in order.
-pub fn DayPart.dates_at_sea(self, itinerary: Itinerary) -> List<Date> {
+// The dates that an `at_sea` release counts, in order. With a `limit`, it stops at that many.
+pub fn DayPart.dates_at_sea(self, itinerary: Itinerary, limit: Int? = none) -> List<Date> {
   claim every date in result { @is_spent_at_sea(date.day_number(), itinerary) }
-  claim every number: Int {
+  claim every i in 0..result.size { @count_before(result[i].day_number(), itinerary) == i }
+  claim result.size == limit or every number: Int {
     if @is_spent_at_sea(number, itinerary) {
       any date in result { date.day_number() == number }
     }
@@ -266,13 +267,15 @@ pub fn DayPart.dates_at_sea(self, itinerary: Itinerary) -> List<Date> {
   loop {
     spec today = midnight.seconds.floor_div(day)
 
-    invariant midnight.seconds == today * day
+    invariant midnight.seconds == today * day and today >= clock.shows(voyage.from).floor_div(day)
+    invariant dates.size == @count_before(today, itinerary)
     invariant every number: Int {
       if number < today and @is_spent_at_sea(number, itinerary) {
         any date in dates { date.day_number() == number }
       }
     }
 
+    if dates.size == limit { return dates }
     span = @span_after(midnight, clock)
 
     // The span is just what the claim means by this part of the day.
@@ -305,26 +308,8 @@ fn AtSea.ship_time(self, itinerary: Itinerary) -> ShipTime? {
     every date: Int { not @falls_on(date, itinerary) }
   }
 
-  clock = itinerary.clock
-  voyage = itinerary.span()
-  var midnight = ShipTime.midnight(clock.reading(voyage.from).date()), count = 0
-  loop {
-    spec today = midnight.seconds.floor_div(day)
-
-    invariant midnight.seconds == today * day and today >= clock.shows(voyage.from).floor_div(day)
-    invariant count == @part.count_before(today, itinerary) and count < @nth
-    invariant every date: Int {
-      if date < today { not @falls_on(date, itinerary) }
-    }
-
-    span = @part.span_after(midnight, clock)
-    prove every at: Instant { span.has(at) == @part.has(at, today, clock) }
-    prove span.is_empty() or @part.has(span.from, today, clock)
-    if span.from >= voyage.until { return none }
-    if itinerary.is_at_sea_throughout(span) { count += 1 }
-    if count == @nth { return midnight.at(@at) }
-    midnight = midnight.plus(day)
-  }
+  dates = @part.dates_at_sea(itinerary, limit: @nth)
+  ShipTime.midnight(try dates.get(@nth - 1)).at(@at)
 }
 
 // How long a clock that's left alone takes from that reading to this time of day.
