@@ -157,31 +157,35 @@ pub fn Timing.bounded_window(self, itinerary: Itinerary, published_length: Secon
   if is_too_long { Span { ..window, until: window.from + length } } else { window }
 }
 
-// How many seconds a rule with a `clock` expiration means, and none for any other rule. If its port
-// is canceled, this goes by the times that the itinerary still lists for that call.
-pub fn Timing.length_by_clock(self, itinerary: Itinerary) -> Seconds? {
+// The published length of an offer that was published on that itinerary, which is the real time
+// that its rule means there. Only a rule with a `clock` expiration has one.
+pub fn Timing.published_length_on(self, itinerary: Itinerary) -> Seconds? {
   claim if @expiration is :clock(_) and @window(itinerary) returns meant {
     result is some(length) and length == meant.until - meant.from
   }
 
   if @expiration is not :clock(_) { return none }
-  window = @window(itinerary) catch _ {
-    restored = try itinerary.restoring(try @ports().first())
-    @window(restored) catch _ { return none }
-  }
-
+  window = @window(itinerary) catch _ { try @window_with_call_restored(itinerary) }
   window.until - window.from
+}
+
+// This is only for old data. An offer now gets its published length before its port can be
+// canceled, but one that was saved before lengths were kept may have lost its port first. It goes
+// by the times that the itinerary still lists for that call.
+fn Timing.window_with_call_restored(self, itinerary: Itinerary) -> Span? {
+  restored = try itinerary.restoring(try @ports().first())
+  @window(restored) catch _ { none }
 }
 
 // How many seconds a rule with an `arrival` or `sailing` release and a `clock` expiration would
 // mean if the clock were left alone. Returns none for any other rule, or if its port is canceled.
 pub fn Timing.plain_length(self, itinerary: Itinerary) -> Seconds? {
-  claim result == @length_on_steady_clock(itinerary)
+  claim result == @defined_plain_length(itinerary)
 
   :clock(next) = @expiration else return none
   if @release is not :arrival(_) | :sailing(_) { return none }
   start = @release.start(itinerary) catch _ { return none }
-  next.plain_length(start)
+  next.wait_from(try start.plain)
 }
 
 // The expiration, if it's by an arrival or a sailing, and so doesn't depend on the release. Returns
@@ -211,20 +215,27 @@ fn FromPort.after_sailing(self, itinerary: Itinerary) -> Instant {
   stay_at(@port, itinerary).until + @minutes * minute
 }
 
-// `named` is the ship time that a rule asks for, which the clock may never show. For a release by
-// an arrival or a sailing, `gain` is how far clock changes have put that forward.
-data Start { at: Instant, named: ShipTime, gain: Int = 0 }
+// A release in real time.
+data Start {
+  at: Instant,
+  // The ship time that its rule asks for, which the clock may never show.
+  named: ShipTime,
+  // What the clock would show then if it were left alone, which a plain length is counted from.
+  // Only a release by an arrival or a sailing has this.
+  plain: ShipTime?,
+}
 
 fn FromPort.start_at(self, at: Instant, clock: ShipClock) -> Start {
   claim result.at == at
-  claim (result.named.seconds - result.gain).floor_mod(day) == @steady_time_of_day(at, clock)
+  claim result.plain is some(plain)
+    and plain.seconds.floor_mod(day) == @plain_time_of_day(at, clock)
 
-  call = at - @minutes * minute
-  Start { at, named: clock.reading(at), gain: clock.gain(min(call, at), at) }
+  (call, named) = (at - @minutes * minute, clock.reading(at))
+  Start { at, named, plain: named.plus(-clock.gain(min(call, at), at)) }
 }
 
 fn by_clock(named: ShipTime, clock: ShipClock) -> Start {
-  Start { at: clock.reaches(named), named }
+  Start { at: clock.reaches(named), named, plain: none }
 }
 
 fn Release.start(self, itinerary: Itinerary) -> Start {
@@ -314,28 +325,33 @@ fn AtSea.ship_time(self, itinerary: Itinerary) -> ShipTime? {
 
 // How long a clock that's left alone takes from that reading to this time of day.
 fn NextTime.wait_from(self, reading: ShipTime) -> Seconds {
+  claim result == @wait_after(reading.seconds.floor_mod(day))
+
   wait = reading.at(@at).seconds - reading.seconds
   if wait > 0 { wait } else { wait + day }
 }
 
-fn NextTime.plain_length(self, start: Start) -> Seconds {
-  claim result == @wait_after((start.named.seconds - start.gain).floor_mod(day))
-
-  @wait_from(start.named.plus(-start.gain))
-}
-
+// When an offer with that release expires.
 fn NextTime.after(self, start: Start, clock: ShipClock) -> Instant {
   claim result > start.at
 
-  // If the clock has carried the release to this time or past it, the next one is a day too late.
-  plain_length = @plain_length(start)
-  if start.gain >= plain_length { return start.at + plain_length }
+  @after_carried_release(start) else @next_showing(start, clock)
+}
 
+// If the clock has carried a release by an arrival or a sailing to this time or past it, the next
+// showing is a day too late, so the offer gets its plain length. Returns none for any other
+// release.
+fn NextTime.after_carried_release(self, start: Start) -> Instant? {
+  plain = try start.plain
+  plain_length = @wait_from(plain)
+  is_carried = start.named.seconds >= plain.seconds + plain_length
+  if is_carried { start.at + plain_length } else { none }
+}
+
+// If the clock skipped the whole offer, or is showing its hour for the second time, this time has
+// already come. The offer then runs for as long as its two times are apart.
+fn NextTime.next_showing(self, start: Start, clock: ShipClock) -> Instant {
   wait = @wait_from(start.named)
-  until = clock.reaches_time_of_day(start.named.plus(wait), start.at)
-  if until > start.at { return until }
-
-  // The clock skipped the whole offer, or is showing its hour for the second time. Either way, the
-  // offer runs for as long as its two times are apart.
-  start.at + wait
+  until = clock.reaches_time_of_day(start.named.plus(wait), since: start.at)
+  if until > start.at { until } else { start.at + wait }
 }

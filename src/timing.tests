@@ -88,11 +88,11 @@ test "an offer in a repeated hour runs once" {
 test "a canceled port's offer has the length that its call would give, while that's listed" {
   var form = cruise_form()
   form.calls[1].canceled = true
-  expect until_ten(120).length_by_clock(Itinerary(form)) == 3 * hour
+  expect until_ten(120).published_length_on(Itinerary(form)) == 3 * hour
 
   form.calls.insert(2, samples.call("Freeport", each("03T09:00", "03T17:00"), "03T20:00"))
-  expect until_ten(120).length_by_clock(Itinerary(form)) == 3 * hour
+  expect until_ten(120).published_length_on(Itinerary(form)) == 3 * hour
 
   form.calls.remove(1)
-  expect until_ten(120).length_by_clock(Itinerary(form)) is none
+  expect until_ten(120).published_length_on(Itinerary(form)) is none
 }

@@ -64,7 +64,7 @@ pub spec fn Timing.expires_by_port_at(self, at: Int, itinerary: Itinerary) -> Bo
 
 // The time of day at a release, if the clock were left alone from its arrival or sailing on, or
 // from the release if that's earlier.
-spec fn FromPort.steady_time_of_day(self, released: Int, clock: ShipClock) -> Int {
+spec fn FromPort.plain_time_of_day(self, released: Int, clock: ShipClock) -> Int {
   last_kept = min(released - @minutes * 60, released) - 1
   (clock.shows(last_kept) + (released - last_kept)).floor_mod(86_400)
 }
@@ -74,13 +74,13 @@ spec fn NextTime.wait_after(self, time_of_day: Int) -> Int {
   if time_of_day < wanted { wanted - time_of_day } else { wanted + 86_400 - time_of_day }
 }
 
-// The plain length, if the rule has one.
-pub spec fn Timing.length_on_steady_clock(self, itinerary: Itinerary) -> Int? {
+// The plain length as README.md defines it, if the rule has one.
+pub spec fn Timing.defined_plain_length(self, itinerary: Itinerary) -> Int? {
   :clock(next) = @expiration else return none
   (:arrival(rule) | :sailing(rule)) = @release else return none
   stay = try itinerary.calls.first_where(call => call.port == rule.port)?.stay
   released = (if @release is :arrival(_) { stay.from } else { stay.until }) + rule.minutes * 60
-  next.wait_after(rule.steady_time_of_day(released, itinerary.clock))
+  next.wait_after(rule.plain_time_of_day(released, itinerary.clock))
 }
 
 // This leaves the time of a `clock` expiration open. timing_model.tests checks that.

@@ -6,14 +6,14 @@ fn Series.terms_for(self, occasion: Occasion) -> Terms? {
 }
 
 pub const max_offers_per_series = 200
-const max_length_by_clock = 18 * hour
+const max_length_for_a_call = 18 * hour
 
 // Whether an offer for that call or date would run, and isn't too long. Only one that has a plain
 // length can be, and no clock change makes it so.
 spec fn Series.could_offer(self, occasion: Occasion, itinerary: Itinerary, now: Instant) -> Bool {
   @terms.timing.timing_for(occasion) is some(timing)
     and timing.window(itinerary) returns meant
-    and ((timing.length_on_steady_clock(itinerary) else 0) <= 18 * 3_600
+    and ((timing.defined_plain_length(itinerary) else 0) <= 18 * 3_600
       or meant.until - meant.from <= 18 * 3_600)
     and any at: Instant {
       now <= at and meant.has(at) and timing.may_run_at(at, itinerary)
@@ -24,7 +24,7 @@ spec fn Offer.is_just_published(self, itinerary: Itinerary, now: Instant) -> Boo
   @schedule is some(:set(_))
     and @schedule == Schedule(@terms.timing, itinerary, now)
     and not @runs_for_canceled_port(itinerary, now)
-    and @published_length == @terms.timing.length_by_clock(itinerary)
+    and @published_length == @terms.timing.published_length_on(itinerary)
 }
 
 // Its offer for that call or date, as if the manager published it now. Returns none if that would
@@ -38,10 +38,10 @@ pub fn Series.offer_for(self, occasion: Occasion, itinerary: Itinerary, now: Ins
   terms = try @terms_for(occasion)
   schedule = Schedule(terms.timing, itinerary, now)
   if schedule is not :set(_) { return none }
-  published_length = terms.timing.length_by_clock(itinerary)
+  published_length = terms.timing.published_length_on(itinerary)
   is_too_long = published_length is some(length)
     and terms.timing.plain_length(itinerary) is some(plain_length)
-    and min(length, plain_length) > max_length_by_clock
+    and min(length, plain_length) > max_length_for_a_call
   if is_too_long { return none }
   Offer { terms, schedule, published_length }
 }

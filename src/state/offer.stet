@@ -47,7 +47,7 @@ pub fn Offer.revised(self, former: Itinerary, itinerary: Itinerary, now: Instant
   }
 
   was = @schedule else return self
-  published_length = @published_length else @terms.timing.length_by_clock(former)
+  published_length = @published_length else @terms.timing.published_length_on(former)
   awaits_release = not was.is_released(now) and not was.is_over(now)
   schedule: Schedule = if awaits_release and @has_lost_its_date(itinerary) {
     :withdrawn(:not_at_sea)
