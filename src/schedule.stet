@@ -2,6 +2,8 @@
 //
 // Nothing happens at the moment of a release: an offer is released once its saved time has come. So
 // a restart can't lose a release or repeat one.
+part schedule_spec
+
 import ./itinerary { Itinerary }
 import ./times { Instant, Seconds, Span }
 import ./timing { Reason, Timing }
@@ -45,23 +47,6 @@ pub spec fn Schedule.runs_at(self, at: Int, timing: Timing, itinerary: Itinerary
   self is :set(window) and window.from <= at < window.until and timing.may_run_at(at, itinerary)
 }
 
-// Whether, from now on, it runs whenever it may in that span, and never outside it. It lasts to the
-// end of the span even if that's in port, since the ship may turn out to be at sea then.
-spec fn Schedule.runs_for_rest_of(
-  self,
-  span: Span,
-  timing: Timing,
-  itinerary: Itinerary,
-  now: Instant,
-) -> Bool {
-  lasts = if self is :set(window) { max(window.until, now) == max(span.until, now) } else { true }
-  lasts and every at: Instant {
-    if now <= at {
-      @runs_at(at, timing, itinerary) == (span.has(at) and timing.may_run_at(at, itinerary))
-    }
-  }
-}
-
 // When the offer is open to passengers. One that's for sea time pauses in each port.
 pub fn Schedule.hours(self, timing: Timing, itinerary: Itinerary) -> List<Span> {
   claim if timing.sea_only {
@@ -95,18 +80,6 @@ fn hours_in(window: Span, timing: Timing, itinerary: Itinerary) -> List<Span> {
     []
   } else {
     [window]
-  }
-}
-
-// Whether that can be a reason for an offer with this timing. The claims on `new` and `revised` say
-// when it really is one.
-spec fn is_fair(reason: Reason, timing: Timing, itinerary: Itinerary) -> Bool {
-  match reason {
-    :port_canceled => timing.is_tied_to_canceled_port(itinerary)
-    :too_few_sea_days => timing.release is :at_sea(_)
-    :expires_before_release => timing.expiration is :arrival(_) | :sailing(_)
-    :no_sea_time => timing.sea_only
-    :time_passed | :by_manager | :not_at_sea => false
   }
 }
 
@@ -183,102 +156,35 @@ pub fn Schedule.revised(
   now: Instant,
   length: Seconds? = none,
 ) -> Schedule {
-  // There's never a second release, nor one in the past.
-  claim if @is_over(now) { result == self }
-  claim if @is_released(now) { result.window()?.from == @window()?.from }
-  claim if not @is_released(now) and not @is_over(now) and result.window() is some(window) {
-    now <= window.from < window.until
-  }
+  spec change = Rescheduling { before: self, after: result, timing, itinerary, now, length }
 
-  // A canceled port's offer stops at once.
-  claim if not @is_over(now) and timing.is_tied_to_canceled_port(itinerary) {
-    result.withdrawal() is some(:port_canceled) and (result.window()?.until else now) == now
-  }
+  // What becomes of an offer at each stage of its life.
+  claim change.follows_rule_if_unreleased()
+  claim change.runs_on_if_released()
+  claim change.stays_as_it_was_if_over()
 
-  // No offer is lost without a reason.
-  claim if self is :set(had) and result.withdrawal() is some(reason) {
-    is_fair(reason, timing, itinerary)
-      or (reason is :time_passed and keeping_release(had, timing, itinerary).is_empty())
-  }
+  // An expiration at an arrival or a sailing follows that call, whatever becomes of the release.
+  claim change.never_outlasts_its_call()
+  claim change.lasts_until_its_call_if_released()
 
-  // An offer loses no time that it had, if its rule still means that time and it may run then.
-  claim if timing.bounded_window(itinerary, length) returns wanted {
-    every at: Instant {
-      if now <= at and wanted.has(at) and @runs_at(at, timing, itinerary) {
-        result.runs_at(at, timing, itinerary)
-      }
-    }
-  }
+  // The rest keep the rules in NOTES.md. Each names a harm without looking at the stages above, so
+  // a mistake in those can't hide it.
 
-  // One that hasn't been released follows its rule. It's withdrawn if the rule's time is to come,
-  // and all in port, and keeps its release if the rule's hours have all passed.
-  claim if not @is_released(now)
-      and not @is_over(now)
-      and timing.bounded_window(itinerary, length) returns wanted {
-    if any at: Instant {
-      now <= at and wanted.has(at) and timing.may_run_at(at, itinerary)
-    } {
-      result.runs_for_rest_of(wanted, timing, itinerary, now)
-    } else if now < wanted.until and not itinerary.has_sea_time(wanted) {
-      result is :withdrawn(:no_sea_time)
-    } else if self is :set(had) {
-      result.runs_for_rest_of(keeping_release(had, timing, itinerary), timing, itinerary, now)
-    } else {
-      result == self
-    }
-  }
+  // Rule 1: no second release.
+  claim change.never_moves_a_past_release()
+  claim change.never_releases_in_the_past()
 
-  // One that has been released runs on until it expires.
-  claim if self is :set(had)
-      and had.has(now)
-      and timing.bounded_window(itinerary, length) returns wanted {
-    kept = keeping_release(had, timing, itinerary)
-    waits = timing.sea_only and timing.release is :sailing(_) and had.from < wanted.from
-    until = if wanted.overlaps(had) or waits { wanted.until } else { kept.until }
-    result.runs_for_rest_of(Span { ..had, until }, timing, itinerary, now)
-  }
+  // Rule 2: no offer is lost to the clock.
+  claim change.withdraws_only_for_a_fair_reason()
+  claim change.loses_no_time_that_is_still_meant()
+  claim change.survives_too_few_sea_days()
 
-  // However late the ship sails, an offer for sea time that the sailing releases gets all the time
-  // at sea that its rule still means.
-  claim if timing.sea_only and timing.release is :sailing(_) and not @is_over(now) {
-    if timing.bounded_window(itinerary, length) returns wanted {
-      every at: Instant {
-        if now <= at and wanted.has(at) and itinerary.is_under_way(at) {
-          result.runs_at(at, timing, itinerary)
-        }
-      }
-    }
-  }
+  // Rule 3: a canceled port's offer is withdrawn.
+  claim change.stops_at_once_for_a_canceled_port()
 
-  // Whatever becomes of its release, an offer doesn't outlast the arrival or sailing at which it
-  // expires, and once it's released it doesn't stop short of that.
-  claim if timing.expiration is :arrival(_) | :sailing(_) and not @is_over(now) {
-    if result is :set(window) and now < window.until {
-      timing.expires_by_port_at(window.until, itinerary)
-    }
-  }
-
-  claim if timing.expiration is :arrival(_) | :sailing(_) and self is :set(had) and had.has(now) {
-    timing.is_tied_to_canceled_port(itinerary) or any until: Instant {
-      timing.expires_by_port_at(until, itinerary)
-        and result.runs_for_rest_of(Span { ..had, until }, timing, itinerary, now)
-    }
-  }
-
-  // Being in port only ends a released offer if it turns out to have no time at sea at all.
-  claim if self is :set(had) and result is :stopped(_, :no_sea_time) {
-    not itinerary.has_sea_time(keeping_release(had, timing, itinerary))
-      or (timing.bounded_window(itinerary, length) returns wanted
-        and not itinerary.has_sea_time(Span { ..had, until: wanted.until }))
-  }
-
-  // Too few days at sea only lose an offer that was yet to be released, and not at sea.
-  claim if self is :set(had)
-      and timing.bounded_window(itinerary, length) fails Reason.too_few_sea_days {
-    if not @is_over(now) and (had.from <= now or itinerary.is_under_way(had.from)) {
-      result.runs_for_rest_of(keeping_release(had, timing, itinerary), timing, itinerary, now)
-    }
-  }
+  // Rule 4: a port or a late sailing only pauses an offer for sea time.
+  claim change.ends_in_port_only_with_no_sea_time()
+  claim change.waits_for_a_late_sailing()
 
   if @is_over(now) { return self }
   if self is :set(window) and window.from <= now {
