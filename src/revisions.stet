@@ -106,19 +106,29 @@ data Effect { id: Text, title: Text, before: Outlook?, after: Outlook }
 // The offers that change, and all the corrections that today's listing then has.
 data Effects is Json { offers: List<Effect>, corrections: List<Correction> }
 
-fn revise(edit state: State, voyage_id: Str, alteration: Alteration, now: Instant) -> Effects {
-  // Each of the voyage's offers follows the itinerary that's saved, and each series has made all
-  // that it can.
-  claim if succeeds {
-    (old state).voyages.row(voyage_id)?.itinerary is some(former)
-      and state.voyages.row(voyage_id)?.itinerary is some(saved)
-      and every id: Text {
-        if (old state).offers.row((voyage_id, id)) is some(was) {
-          state.offers.row((voyage_id, id)) == was.revised(former, saved, now)
-        }
+// Whether each offer that the voyage had `before` has followed it to the itinerary that's saved.
+spec fn offers_have_followed(state: State, before: State, voyage_id: Str, now: Instant) -> Bool {
+  before.voyages.row(voyage_id)?.itinerary is some(former)
+    and state.voyages.row(voyage_id)?.itinerary is some(saved)
+    and every id: Text {
+      if before.offers.row((voyage_id, id)) is some(was) {
+        state.offers.row((voyage_id, id)) == was.revised(former, saved, now)
       }
-  }
+    }
+}
 
+spec fn none_runs_for_canceled_port(state: State, voyage_id: Str, now: Instant) -> Bool {
+  state.voyages.row(voyage_id) is some(saved) and every id: Text {
+    if state.offers.row((voyage_id, id)) is some(offer) {
+      not offer.runs_for_canceled_port(saved.itinerary, now)
+    }
+  }
+}
+
+// Reschedules the voyage, and then has each series make all that it can.
+fn revise(edit state: State, voyage_id: Str, alteration: Alteration, now: Instant) -> Effects {
+  claim if succeeds { offers_have_followed(state, old state, voyage_id, now) }
+  claim if succeeds { none_runs_for_canceled_port(state, voyage_id, now) }
   claim if succeeds {
     every series_id: Text { state.is_up_to_date(voyage_id, series_id, now) }
   }
@@ -134,14 +144,6 @@ fn revise(edit state: State, voyage_id: Str, alteration: Alteration, now: Instan
           and (key.0 == voyage_id or identical(offer, was))
       } else if state.offers.row(key) is some(offer) {
         key.0 == voyage_id and state.may_make(voyage_id, offer, now)
-      }
-    }
-  }
-
-  claim if succeeds {
-    state.voyages.row(voyage_id) is some(saved) and every id: Text {
-      if state.offers.row((voyage_id, id)) is some(offer) {
-        not offer.runs_for_canceled_port(saved.itinerary, now)
       }
     }
   }
@@ -167,20 +169,14 @@ fn reschedule(
   alteration: Alteration,
   now: Instant,
 ) -> List<Effect> {
-  // Each of the voyage's offers follows the itinerary that's saved.
-  claim if succeeds {
-    (old state).voyages.row(voyage_id)?.itinerary is some(former)
-      and state.voyages.row(voyage_id)?.itinerary is some(saved)
-      and every id: Text {
-        state.offers.row((voyage_id, id))
-          == (old state).offers.row((voyage_id, id)).map(was => was.revised(former, saved, now))
-      }
-  }
+  claim if succeeds { offers_have_followed(state, old state, voyage_id, now) }
+  claim if succeeds { none_runs_for_canceled_port(state, voyage_id, now) }
 
+  // It makes no offer, and leaves other voyages alone.
   claim if succeeds {
-    state.voyages.row(voyage_id) is some(saved) and every id: Text {
-      if state.offers.row((voyage_id, id)) is some(offer) {
-        not offer.runs_for_canceled_port(saved.itinerary, now)
+    every id: Text {
+      if (old state).offers.row((voyage_id, id)) is none {
+        state.offers.row((voyage_id, id)) is none
       }
     }
   }
