@@ -26,7 +26,7 @@
 // 11. A series makes all that it can: the claims on `Series.offer_for`, `State.make_offers` and
 //    `revise`.
 // 12. No change refused for a series: `State.make_offers` skips what it can't make, and
-//    `revisions.whole_voyage` allows for the largest, which test/world_cruise.stet tries.
+//    `route_limits.whole_voyage` allows for the largest, which test/world_cruise.stet tries.
 // 13. A published timing stays, and a rewording moves no offer and makes none: `State.rules`.
 
 import cores

@@ -5,10 +5,11 @@ import json { Json }
 import server/http { Created, Reply, Request, Response, Staff }
 import server/verbs { Verbs }
 import ./access
+import ./approvals { Approval, Rewording }
 import ./itinerary { Itinerary }
 import ./outlook { Outlook }
 import ./schedule { Schedule }
-import ./state { Offer, OfferText, State, Terms, Title, Words, database }
+import ./state { Offer, State, Terms, database }
 import ./times { Instant }
 
 pub fn add_routes(edit router: http.Router<Text>) {
@@ -64,7 +65,7 @@ fn show(_: Staff<Text>, request: Request, voyage_id: Str, id: Str) -> OfferView 
 fn create(caller: Staff<Text>, request: Request, voyage_id: Str, terms: Terms) -> Response {
   database.write(request, caller, (state, tx) => {
     access.permit(tx.role, :draft)
-    if not state.voyages.has(voyage_id) { fail error.not_found() }
+    state.check_voyage_exists(voyage_id)
     id = tx.new_id()
     state.offers.insert((voyage_id, id), Offer { terms })
     Created(saved_view(state, voyage_id, id, tx.now)).respond()
@@ -104,15 +105,6 @@ fn discard(caller: Staff<Text>, request: Request, voyage_id: Str, id: Str) -> Re
   })
 }
 
-// The manager names the version that they read, so that a later rewrite isn't published unseen.
-pub data Approval is Json { version: Int }
-
-pub fn Approval.check(self, current_version: Int) {
-  if @version != current_version {
-    fail error.conflict("the draft is now at version {current_version}", code: "stale")
-  }
-}
-
 fn publish(
   caller: Staff<Text>,
   request: Request,
@@ -135,18 +127,6 @@ fn publish(
   })
 }
 
-// `version` is the one that the manager read, so that a later rewording isn't undone unseen.
-pub data Rewording is Json { version: Int, title: Title, text: OfferText }
-
-// Returns the new words, unless they were written for another version.
-pub fn Rewording.words_for(self, current_version: Int) -> Words {
-  if @version != current_version {
-    fail error.conflict("the words are now at version {current_version}", code: "stale")
-  }
-
-  Words { title: @title, text: @text }
-}
-
 fn reword(
   caller: Staff<Text>,
   request: Request,
@@ -161,9 +141,9 @@ fn reword(
       fail error.conflict("the offer is over", code: "over")
     }
 
-    words = rewording.words_for(offer.version)
+    rewording.check(offer.version)
     state.check_ports(voyage_id, offer, tx.now.seconds())
-    state.offers.put((voyage_id, id), offer.reworded(words))
+    state.offers.put((voyage_id, id), offer.reworded(rewording.words()))
     http.json_of(200, saved_view(state, voyage_id, id, tx.now))
   })
 }

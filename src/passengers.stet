@@ -5,13 +5,13 @@ import time { Date }
 import server/http { Anyone, Request }
 import server/verbs { Verbs }
 import ./listing { Entry, Listing }
-import ./revisions
+import ./route_limits { whole_voyage }
 import ./state { State, database }
 import ./times { Instant, Stamp }
 
 pub fn add_routes(edit router: http.Router<Text>) {
   router.read("GET /voyages/:voyage_id/now", show_running)
-  router.with(revisions.whole_voyage, group => {
+  router.with(whole_voyage, group => {
     group.read("GET /voyages/:voyage_id/listings/today", show_today)
     group.read("GET /voyages/:voyage_id/listings/:date", show_date)
   })

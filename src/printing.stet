@@ -7,14 +7,12 @@ import server/http { Anyone, Request, Response, Staff }
 import server/verbs { Verbs }
 import ./access
 import ./listing { EditionId, Entry, Listing }
-import ./revisions
+import ./route_limits { whole_voyage }
 import ./state { Edition, Hours, State, Wordings, database }
 import ./times { Instant, Stamp }
 
 pub fn add_routes(edit router: http.Router<Text>) {
-  router.with(revisions.whole_voyage, group => {
-    group.write("POST /voyages/:voyage_id/editions", print)
-  })
+  router.with(whole_voyage, group => { group.write("POST /voyages/:voyage_id/editions", print) })
 
   router.read("GET /voyages/:voyage_id/editions", list)
   router.read("GET /voyages/:voyage_id/editions/:date/:number", fetch)
@@ -117,7 +115,7 @@ data EditionIds is Json { editions: List<EditionId> }
 
 fn list(_: Anyone, request: Request, voyage_id: Str) -> EditionIds {
   database.read(request, state => {
-    if not state.voyages.has(voyage_id) { fail error.not_found() }
+    state.check_voyage_exists(voyage_id)
     keys = state.editions.all().under(voyage_id).keys()
     EditionIds { editions: keys.map(((_, date, edition)) => EditionId { date, edition }) }
   })

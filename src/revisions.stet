@@ -7,12 +7,9 @@ import ./access
 import ./itinerary { Itinerary, ItineraryForm, PortName }
 import ./listing { Correction }
 import ./outlook { Outlook }
+import ./route_limits { whole_voyage }
 import ./state { Offer, State, Voyage, database }
 import ./times { Instant }
-
-// For a route that may correct every offer in every edition. With 20 full series, that can pass the
-// usual limits, and no series may cause an officer's change to be refused.
-pub const whole_voyage = http.Options { cpu: 20s, memory: 1 << 30 }
 
 pub fn add_routes(edit router: http.Router<Text>) {
   router.with(whole_voyage, group => {

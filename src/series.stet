@@ -6,8 +6,8 @@ import time { Date }
 import server/http { Created, Reply, Request, Response, Staff }
 import server/verbs { Verbs }
 import ./access
+import ./approvals { Approval, Rewording }
 import ./itinerary { Itinerary, PortName }
-import ./offers { Approval, Rewording }
 import ./outlook { Outlook }
 import ./recurrence { Occasion }
 import ./state { Offer, Series, SeriesStatus, SeriesTerms, State, database, max_offers_per_series }
@@ -66,7 +66,7 @@ fn summaries(made: [(Text, Offer)], itinerary: Itinerary, now: Instant) -> List<
 }
 
 fn view(state: State, voyage_id: Str, id: Str, now: Moment) -> SeriesView {
-  series = error.found(state.series.get((voyage_id, id)))
+  series = state.one_series(voyage_id, id)
   itinerary = state.voyage(voyage_id).itinerary
   offers = if series.status is :draft {
     foreseen_offers(series, itinerary, now.seconds())
@@ -87,7 +87,7 @@ fn view(state: State, voyage_id: Str, id: Str, now: Moment) -> SeriesView {
 fn list(_: Staff<Text>, request: Request, voyage_id: Str) -> SeriesViews {
   now = Clock.now()
   database.read(request, state => {
-    if not state.voyages.has(voyage_id) { fail error.not_found() }
+    state.check_voyage_exists(voyage_id)
     keys = state.series.all().under(voyage_id).keys()
     SeriesViews { series: keys.map(((_, id)) => view(state, voyage_id, id, now)) }
   })
@@ -101,7 +101,7 @@ fn show(_: Staff<Text>, request: Request, voyage_id: Str, id: Str) -> SeriesView
 fn create(caller: Staff<Text>, request: Request, voyage_id: Str, terms: SeriesTerms) -> Response {
   database.write(request, caller, (state, tx) => {
     access.permit(tx.role, :draft)
-    if not state.voyages.has(voyage_id) { fail error.not_found() }
+    state.check_voyage_exists(voyage_id)
     id = tx.new_id()
     state.series.insert((voyage_id, id), Series { terms })
     Created(view(state, voyage_id, id, tx.now)).respond()
@@ -109,7 +109,7 @@ fn create(caller: Staff<Text>, request: Request, voyage_id: Str, terms: SeriesTe
 }
 
 fn find_draft(state: State, voyage_id: Str, id: Str) -> Series {
-  series = error.found(state.series.get((voyage_id, id)))
+  series = state.one_series(voyage_id, id)
   if series.status is not :draft {
     fail error.conflict("the series is already published", code: "published")
   }
@@ -161,7 +161,7 @@ fn publish(
 
 // It may since have been withdrawn.
 fn find_published(state: State, voyage_id: Str, id: Str) -> Series {
-  series = error.found(state.series.get((voyage_id, id)))
+  series = state.one_series(voyage_id, id)
   if series.status is :draft {
     fail error.conflict("the series is only a draft", code: "draft")
   }
@@ -180,8 +180,9 @@ fn reword(
     access.permit(tx.role, :publish)
     series = find_published(state, voyage_id, id)
     if series.status is :withdrawn { fail error.conflict("the series is withdrawn", code: "over") }
-    words = rewording.words_for(series.version)
+    rewording.check(series.version)
 
+    words = rewording.words()
     state.series.put((voyage_id, id), series.reworded(words))
     spec before = state.offers
     state.reword_offers(voyage_id, id, words, tx.now.seconds())

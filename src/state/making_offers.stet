@@ -109,7 +109,7 @@ pub fn State.make_offers(
       or @offers.row(key)?.origin?.series_id == series_id
   }
 
-  series = error.found(@series.get((voyage_id, series_id)))
+  series = @one_series(voyage_id, series_id)
   if series.status is not :published { return [] }
 
   itinerary = @voyage(voyage_id).itinerary

@@ -1,10 +1,18 @@
-// Finding the stored rows.
+// Finding the stored rows. Asking for one that isn't there fails with a 404.
 part of state
 
 pub fn State.voyage(self, id: Str) -> Voyage { error.found(@voyages.get(id)) }
 
+pub fn State.check_voyage_exists(self, id: Str) {
+  if not @voyages.has(id) { fail error.not_found() }
+}
+
 pub fn State.offer(self, voyage_id: Str, id: Str) -> Offer {
   error.found(@offers.get((voyage_id, id)))
+}
+
+pub fn State.one_series(self, voyage_id: Str, id: Str) -> Series {
+  error.found(@series.get((voyage_id, id)))
 }
 
 // A voyage's offers with their ids, oldest first. A series' offers count as being as old as it is.
