@@ -6,6 +6,8 @@ import ./ship_clock { ClockChange, ShipClock }
 import ./times { Instant, Offset, Span, Stamp, day }
 
 const max_days = 120
+const max_calls = 120
+const max_clock_changes = 120
 
 // A call is known by its name alone, so renaming one can't carry its offers to another port.
 pub type PortName = Text where not it.is_blank() and it.size <= 200
@@ -15,8 +17,8 @@ pub data ItineraryForm { utc_offset: Offset, clock_changes: ClockChanges, calls:
 pub ItineraryForm is Json
 
 pub data CallForm { port: PortName, arrives: Stamp, sails: Stamp, canceled: Bool = false }
-pub type CallForms = List<CallForm> where it.size <= max_days
-pub type ClockChanges = List<ClockChange> where it.size <= max_days
+pub type CallForms = List<CallForm> where it.size <= max_calls
+pub type ClockChanges = List<ClockChange> where it.size <= max_clock_changes
 
 pub data Call { port: PortName, stay: Span }
 

@@ -43,6 +43,9 @@ fn create(caller: Staff<Text>, request: Request, new: NewVoyage) -> Response {
     access.permit(tx.role, :navigate)
     voyage = Voyage { name: new.name, itinerary: Itinerary.submitted(new.itinerary) }
     id = tx.new_id()
+
+    // The id has never been used, so it can't have offers. But the proof that no offer runs for a
+    // canceled port starts from any rows at all, and needs this test to know that.
     if not state.offers_of(id).is_empty() { panic("a new id has no offers") }
     state.voyages.insert(id, voyage)
     Created(view(id, voyage)).respond()
