@@ -48,7 +48,7 @@ fn sheets_of(
 
 // The corrections that a passenger needs on a date. Those are to any edition of that date or a
 // later one, and to an earlier one if it's wrong about hours that hadn't ended when this date
-// began.
+// began. That instant is `since`, here and below.
 pub fn corrections_on(state: State, voyage_id: Str, date: Date, now: Instant) -> List<Correction> {
   claim if state.voyages.row(voyage_id) is some(voyage) {
     succeeds
@@ -160,40 +160,28 @@ fn Sheet.mistake_about(self, offer: Published, since: Instant) -> Mistake? {
   claim (result is some(:hours)) == not @has_right_hours(offer, since)
   claim if @misleads(offer, since) { result is not none }
 
-  cutoff: Instant? = if @span.from < since { since } else { none }
   listed: [Period] = @listed.get(offer.id) else []
-  if differ(listed, offer.hours_on(@span), cutoff) { return :hours }
+  if @mistimes(listed, offer.hours_on(@span), since) { return :hours }
 
   corrected = @corrected.get(offer.id)
-  if corrected is some(said) and differ(said, offer.all_hours(), cutoff) { return :hours }
+  if corrected is some(said) and @mistimes(said, offer.all_hours(), since) { return :hours }
 
-  is_promised = has_time_left(listed, cutoff) or has_time_left(corrected else [], cutoff)
+  is_promised = @still_promises(listed, since) or @still_promises(corrected else [], since)
   if is_promised and @misquotes(offer) { :words } else { none }
 }
 
-fn Sheet.misquotes(self, offer: Published) -> Bool {
-  claim result == (@words_for(offer) != offer.terms.words())
+// An earlier date's edition only matters for the periods that hadn't ended by `since`.
+fn Sheet.is_earlier(self, since: Instant) -> Bool { @span.from < since }
 
-  if @reworded.get(offer.id) is some(said) { return not offer.says(said) }
-  offer.published_words is some(first) and not offer.says(first)
+fn Sheet.mistimes(self, printed: [Period], actual: [Period], since: Instant) -> Bool {
+  if printed == actual { return false }
+  if not @is_earlier(since) { return true }
+  printed.filter(period => period.until.at > since)
+    != actual.filter(period => period.until.at > since)
 }
 
-// The title under which it lists or corrects the offer, unless that's the offer's title now.
-fn Sheet.other_title(self, offer: Published) -> Text? {
-  claim (result is none) == (not @mentions(offer) or @words_for(offer).title == offer.terms.title)
-  claim if result is some(title) { title == @words_for(offer).title }
-
-  title = try (@reworded.get(offer.id)?.title else offer.published_words?.title)
-  is_shown = @listed.has(offer.id) or @corrected.has(offer.id)
-  if is_shown and title != offer.terms.title { title } else { none }
-}
-
-fn Published.says(self, words: Words) -> Bool {
-  @terms.title == words.title and @terms.text == words.text
-}
-
-fn has_time_left(printed: [Period], cutoff: Instant?) -> Bool {
-  since = cutoff else return not printed.is_empty()
+fn Sheet.still_promises(self, printed: [Period], since: Instant) -> Bool {
+  if not @is_earlier(since) { return not printed.is_empty() }
   printed.any(period => period.until.at > since)
 }
 
@@ -201,10 +189,28 @@ fn Sheet.announces(self, id: Str) -> Bool {
   @listed.has(id) or (@corrected.get(id) is some(hours) and not hours.is_empty())
 }
 
-// With a cutoff, this ignores the periods that had ended by then.
-fn differ(printed: [Period], actual: [Period], cutoff: Instant?) -> Bool {
-  if printed == actual { return false }
-  since = cutoff else return true
-  printed.filter(period => period.until.at > since)
-    != actual.filter(period => period.until.at > since)
+// The words that it has for the offer, if it mentions it. Returns none if the offer has never been
+// reworded.
+fn Sheet.printed_words(self, offer: Published) -> read Words? {
+  claim if result is none { @words_for(offer) == offer.terms.words() }
+  claim if result is some(words) { words == @words_for(offer) }
+
+  @reworded.get(offer.id) else offer.published_words
+}
+
+fn Sheet.misquotes(self, offer: Published) -> Bool {
+  claim result == (@words_for(offer) != offer.terms.words())
+
+  printed = @printed_words(offer) else return false
+  printed.title != offer.terms.title or printed.text != offer.terms.text
+}
+
+// The title under which it lists or corrects the offer, unless that's the offer's title now.
+fn Sheet.other_title(self, offer: Published) -> Text? {
+  claim (result is none) == (not @mentions(offer) or @words_for(offer).title == offer.terms.title)
+  claim if result is some(title) { title == @words_for(offer).title }
+
+  printed = try @printed_words(offer)
+  is_shown = @listed.has(offer.id) or @corrected.has(offer.id)
+  if is_shown and printed.title != offer.terms.title { printed.title } else { none }
 }
