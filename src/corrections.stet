@@ -97,41 +97,65 @@ fn Published.correction(self, sheets: [Sheet], since: Instant) -> Correction? {
     }
   }
 
-  var corrects = List<EditionId>(), titles = List<Text>()
-  var is_mistimed = false, was_announced = false
-  for done, sheet in sheets {
-    spec wrong = sheets[..done].filter(it => not it.is_right_about(self, since))
+  errata = @errata(sheets, since)
+  if errata.is_empty() { return none }
+  Correction {
+    entry: format.Flat(@entry(@all_hours())),
+    change: @change_from(errata),
+    reason: @reason_for_no_hours(),
+    corrects: errata.map(erratum => erratum.sheet.id),
+    printed_titles: @printed_titles(errata),
+  }
+}
 
-    invariant corrects == wrong.map(it => it.id)
-    invariant titles == @other_titles_in(wrong)
-    invariant is_mistimed == any it in wrong { not it.has_right_hours(self, since) }
-    invariant was_announced == any it in wrong { it.tells_of_wrong_hours(self, since) }
+// An edition that's wrong about an offer, and how.
+data Erratum { sheet: read Sheet, mistake: Mistake }
 
-    mistake = sheet.mistake_about(self, since) else continue
-    corrects.push(sheet.id)
-    if sheet.other_title(self) is some(title) { titles.push(title) }
-    if mistake is :words { continue }
-    is_mistimed = true
-    if sheet.announces(@id) { was_announced = true }
+// `words` means that the hours are right.
+type Mistake = hours | words
+
+fn Published.errata(self, sheets: [Sheet], since: Instant) -> List<Erratum> {
+  claim identical(
+    result.map(it => it.sheet),
+    sheets.filter(sheet => not sheet.is_right_about(self, since)),
+  )
+  claim every it in result {
+    (it.mistake is :words) == it.sheet.has_right_hours(self, since)
   }
 
-  if corrects.is_empty() { return none }
-  hours = @all_hours()
-  change: Change = if hours.is_empty() {
+  var errata = List<Erratum>()
+  for sheet in sheets {
+    if sheet.mistake_about(self, since) is some(mistake) { errata.push(Erratum { sheet, mistake }) }
+  }
+
+  errata
+}
+
+fn Published.change_from(self, errata: [Erratum]) -> Change {
+  if @all_hours().is_empty() {
     :withdrawn
-  } else if was_announced {
+  } else if errata.any(it => it.mistake is :hours and it.sheet.announces(@id)) {
     :rescheduled
-  } else if is_mistimed {
+  } else if errata.any(it => it.mistake is :hours) {
     :added
   } else {
     :reworded
   }
+}
 
-  // An offer that has expired keeps its schedule, but a call that's entered late can take all of
-  // its time at sea.
-  reason: Reason? = if hours.is_empty() { @outlook.reason else Reason.no_sea_time } else { none }
-  printed_titles: List<Text>? = if titles.is_empty() { none } else { without_repeats(titles) }
-  Correction { entry: format.Flat(@entry(hours)), change, reason, corrects, printed_titles }
+// An offer that has expired keeps its schedule, and so has no reason of its own, but a call that's
+// entered late can take all of its time at sea.
+fn Published.reason_for_no_hours(self) -> Reason? {
+  if @all_hours().is_empty() { @outlook.reason else Reason.no_sea_time } else { none }
+}
+
+fn Published.printed_titles(self, errata: [Erratum]) -> List<Text>? {
+  claim has_each_once(result else [], @other_titles_in(errata.map(it => it.sheet)))
+  claim result?.size != 0
+
+  titles = errata.filter_map(it => it.sheet.other_title(self))
+  prove titles == @other_titles_in(errata.map(it => it.sheet))
+  if titles.is_empty() { none } else { without_repeats(titles) }
 }
 
 fn without_repeats(titles: [Text]) -> List<Text> {
@@ -150,9 +174,6 @@ fn without_repeats(titles: [Text]) -> List<Text> {
 fn Published.all_hours(self) -> [Period] {
   if @outlook.status is :withdrawn { [] } else { @outlook.hours }
 }
-
-// `words` means that the hours are right.
-type Mistake = hours | words
 
 // An edition's own corrections can go out of date too, as when a canceled port is restored.
 fn Sheet.mistake_about(self, offer: Published, since: Instant) -> Mistake? {
